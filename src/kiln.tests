@@ -1,0 +1,69 @@
+import ./clock
+
+fn Kiln.wait(edit self, minutes: Int, sky: Sky) {
+  for _ in 0..minutes * clock.ticks_per_minute { @step(sky) }
+}
+
+// Returns a kiln whose chambers have each had a split every `pace` minutes for three hours.
+fn fired(dampers: [Damper; 3], sky: Sky, pace: Int = 15) -> Kiln {
+  var kiln = Kiln {}
+  for level, damper in dampers { kiln.chambers[level].damper = damper }
+  for _ in 0..180 / pace {
+    kiln.wait(pace - 3, sky)
+    for level in 0..chamber_count { kiln.stoke(level) }
+    kiln.wait(3, sky)
+  }
+
+  kiln
+}
+
+test "a kiln with no wood stays cold and clean" {
+  var kiln = Kiln {}
+  kiln.wait(600, each(Sky.all))
+  expect kiln == Kiln {}
+}
+
+test "a split smokes first, and gives most of its heat after the smoke has cleared" {
+  var kiln = Kiln {}
+  kiln.chambers[0].damper = 1
+  kiln.stoke(0)
+  kiln.wait(3, :breeze)
+  early = kiln.chambers[0]
+  kiln.wait(9, :breeze)
+  cleared = kiln.chambers[0]
+  kiln.wait(40, :breeze)
+  expect early.smoke > 400 and early.warmth * 8 < kiln.chambers[0].warmth
+  expect cleared.smoke < 100 and cleared.warmth * 2 < kiln.chambers[0].warmth
+}
+
+test "a fire warms the chambers above it, less with each step, and never the one below" {
+  var kiln = Kiln {}
+  for _ in 0..10 {
+    kiln.stoke(1)
+    kiln.wait(15, :breeze)
+  }
+
+  expect kiln.chambers[0].warmth == 0
+  expect kiln.chambers[1].degrees() > kiln.chambers[2].degrees() > outside_degrees + 30
+}
+
+test "over hours, a closed middle damper smokes its chamber and the lower, and cools the upper" {
+  sky = each(Sky.all)
+  open = fired([3, 4, 3], sky).chambers
+  closed = fired([3, 1, 3], sky).chambers
+  expect closed[1].smoke > open[1].smoke + 300
+  expect closed[0].smoke > open[0].smoke + 100
+  expect closed[2].degrees() < open[2].degrees() - 20
+}
+
+test "stoking a choked fire harder gives smoke and less heat" {
+  patient = fired([2, 2, 2], :breeze, pace: 10).chambers[0]
+  hasty = fired([2, 2, 2], :breeze, pace: 5).chambers[0]
+  expect hasty.smoke > 900 and hasty.degrees() < patient.degrees()
+}
+
+test "wet wood smokes more, and a gale clears the air" {
+  usual = fired([3, 3, 3], :breeze).chambers[0].smoke
+  expect fired([3, 3, 3], :rain).chambers[0].smoke > usual
+  expect fired([3, 3, 3], :gale).chambers[0].smoke < usual
+}
