@@ -55,12 +55,16 @@ pub fn Chamber.fuel(self) -> Int { @fresh + @embers }
 // Returns the air that passes through a chamber in one tick. Its own damper matters most, but
 // closing the one above backs the draft up too.
 pub fn Kiln.draft(self, level: Level, sky: Sky) -> Size {
+  claim 120 <= result <= 1700
+
   own = 250 + 270 * @chambers[level].damper
   percent_free = if level == top { 90 } else { 60 + 10 * @chambers[level + 1].damper }
   own * percent_free * sky.pull / 10_000
 }
 
 fn Kiln.exhaust(self, level: Level, sky: Sky) -> Exhaust {
+  claim result.heat * 1000 <= @chambers[level].warmth and result.fumes <= 1700
+
   chamber = @chambers[level]
   air = @draft(level, sky)
   Exhaust { heat: chamber.warmth * air / 1_700_000, fumes: chamber.smoke * air / thickest_smoke }
@@ -75,10 +79,11 @@ pub fn Kiln.inflow(self, level: Level, sky: Sky) -> Exhaust {
 
 // Fresh wood and the fumes from below take their air first. The embers get what's left, or else
 // just enough to smolder.
-fn Chamber.burn(self, air: Size, fumes: Size, sky: Sky) -> Burn {
-  charred = @fresh.ceil_div(charring_ticks)
-  air_taken = charred * 3 * sky.damp / 100 + fumes
-  glowing = @embers.ceil_div(ember_ticks)
+fn Kiln.fire(self, level: Level, sky: Sky) -> Burn {
+  air = @draft(level, sky)
+  charred = @chambers[level].fresh.ceil_div(charring_ticks)
+  air_taken = charred * 3 * sky.damp / 100 + @inflow(level, sky).fumes
+  glowing = @chambers[level].embers.ceil_div(ember_ticks)
   Burn {
     charred,
     burned: min(glowing, max(air - air_taken, air / 5)),
@@ -96,16 +101,14 @@ fn next_smoke(smoke: Smoke, air_wanted: Size, air: Size) -> Smoke {
 // Returns a chamber as it will be one tick later.
 fn Kiln.next(self, level: Level, sky: Sky) -> Chamber {
   chamber = @chambers[level]
-  air = @draft(level, sky)
-  from_below = @inflow(level, sky)
-  fire = chamber.burn(air, from_below.fumes, sky)
-  gained = fire.burned * ember_warmth + fire.charred / 4 + from_below.heat
+  fire = @fire(level, sky)
+  gained = fire.burned * ember_warmth + fire.charred / 4 + @inflow(level, sky).heat
   lost = @exhaust(level, sky).heat + chamber.warmth * sky.chill / 310_000
   Chamber {
     warmth: chamber.warmth + gained - lost,
     fresh: chamber.fresh - fire.charred,
     embers: chamber.embers + fire.charred - fire.burned,
-    smoke: next_smoke(chamber.smoke, fire.air_wanted, air),
+    smoke: next_smoke(chamber.smoke, fire.air_wanted, @draft(level, sky)),
     damper: chamber.damper,
   }
 }
@@ -113,3 +116,107 @@ fn Kiln.next(self, level: Level, sky: Sky) -> Chamber {
 pub fn Kiln.step(edit self, sky: Sky) { @chambers = [@next(0, sky), @next(1, sky), @next(2, sky)] }
 
 pub fn Kiln.stoke(edit self, level: Level) { @chambers[level].fresh += split_fuel }
+
+// Rules out numbers that would overflow: a million degrees, or 100,000 splits in a chamber.
+spec fn is_in_range(kiln: Kiln) -> Bool {
+  every chamber in kiln.chambers {
+    max(chamber.warmth, chamber.fresh + chamber.embers) <= 1_000_000_000
+  }
+}
+
+// Says that two kilns are the same, but that one damper is further closed in the second.
+spec fn is_closed_further(open: Kiln, closed: Kiln, level: Level) -> Bool {
+  closed.chambers[level].damper < open.chambers[level].damper and every other in 0..chamber_count {
+    closed.chambers[other]
+      == if other == level {
+        Chamber { ..open.chambers[other], damper: closed.chambers[other].damper }
+      } else {
+        open.chambers[other]
+      }
+  }
+}
+
+// A closed damper does the same things in any kiln and any weather, so a player can learn them.
+pub proof fn closing_a_damper(open: Kiln, closed: Kiln, level: Level, sky: Sky) {
+  require is_in_range(open), is_closed_further(open, closed, level)
+
+  // Its own chamber and the one below get less air, and no other chamber's air changes.
+  claim every other in 0..chamber_count {
+    if other == level or other == level - 1 {
+      closed.draft(other, sky) < open.draft(other, sky)
+    } else {
+      closed.draft(other, sky) == open.draft(other, sky)
+    }
+  }
+
+  // Less heat reaches the chamber above, if there's any heat to speak of.
+  claim if level < top and open.chambers[level].degrees() >= 100 {
+    closed.inflow(level + 1, sky).heat < open.inflow(level + 1, sky).heat
+  }
+
+  // It never clears the smoke from the lowest chamber that it chokes.
+  claim closed.next(max(level - 1, 0), sky).smoke >= open.next(max(level - 1, 0), sky).smoke
+
+  prove closed.draft(level, sky) + 100 <= open.draft(level, sky)
+
+  if open.chambers[level].degrees() >= 100 {
+    less_air_carries_less(
+      open.chambers[level].warmth,
+      closed.draft(level, sky),
+      open.draft(level, sky),
+    )
+  }
+
+  lowest = max(level - 1, 0)
+  prove closed.inflow(lowest, sky) == open.inflow(lowest, sky)
+  prove closed.fire(lowest, sky).air_wanted == open.fire(lowest, sky).air_wanted
+  wanted = open.fire(lowest, sky).air_wanted
+  hunger_smokes(
+    open.chambers[lowest].smoke,
+    wanted,
+    open.draft(lowest, sky),
+    wanted,
+    closed.draft(lowest, sky),
+  )
+}
+
+// In the tick after a stoke, the fire wants far more air, and has gained under a tenth of a degree.
+pub proof fn fresh_wood_takes_air_first(before: Kiln, after: Kiln, level: Level, sky: Sky) {
+  require is_in_range(before)
+  require every other in 0..chamber_count {
+    added = if other == level { split_fuel } else { 0 }
+    after.chambers[other]
+      == Chamber { ..before.chambers[other], fresh: before.chambers[other].fresh + added }
+  }
+
+  claim after.fire(level, sky).air_wanted >= before.fire(level, sky).air_wanted + 600
+  claim after.next(level, sky).smoke >= before.next(level, sky).smoke
+  claim after.next(level, sky).warmth < before.next(level, sky).warmth + 100
+
+  air = before.draft(level, sky)
+  prove after.draft(level, sky) == air
+  prove after.inflow(level, sky) == before.inflow(level, sky)
+  prove after.exhaust(level, sky) == before.exhaust(level, sky)
+  prove after.fire(level, sky).burned <= before.fire(level, sky).burned
+  hunger_smokes(
+    before.chambers[level].smoke,
+    before.fire(level, sky).air_wanted,
+    air,
+    after.fire(level, sky).air_wanted,
+    air,
+  )
+}
+
+proof fn less_air_carries_less(warmth: Int, less: Int, more: Int) {
+  require warmth >= 90_000, 0 <= less, less + 100 <= more
+
+  claim warmth * less + 9_000_000 <= warmth * more
+}
+
+proof fn hunger_smokes(smoke: Smoke, wanted: Size, air: Size, more_wanted: Size, less_air: Size) {
+  require wanted <= more_wanted <= 1_000_000_000_000, 0 < less_air <= air
+
+  claim next_smoke(smoke, wanted, air) <= next_smoke(smoke, more_wanted, less_air)
+
+  prove wanted * 1000 / air <= more_wanted * 1000 / less_air
+}
