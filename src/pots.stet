@@ -1,0 +1,161 @@
+// Pots and glazes, and what a night of heat and air makes of them.
+
+pub table Color | rgb: Int {
+  chalky        | 0xc8b4a0
+  green         | 0x32a56e
+  blush         | 0xcd828c
+  red           | 0xbe1928
+  amber         | 0xd79632
+  olive         | 0x8c9146
+  jade          | 0x87cdb4
+  black         | 0x3e3842
+  bronze        | 0x96733c
+  rust          | 0xb95528
+  white         | 0xf0ebdc
+  peach         | 0xf0a56e
+  gray          | 0x737378
+  gold          | 0xe6c350
+  lilac         | 0xaf91cd
+  blue          | 0x4673cd
+}
+
+type Degrees = Int where 0 <= it <= 2000
+
+// A glaze is molten from `melts` degrees up, and takes its color from the air while it is.
+pub table Glaze | melts: Degrees | clean: Color | mixed: Color | smoky: Color {
+  shino         | 1100           | :white       | :peach       | :gray
+  copper        | 1120           | :green       | :blush       | :red
+  rutile        | 1140           | :gold        | :lilac       | :blue
+  celadon       | 1160           | :amber       | :olive       | :jade
+  tenmoku       | 1180           | :black       | :bronze      | :rust
+}
+
+// The fastest rise and fall that a form bears, in tenths of a degree a minute.
+pub table Form | max_climb: Degrees | max_fall: Degrees {
+  jar          | 50                 | 44
+  vase         | 55                 | 48
+  dish         | 60                 | 40
+  bowl         | 65                 | 52
+  cup          | 75                 | 56
+}
+
+// Below this, the clay still holds water, which a fast climb turns to steam.
+pub const dry_degrees = 600
+
+// A pot cracks once it has had this many minutes of one strain, in a row or not.
+pub const minutes_to_crack = 10
+
+// Heat work is the degrees above a glaze's melting point, added up for each minute.
+pub const work_to_melt = 2000
+pub const work_to_run = 14_000
+
+pub data Pot { glaze: Glaze, form: Form }
+
+// One minute in a chamber. `climb` is in tenths of a degree, and is negative as it cools.
+pub data Reading { degrees: Int, climb: Int, is_smoky: Bool }
+
+pub type Air = clean | mixed | smoky
+pub type Surface = dry | underfired | glossy | ran
+pub type Strain = steam | chill
+
+// `minute` is the position of the reading at which the pot gave way.
+pub data Crack { cause: Strain, minute: Size }
+
+// What a glaze has been through while it was molten.
+pub data Melt { work: Int = 0, minutes: Int = 0, smoky_minutes: Int = 0 }
+
+pub data Fired { pot: Pot, melt: Melt, crack: Crack? }
+
+pub fn Glaze.color_in(self, air: Air) -> Color {
+  match air {
+    :clean => @clean
+    :mixed => @mixed
+    :smoky => @smoky
+  }
+}
+
+pub fn Melt.surface(self) -> Surface {
+  if @minutes == 0 { return :dry }
+  if @work < work_to_melt { :underfired } else if @work < work_to_run { :glossy } else { :ran }
+}
+
+pub fn Melt.air(self) -> Air {
+  if @smoky_minutes * 3 <= @minutes { return :clean }
+  if @smoky_minutes * 3 < @minutes * 2 { :mixed } else { :smoky }
+}
+
+pub fn Fired.color(self) -> Color {
+  if @melt.minutes == 0 { :chalky } else { @pot.glaze.color_in(@melt.air()) }
+}
+
+pub fn Fired.is_sound(self) -> Bool { @crack is none and @melt.surface() == :glossy }
+
+pub fn Form.strain(self, reading: Reading) -> Strain? {
+  if reading.degrees < dry_degrees and reading.climb > @max_climb { return :steam }
+  if reading.climb < -@max_fall { :chill } else { none }
+}
+
+pub fn Glaze.melt(self, log: [Reading]) -> Melt {
+  claim result.minutes == log.count(reading => reading.degrees >= @melts)
+  claim result.smoky_minutes == log.count(reading => reading.degrees >= @melts and reading.is_smoky)
+  claim result.work == log.sum(reading => max(reading.degrees - @melts, 0))
+
+  var melt = Melt {}
+  for reading in log {
+    if reading.degrees < @melts { continue }
+    melt.work += reading.degrees - @melts
+    melt.minutes += 1
+    if reading.is_smoky { melt.smoky_minutes += 1 }
+  }
+
+  melt
+}
+
+spec fn minutes_of(strain: Strain, form: Form, log: [Reading]) -> Int {
+  match strain {
+    :steam => log.count(reading => reading.degrees < 600 and reading.climb > form.max_climb)
+    :chill => log.count(reading => reading.climb + form.max_fall < 0)
+  }
+}
+
+fn Form.first_crack(self, log: [Reading]) -> Crack? {
+  claim (result is none)
+    == (minutes_of(:steam, self, log) < 10 and minutes_of(:chill, self, log) < 10)
+  claim if result is some(crack) {
+    crack.minute < log.size
+      and minutes_of(crack.cause, self, log[..crack.minute]) == 9
+      and minutes_of(crack.cause, self, log[..crack.minute + 1]) == 10
+  }
+
+  var steamed = 0, chilled = 0
+  for minute, reading in log {
+    invariant steamed == minutes_of(:steam, self, log[..minute]) and steamed < minutes_to_crack
+    invariant chilled == minutes_of(:chill, self, log[..minute]) and chilled < minutes_to_crack
+
+    cause = @strain(reading) else continue
+    if cause == :steam { steamed += 1 } else { chilled += 1 }
+    if max(steamed, chilled) == minutes_to_crack { return Crack { cause, minute } }
+  }
+
+  none
+}
+
+// Returns what became of a pot whose chamber had these readings, one for each minute.
+pub fn Pot.fire(self, log: [Reading]) -> Fired uses nothing {
+  // A pot that never met smoke doesn't get a smoky color, and one that met nothing else does.
+  claim if log.all(reading => not reading.is_smoky) {
+    result.color() == :chalky or result.color() == @glaze.clean
+  }
+
+  claim if log.all(reading => reading.is_smoky) {
+    result.color() == :chalky or result.color() == @glaze.smoky
+  }
+
+  // A glaze has a color exactly if it ever got hot enough to melt.
+  claim (result.color() == :chalky) == log.all(reading => reading.degrees < @glaze.melts)
+
+  // A gentle firing, which never moves by more than four degrees a minute, cracks nothing.
+  claim if log.all(reading => -40 <= reading.climb <= 40) { result.crack is none }
+
+  Fired { pot: self, melt: @glaze.melt(log), crack: @form.first_crack(log) }
+}
