@@ -1,0 +1,163 @@
+// A firing under way: the kiln, the clock, the woodpile, and a log of what each chamber has had.
+import ./clock { Tick, night_ticks, ticks_per_minute }
+import ./kiln { Kiln, Level, chamber_count }
+import ./pots { Fired, Glaze, Melt, Pot, Reading }
+import ./weather { Forecast, Sky }
+
+pub const pots_per_chamber = 3
+pub const rings_per_chamber = 4
+
+// From this much smoke up, a chamber counts as smoky.
+pub const smoky_from = kiln.thickest_smoke / 2
+
+pub type Shelves = [[Pot; pots_per_chamber]; chamber_count]
+pub type Slot = Int where 0 <= it < pots_per_chamber
+
+// Where a pot stands.
+pub data Place { level: Level, slot: Slot }
+
+pub type Action = stoke | open_damper | close_damper | pull_ring
+pub data Move { action: Action, level: Level }
+
+pub table Refusal | message: Str {
+  after_dawn      | "The night is over."
+  no_wood         | "The woodpile is gone."
+  already_open    | "That damper is already wide open."
+  already_shut    | "That damper is already shut."
+  no_rings        | "That chamber has no rings left."
+}
+
+pub type Firing {
+  pub readonly shelves: Shelves,
+  pub readonly forecast: Forecast,
+  pub readonly wood: Size,
+  pub readonly kiln: Kiln = Kiln {},
+  pub readonly tick: Tick = 0,
+  pub readonly logs: [List<Reading>; chamber_count] = [[], [], []],
+  // The minutes at which rings were pulled from each chamber.
+  pub readonly rings: [List<Size>; chamber_count] = [[], [], []],
+  // The kiln at the last reading, from which the next one's climb is measured.
+  minute_ago: Kiln = Kiln {},
+}
+
+pub fn Firing.new(shelves: Shelves, forecast: Forecast, wood: Size) -> Firing {
+  Firing { shelves, forecast, wood }
+}
+
+// Returns every place, from the bottom of the hill to the top.
+pub fn places() -> List<Place> {
+  var all_places = List<Place>()
+  for level in 0..chamber_count {
+    for slot in 0..pots_per_chamber { all_places.push(Place { level, slot }) }
+  }
+
+  all_places
+}
+
+pub fn Firing.minute(self) -> Size { @tick / ticks_per_minute }
+
+pub fn Firing.is_over(self) -> Bool { @tick == night_ticks }
+
+pub fn Firing.sky(self) -> Sky { @forecast.at(@minute()) }
+
+pub fn Firing.rings_left(self, level: Level) -> Int { rings_per_chamber - @rings[level].size }
+
+// Returns the latest reading, which is both what the gauges show and what the pots had.
+pub fn Firing.reading(self, level: Level) -> Reading { @logs[level].last() else @measure(level) }
+
+fn Firing.measure(self, level: Level) -> Reading {
+  chamber = @kiln.chambers[level]
+  Reading {
+    degrees: chamber.degrees(),
+    climb: (chamber.warmth - @minute_ago.chambers[level].warmth) / 100,
+    is_smoky: chamber.smoke >= smoky_from,
+  }
+}
+
+// Lets one tick pass, unless it's dawn.
+pub fn Firing.advance(edit self) {
+  claim @tick == min(old @tick + 1, night_ticks)
+  claim @wood == old @wood and @shelves == old @shelves and @rings == old @rings
+
+  // Time adds no fuel to a fire.
+  claim every level in 0..chamber_count {
+    @kiln.chambers[level].fuel() <= (old @kiln).chambers[level].fuel()
+  }
+
+  // As each minute ends, a chamber's log gains that chamber's own heat and air. Nothing in a log is
+  // ever rewritten.
+  claim every level in 0..chamber_count {
+    if @tick != old @tick and @tick % ticks_per_minute == 0 {
+      chamber = @kiln.chambers[level]
+      @logs[level]
+          == (old @logs)[level] + [
+            Reading {
+              degrees: chamber.degrees(),
+              climb: (chamber.warmth - (old @minute_ago).chambers[level].warmth) / 100,
+              is_smoky: chamber.smoke >= 500,
+            },
+          ]
+        and @minute_ago == @kiln
+    } else {
+      @logs[level] == (old @logs)[level] and @minute_ago == old @minute_ago
+    }
+  }
+
+  if @is_over() { return }
+  @kiln.step(@sky())
+  @tick += 1
+  if @tick % ticks_per_minute != 0 { return }
+
+  readings = [@measure(0), @measure(1), @measure(2)]
+  @logs[0].push(readings[0])
+  @logs[1].push(readings[1])
+  @logs[2].push(readings[2])
+  @minute_ago = @kiln
+}
+
+pub fn Firing.refusal(self, move: Move) -> Refusal? {
+  if @is_over() { return :after_dawn }
+  damper = @kiln.chambers[move.level].damper
+  match move.action {
+    :stoke if @wood == 0 => :no_wood
+    :open_damper if damper == kiln.wide_open => :already_open
+    :close_damper if damper == 0 => :already_shut
+    :pull_ring if @rings_left(move.level) == 0 => :no_rings
+    else => none
+  }
+}
+
+pub fn Firing.play(edit self, move: Move) {
+  claim if fails { identical(self, old self) }
+  claim @tick == old @tick and @logs == old @logs and @shelves == old @shelves
+
+  // A stoke works whenever there's wood and it isn't dawn. It moves one split from the pile to that
+  // chamber's fire, and nothing else moves any wood.
+  claim if move.action == :stoke { succeeds == (old @wood > 0 and @tick < night_ticks) }
+  claim @wood == old @wood - if succeeds and move.action == :stoke { 1 } else { 0 }
+  claim every level in 0..chamber_count {
+    splits = if level == move.level { old @wood - @wood } else { 0 }
+    @kiln.chambers[level].fuel() == (old @kiln).chambers[level].fuel() + splits * kiln.split_fuel
+  }
+
+  if @refusal(move) is some(reason) { fail reason }
+  match move.action {
+    :stoke => {
+      @wood -= 1
+      @kiln.stoke(move.level)
+    }
+    :open_damper => @kiln.chambers[move.level].damper += 1
+    :close_damper => @kiln.chambers[move.level].damper -= 1
+    :pull_ring => @rings[move.level].push(@minute())
+  }
+}
+
+// Returns how a dab of glaze looked on a ring that was pulled from a chamber at that minute.
+pub fn Firing.ring_sample(self, level: Level, minute: Size, glaze: Glaze) -> Melt {
+  glaze.melt(@logs[level][..minute])
+}
+
+// Returns a pot as it would be if it were taken out now.
+pub fn Firing.pot_at(self, place: Place) -> Fired {
+  @shelves[place.level][place.slot].fire(@logs[place.level])
+}
