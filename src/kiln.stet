@@ -21,15 +21,15 @@ pub type Smoke = Int where 0 <= it <= thickest_smoke
 
 const outside_degrees = 10
 
-// Each tick, one part in this many of the fresh wood chars to embers, and of the embers burns.
+// Each tick, one part in this many of the fresh wood chars to embers, and of the embers is spent.
 const charring_ticks = 45
 const ember_ticks = 80
 
 // The warmth that a unit of embers gives. A unit of fresh wood gives a quarter of one as it chars.
-const ember_warmth = 6
+const ember_warmth = 8
 
 // The percentages of a chamber's exhaust heat and smoke that reach the chamber above.
-const heat_carried = 75
+const heat_carried = 70
 const smoke_carried = 40
 
 pub data Chamber {
@@ -45,8 +45,9 @@ pub data Kiln { chambers: [Chamber; chamber_count] = [Chamber {}; chamber_count]
 // What a chamber sends through its damper in one tick. `fumes` is the air that its smoke will use.
 pub data Exhaust { heat: Size = 0, fumes: Size = 0 }
 
-// What a chamber's fire does in one tick.
-data Burn { charred: Size, burned: Size, air_wanted: Size }
+// What a chamber's fire does in one tick. Of the embers that are `spent`, those that find air are
+// `burned` for their heat, and the rest go up as smoke.
+data Burn { charred: Size, spent: Size, burned: Size, air_wanted: Size }
 
 pub fn Chamber.degrees(self) -> Int { outside_degrees + @warmth / 1000 }
 
@@ -55,19 +56,19 @@ pub fn Chamber.fuel(self) -> Int { @fresh + @embers }
 // Returns the air that passes through a chamber in one tick. Its own damper matters most, but
 // closing the one above backs the draft up too.
 pub fn Kiln.draft(self, level: Level, sky: Sky) -> Size {
-  claim 120 <= result <= 1700
+  claim 80 <= result <= 1750
 
-  own = 250 + 270 * @chambers[level].damper
+  own = 170 + 300 * @chambers[level].damper
   percent_free = if level == top { 90 } else { 60 + 10 * @chambers[level + 1].damper }
   own * percent_free * sky.pull / 10_000
 }
 
 fn Kiln.exhaust(self, level: Level, sky: Sky) -> Exhaust {
-  claim result.heat * 1000 <= @chambers[level].warmth and result.fumes <= 1700
+  claim result.heat * 1000 <= @chambers[level].warmth and result.fumes <= 1750
 
   chamber = @chambers[level]
   air = @draft(level, sky)
-  Exhaust { heat: chamber.warmth * air / 1_700_000, fumes: chamber.smoke * air / thickest_smoke }
+  Exhaust { heat: chamber.warmth * air / 2_000_000, fumes: chamber.smoke * air / thickest_smoke }
 }
 
 // Returns what reaches a chamber from the one below it in one tick.
@@ -83,11 +84,12 @@ fn Kiln.fire(self, level: Level, sky: Sky) -> Burn {
   air = @draft(level, sky)
   charred = @chambers[level].fresh.ceil_div(charring_ticks)
   air_taken = charred * 3 * sky.damp / 100 + @inflow(level, sky).fumes
-  glowing = @chambers[level].embers.ceil_div(ember_ticks)
+  spent = @chambers[level].embers.ceil_div(ember_ticks)
   Burn {
     charred,
-    burned: min(glowing, max(air - air_taken, air / 5)),
-    air_wanted: air_taken + glowing,
+    spent,
+    burned: min(spent, max(air - air_taken, air / 5)),
+    air_wanted: air_taken + spent,
   }
 }
 
@@ -103,11 +105,11 @@ fn Kiln.next(self, level: Level, sky: Sky) -> Chamber {
   chamber = @chambers[level]
   fire = @fire(level, sky)
   gained = fire.burned * ember_warmth + fire.charred / 4 + @inflow(level, sky).heat
-  lost = @exhaust(level, sky).heat + chamber.warmth * sky.chill / 310_000
+  lost = @exhaust(level, sky).heat + chamber.warmth * sky.chill / 240_000
   Chamber {
     warmth: chamber.warmth + gained - lost,
     fresh: chamber.fresh - fire.charred,
-    embers: chamber.embers + fire.charred - fire.burned,
+    embers: chamber.embers + fire.charred - fire.spent,
     smoke: next_smoke(chamber.smoke, fire.air_wanted, @draft(level, sky)),
     damper: chamber.damper,
   }

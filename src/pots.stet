@@ -47,7 +47,7 @@ pub const minutes_to_crack = 10
 
 // Heat work is the degrees above a glaze's melting point, added up for each minute.
 pub const work_to_melt = 2000
-pub const work_to_run = 14_000
+pub const work_to_run = 16_000
 
 pub data Pot { glaze: Glaze, form: Form }
 

@@ -23,8 +23,8 @@ test "a glaze is dry, underfired, glossy or running, by its heat work" {
   expect copper_vase.fire([]).melt.surface() == :dry
   expect copper_vase.fire(spell(600, 1119)).melt.surface() == :dry
   expect copper_vase.fire(spell(39, 1170)).melt.surface() == :underfired
-  expect copper_vase.fire(spell(each(40, 279), 1170)).melt.surface() == :glossy
-  expect copper_vase.fire(spell(280, 1170)).melt.surface() == :ran
+  expect copper_vase.fire(spell(each(40, 319), 1170)).melt.surface() == :glossy
+  expect copper_vase.fire(spell(320, 1170)).melt.surface() == :ran
 }
 
 test "ten minutes of fast climb crack damp clay, even with a rest between" {
@@ -43,7 +43,7 @@ test "a fall that cracks a dish spares a cup" {
 
 test "only a whole, glossy pot is sound" {
   expect copper_vase.fire(spell(60, 1170)).is_sound()
-  expect not copper_vase.fire(spell(each(10, 300), 1170)).is_sound()
+  expect not copper_vase.fire(spell(each(10, 400), 1170)).is_sound()
   expect not copper_vase.fire(spell(60, 1170) + spell(10, 900, climb: -99)).is_sound()
 }
 

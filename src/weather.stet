@@ -12,7 +12,7 @@ pub table Sky | pull: Percent | chill: Percent | damp: Percent | effect: Str {
   gale        | 125           | 105            | 100           | "a fierce draft"
   fog         | 80            | 100            | 110           | "a weak, smoky draft"
   rain        | 100           | 105            | 140           | "wet wood that smokes"
-  frost       | 105           | 125            | 100           | "walls that lose heat"
+  frost       | 105           | 115            | 100           | "walls that lose heat"
 }
 
 const spell_count = 4

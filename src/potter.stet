@@ -1,0 +1,113 @@
+// The old potter, who fires a kiln by rules of thumb, making at most one move a minute.
+import ./clock
+import ./firing { Action, Firing, Move }
+import ./kiln { Chamber, Damper, Level, chamber_count }
+
+// The air that she wants in each chamber while its glazes are molten.
+pub type Aim = clean | smoky
+pub type Aims = [Aim; chamber_count]
+
+// She brings the chambers to their peaks from the bottom up, at these minutes.
+const peak_minutes = [300, 370, 440]
+const tenths_per_minute = 42
+
+// She holds this far above the hardest glaze's melting point, until it has had this much work.
+const overshoot = 45
+const enough_work = 3200
+
+type Stage = warming | soaking | cooling
+
+// What she wants of one chamber just now.
+data Wish { damper: Damper, wants_wood: Bool }
+
+fn stage(fire: Firing, level: Level) -> Stage {
+  shelf = fire.shelves[level]
+  if shelf.all(pot => pot.glaze.melt(fire.logs[level]).work >= enough_work) { return :cooling }
+  if is_any_molten(fire, level, margin: 20) { :soaking } else { :warming }
+}
+
+fn is_any_molten(fire: Firing, level: Level, margin: Int) -> Bool {
+  fire.shelves[level].any(pot => fire.reading(level).degrees + margin >= pot.glaze.melts)
+}
+
+// Returns how far short of her schedule a chamber is, counting the heat still to come from its
+// fuel.
+fn shortfall(fire: Firing, level: Level) -> Int {
+  var peak = 0
+  for pot in fire.shelves[level] { peak = max(peak, pot.glaze.melts + overshoot) }
+  minutes_left = max(peak_minutes[level] - fire.minute() - 15, 0)
+  chamber = fire.kiln.chambers[level]
+  peak - minutes_left * tenths_per_minute / 10 - chamber.degrees() - (chamber.fuel() - 15_000) / 250
+}
+
+// Another split would choke a fire that has this much on it already.
+fn has_room(chamber: Chamber) -> Bool { chamber.fresh < 5500 and chamber.embers < 26_000 }
+
+// The more heat a smoky chamber still needs, the more air she has to let it have.
+fn smoking_damper(short: Int) -> Damper { [-20, -5, 10, 25].count(degrees => short > degrees) }
+
+fn wish(fire: Firing, level: Level, aim: Aim) -> Wish {
+  chamber = fire.kiln.chambers[level]
+  short = shortfall(fire, level)
+  is_hungry = short > 0 and has_room(chamber)
+  is_working_below = level > 0 and stage(fire, level - 1) != :cooling
+  match (stage(fire, level), aim) {
+    (:warming, _) => Wish {
+      damper: if chamber.degrees() > 800 and short > 40 { 4 } else { 3 },
+      wants_wood: is_hungry and (chamber.degrees() > 600 or chamber.fuel() < 11_000),
+    }
+    (:soaking, :clean) => Wish { damper: 4, wants_wood: is_hungry and chamber.smoke < 200 }
+    (:soaking, :smoky) => Wish {
+      damper: smoking_damper(short),
+      wants_wood: chamber.smoke < 650 and chamber.fresh < 8000,
+    }
+    (:cooling, :clean) => Wish {
+      damper: if chamber.fuel() > 6000 or is_working_below { 3 } else { 1 },
+      wants_wood: false,
+    }
+
+    // A fire that dies in clean air would undo the smoke's work, so she keeps it smoldering.
+    (:cooling, :smoky) => Wish {
+      damper: 0,
+      wants_wood: is_any_molten(fire, level, margin: -40)
+        and chamber.smoke < 600
+        and chamber.fresh < 3000,
+    }
+  }
+}
+
+fn action(fire: Firing, level: Level, aim: Aim) -> Action? {
+  wanted = wish(fire, level, aim)
+  damper = fire.kiln.chambers[level].damper
+  if wanted.wants_wood { return :stoke }
+  if damper < wanted.damper { return :open_damper }
+  if damper > wanted.damper { :close_damper } else { none }
+}
+
+// Returns what she'd do now. She starts from a different chamber each minute, so that none is
+// neglected.
+pub fn next_move(fire: Firing, aims: Aims) -> Move? {
+  for turn in 0..chamber_count {
+    level = (fire.minute() + turn) % chamber_count
+    move = Move { action: action(fire, level, aims[level]) else continue, level }
+    if fire.refusal(move) is none { return move }
+  }
+
+  none
+}
+
+// Fires the kiln until dawn, and returns what she did at the start of each minute.
+pub fn work(edit fire: Firing, aims: Aims) -> List<Move?> {
+  var moves = List<Move?>()
+  while not fire.is_over() {
+    move = next_move(fire, aims)
+    if move is some(chosen) {
+      fire.play(chosen) catch _ { panic("she only picks allowed moves") }
+    }
+
+    moves.push(move)
+    for _ in 0..clock.ticks_per_minute { fire.advance() }
+  }
+
+  moves
+}
