@@ -1,0 +1,126 @@
+// A night's load, weather, woodpile and orders. The orders are pots that the old potter really made
+// in that weather, and the woodpile is what she burned, with some to spare.
+import random
+import ./clock
+import ./firing { Firing, Move, Place, Shelves, pots_per_chamber }
+import ./kiln { chamber_count }
+import ./pots { Color, Fired, Form, Glaze, Pot }
+import ./potter { Aim, Aims }
+import ./weather { Forecast }
+
+// There are few enough that the tests can fire every one.
+pub const night_count = 999
+pub type NightNumber = Int where 1 <= it <= night_count
+
+const order_count = 5
+const spare_wood_percent = 15
+
+// She can't stoke more than once a minute.
+const endless_wood = clock.night_minutes
+
+// A call for the pot in this place, in this color.
+pub data Order { place: Place, air: Aim, color: Color }
+
+pub type Night {
+  pub readonly number: NightNumber,
+  // The firing as it stands at dusk.
+  pub readonly start: Firing,
+  pub readonly orders: List<Order>,
+  // One way to fill the orders, with a move or none for the start of each minute.
+  pub readonly solution: List<Move?>,
+}
+  claim @start.tick == 0 and @orders.size == order_count
+  claim fills_every_order(@start, @solution, @orders)
+
+pub fn Order.is_filled(self, fire: Firing) -> Bool {
+  pot = fire.pot_at(@place)
+  pot.is_sound() and pot.color() == @color
+}
+
+// Plays the moves through to dawn, under the same rules as a player's.
+fn fills_every_order(start: Firing, moves: [Move?], orders: [Order]) -> Bool {
+  var fire = copy start
+  for move in moves {
+    if move is some(chosen) {
+      fire.play(chosen) catch _ { return false }
+    }
+
+    for _ in 0..clock.ticks_per_minute { fire.advance() }
+  }
+
+  fire.is_over() and orders.all(order => order.is_filled(fire))
+}
+
+// The same number always gives the same night.
+pub fn Night.new(number: NightNumber) -> Night {
+  var rng = random.new(number)
+  loop {
+    Draft { start, orders, solution } = take draft(edit rng)
+    if start.tick == 0
+        and orders.size == order_count
+        and fills_every_order(start, solution, orders) {
+      return Night { number, start, orders, solution }
+    }
+  }
+}
+
+pub fn Night.order_at(self, place: Place) -> Order? {
+  @orders.first_where(order => order.place == place)
+}
+
+// A night that hasn't been checked yet.
+data Draft { start: Firing, orders: List<Order>, solution: List<Move?> }
+
+fn draft(edit rng: random.Rng) -> Draft {
+  shelves = load(edit rng)
+  forecast = Forecast.draw(edit rng)
+  var aims: Aims = [:clean, :smoky, Aim.all[rng.below(Aim.all.size)]]
+  rng.shuffle(edit aims)
+
+  var trial = Firing.new(shelves, forecast, endless_wood)
+  solution = potter.work(edit trial, aims)
+  wood = ((endless_wood - trial.wood) * (100 + spare_wood_percent)).ceil_div(100)
+  orders = choose_orders(trial, aims, edit rng)
+  Draft { start: Firing.new(shelves, forecast, wood), orders, solution }
+}
+
+// No chamber has two pots of one glaze or one form, and no two pots in the kiln are alike.
+fn load(edit rng: random.Rng) -> Shelves {
+  var shelves = [[Pot { glaze: :copper, form: :vase }; pots_per_chamber]; chamber_count]
+  forms = rng.sample(Form.all, Form.all.size)
+  for level in 0..chamber_count {
+    for slot, glaze in rng.sample(Glaze.all, pots_per_chamber) {
+      shelves[level][slot] = Pot { glaze, form: forms[(Int(glaze) + level) % forms.size] }
+    }
+  }
+
+  shelves
+}
+
+// Orders a pot from every chamber, and the rest from anywhere. Returns no orders if a chamber had
+// no pot that's fair to order.
+fn choose_orders(trial: Firing, aims: Aims, edit rng: random.Rng) -> List<Order> {
+  var fair = firing.places().filter(place => is_fair(trial.pot_at(place), aims[place.level]))
+  rng.shuffle(edit fair)
+
+  var chosen = List<Place>()
+  for level in 0..chamber_count {
+    chosen.push(fair.remove(fair.find_where(place => place.level == level) else return []))
+  }
+
+  chosen.extend(fair.first_items(order_count - chamber_count))
+  chosen.map(place => Order { place, air: aims[place.level], color: trial.pot_at(place).color() })
+}
+
+// A pot that she only just got right would ask the player to copy her exactly.
+fn is_fair(pot: Fired, aim: Aim) -> Bool {
+  melt = pot.melt
+  has_clear_color = match aim {
+    :clean => melt.smoky_minutes * 5 <= melt.minutes
+    :smoky => melt.smoky_minutes * 5 >= melt.minutes * 4
+  }
+
+  pot.is_sound()
+    and has_clear_color
+    and pots.work_to_melt * 5 / 4 <= melt.work <= pots.work_to_run * 3 / 4
+}

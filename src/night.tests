@@ -1,0 +1,87 @@
+fn filled(night: Night, fire: Firing) -> Int { night.orders.count(order => order.is_filled(fire)) }
+
+// Fires a night, asking `player` for a move each minute. A move that's refused is just lost.
+fn fired_by(night: Night, player: fn(Firing) -> Move?) -> Firing {
+  var fire = copy night.start
+  while not fire.is_over() {
+    if player(fire) is some(move) {
+      fire.play(move) catch _ {}
+    }
+
+    for _ in 0..clock.ticks_per_minute { fire.advance() }
+  }
+
+  fire
+}
+
+fn aims_of(night: Night) -> Aims {
+  var aims: Aims = [:clean; 3]
+  for order in night.orders { aims[order.place.level] = order.air }
+  aims
+}
+
+test "every night can be won, and calls for every chamber and both kinds of air" {
+  set_time_limit(120s)
+  for number in 1..=night_count {
+    night = Night.new(number)
+    fire = fired_by(night, now => night.solution[now.minute()])
+    for order in night.orders {
+      pot = fire.pot_at(order.place)
+      expect pot.crack is none and pot.melt.surface() == :glossy and pot.color() == order.color
+      expect pot.melt.air().name == order.air.name
+    }
+
+    expect Set.of(night.orders.map(order => order.place)).size == 5
+    expect Set.of(night.orders.map(order => order.place.level)).size == 3
+    expect Set.of(night.orders.map(order => order.air)).size == 2
+    expect Set.of(firing.places().map(place => fire.pot_at(place).pot)).size == 9
+    expect 10 <= fire.wood <= 25
+  }
+}
+
+test "a number always gives the same night, and another number another" {
+  expect Night.new(7) == Night.new(7) and Night.new(7).start != Night.new(8).start
+}
+
+test "the check refuses too little wood, the wrong color, and moves that stop before dawn" {
+  night = Night.new(1)
+  expect fills_every_order(night.start, night.solution, night.orders)
+
+  stokes = night.solution.count(move => move?.action == :stoke)
+  short = Firing.new(night.start.shelves, night.start.forecast, stokes - 1)
+  expect not fills_every_order(short, night.solution, night.orders)
+
+  wrong = Order { ..night.orders[0], color: :blush }
+  expect not fills_every_order(night.start, night.solution, night.orders + [wrong])
+  expect not fills_every_order(night.start, night.solution[..599], night.orders)
+}
+
+test "a player who knows her rules but misses half her chances fills nine orders in ten" {
+  var total = 0, rng = random.new(1)
+  for number in 1..=40 {
+    night = Night.new(number)
+    aims = aims_of(night)
+    total += filled(night, fired_by(night, fire => if rng.chance(0.5) {
+      potter.next_move(fire, aims)
+    } else {
+      none
+    }))
+  }
+
+  expect total >= 40 * order_count * 9 / 10
+}
+
+test "stoking in turn at any steady pace, with the dampers left alone, never wins" {
+  for number in 1..=20 {
+    night = Night.new(number)
+    for pace in 1..=9 {
+      fire = fired_by(night, now => if now.minute() % pace == 0 {
+        Move { action: :stoke, level: now.minute() / pace % 3 }
+      } else {
+        none
+      })
+
+      expect filled(night, fire) < order_count
+    }
+  }
+}
