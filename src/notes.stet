@@ -1,0 +1,106 @@
+// What the game says about a pot or a test ring.
+import ./clock
+import ./pots { Crack, Fired, Glaze, Melt, Reading }
+
+// What mattered most to a pot.
+pub type Cause = cracked(Crack) | never_melted | too_little_heat | too_much_heat | air
+
+pub fn main_cause(pot: Fired) -> Cause {
+  // The note blames the air only if nothing else went wrong, and never passes over a crack.
+  claim (result is :air) == pot.is_sound()
+  claim if pot.crack is some(crack) { result == :cracked(crack) } else { result is not :cracked(_) }
+
+  if pot.crack is some(crack) { return :cracked(crack) }
+  match pot.melt.surface() {
+    :dry => :never_melted
+    :underfired => :too_little_heat
+    :ran => :too_much_heat
+    :glossy => :air
+  }
+}
+
+pub fn tenths(amount: Int) -> Text { "{amount.abs() / 10}.{amount.abs() % 10}" }
+
+// Returns a name such as "cracked red copper vase".
+pub fn title(pot: Fired) -> Text {
+  flaw = match main_cause(pot) {
+    :cracked(_) => "cracked "
+    :too_little_heat => "underfired "
+    :too_much_heat => "overfired "
+    :never_melted | :air => ""
+  }
+
+  "{flaw}{pot.color().name} {pot.pot.glaze.name} {pot.pot.form.name}"
+}
+
+// Explains what mattered most, and then the color if that wasn't it. `log` is the pot's chamber's.
+pub fn explain(pot: Fired, log: [Reading]) -> List<Text> {
+  cause = main_cause(pot)
+  most = match cause {
+    :cracked(crack) => crack_note(pot, crack, log[crack.minute])
+    :never_melted => dry_note(pot, log)
+    :too_little_heat => "Too little heat. {heat_note(pot, log)}, which did only "
+      + "{percent_melted(pot.melt)}% of the melting. It needed hotter, or longer."
+    :too_much_heat => "Too much heat. {heat_note(pot, log)}, and it ran down onto the shelf."
+    :air => return [color_note(pot), "{heat_note(pot, log)}, which melted it to a gloss."]
+  }
+
+  if cause is :never_melted { return [most] }
+  [most, if pot.melt.minutes == 0 { dry_note(pot, log) } else { color_note(pot) }]
+}
+
+fn peak(log: [Reading]) -> Int { log.map(reading => reading.degrees).max() else 0 }
+
+fn percent_melted(melt: Melt) -> Int { melt.work * 100 / pots.work_to_melt }
+
+fn molten_time(melt: Melt) -> Text { melt.minutes.with_noun("minute", "minutes") }
+
+fn crack_note(pot: Fired, crack: Crack, reading: Reading) -> Text {
+  form = pot.pot.form
+  moment = "It cracked at {clock.wall_time(crack.minute + 1)}, at {reading.degrees}°"
+  match crack.cause {
+    :steam => "Heated too fast while damp. {moment} and climbing "
+      + "{tenths(reading.climb)}° a minute. Below {pots.dry_degrees}°, a {form.name} can't bear "
+      + "more than {tenths(form.max_climb)}° for long."
+    :chill => "Cooled too fast. {moment} and falling {tenths(reading.climb)}° a minute. "
+      + "A {form.name} can't bear more than {tenths(form.max_fall)}° for long, "
+      + "and a closed damper holds the heat in."
+  }
+}
+
+fn dry_note(pot: Fired, log: [Reading]) -> Text {
+  glaze = pot.pot.glaze
+  "The glaze never melted. Its chamber peaked at {peak(log)}°, "
+    + "and {glaze.name} needs {glaze.melts}°."
+}
+
+fn heat_note(pot: Fired, log: [Reading]) -> Text {
+  "The glaze had {molten_time(pot.melt)} at {pot.pot.glaze.melts}° or more, peaking at {peak(log)}°"
+}
+
+fn color_note(pot: Fired) -> Text {
+  melt = pot.melt
+  air = match melt.air() {
+    :clean => "Clean air"
+    :mixed => "A mix of smoke and clean air"
+    :smoky => "A smoky, starved fire"
+  }
+
+  "{air} turned the {pot.pot.glaze.name} {pot.color().name}. The chamber was smoky for "
+    + "{melt.smoky_minutes} of the {molten_time(melt)} that the glaze was molten."
+}
+
+// Returns how far a glaze has melted, in at most four characters.
+pub fn progress(melt: Melt) -> Text {
+  match melt.surface() {
+    :dry => "dry"
+    :underfired => "{percent_melted(melt)}%"
+    :glossy => if melt.work * 4 < pots.work_to_run * 3 { "done" } else { "hot!" }
+    :ran => "ran"
+  }
+}
+
+pub fn ring_note(glaze: Glaze, melt: Melt) -> Text {
+  if melt.minutes == 0 { return "{glaze.name} dry" }
+  "{glaze.name} {glaze.color_in(melt.air()).name}, {progress(melt)}"
+}
