@@ -8,6 +8,8 @@ pub const top = chamber_count - 1
 // A chamber's place on the hill. The lowest is 0.
 pub type Level = Int where 0 <= it <= top
 
+pub const chamber_names: [Str; chamber_count] = ["lower", "middle", "upper"]
+
 pub const wide_open = 4
 
 // How many notches a damper is open. At 0 it's shut, though it still leaks a little.

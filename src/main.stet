@@ -7,10 +7,15 @@ import screen_io { ScreenIo }
 import terminal
 import extra/term_ui as ui
 import ./app { App }
+import ./night { NightNumber, night_count }
 import ./view
 
 // Night at the Kiln: stoke a hillside wood kiln until dawn, and see what it did to your pots.
-data Options is cli.Cli {}
+data Options {
+  night: NightNumber?,  // play this night, from 1 to 999, and not one at random
+}
+
+Options is cli.Cli { night as "-n --night N" }
 
 // How long the program has to finish after a signal such as SIGTERM.
 const time_to_stop = 5s
@@ -18,9 +23,11 @@ const time_to_stop = 5s
 // Takes over the terminal, runs the view until it ends, and then puts the terminal back.
 fn run_on_screen(edit app: App) -> ui.Ending {
   (ending, received) = terminal.full_screen(time_to_stop, screen => with ScreenIo = screen.io() {
-    ui.run(edit app, (edit draft, edit provider) => with ui.View = edit provider {
-      view.show(edit draft)
-    })
+    ui.run(
+      edit app,
+      ui.Options { uses_mouse: false },
+      (edit draft, edit provider) => with ui.View = edit provider { view.show(edit draft) },
+    )
   })
 
   // If a signal stopped the program, it exits by that signal once main has returned.
@@ -29,8 +36,8 @@ fn run_on_screen(edit app: App) -> ui.Ending {
 }
 
 fn main() -> u8 {
-  _ = cli.read<Options>("kiln") catch e { return cli.report(e) }
-  var app = App.new()
+  options = cli.read<Options>("kiln") catch e { return cli.report(e) }
+  var app = App.new(options.night else (1 + Random.below(night_count)))
   ending = run_on_screen(edit app) catch e {
     return io.report(1, "kiln: can't use the terminal: {e}")
   }

@@ -2,7 +2,9 @@
 
 type Player { app: App, session: ui.Session }
 
-fn Player.new() -> Player { Player { app: App.new(), session: ui.Session.new((80, 24)) } }
+fn Player.new() -> Player {
+  Player { app: App.new(1), session: ui.Session.new((80, 24)) }
+}
 
 fn Player.screen(edit self) -> Text {
   @session.render((edit provider) => with ui.View = edit provider { show(edit @app) }).text()
@@ -31,4 +33,56 @@ test "a minute passes each second, except in a pause" {
   player.press("p")
   player.wait(2)
   expect player.screen().contains("20:05")
+}
+
+test "each key works its own chamber" {
+  var player = Player.new()
+  player.press("133qdDx")
+  chambers = player.app.fire.kiln.chambers
+  expect chambers.map(chamber => chamber.fresh / kiln.split_fuel) == [1, 0, 2]
+  expect chambers.map(chamber => chamber.damper) == [3, 2, 0]
+  expect player.app.fire.rings.map(pulled => pulled.size) == [0, 1, 0]
+  expect player.screen().contains("wood {"{player.app.night.start.wood - 3}".pad_start(3)}")
+}
+
+test "the kiln can't be worked in a pause" {
+  var player = Player.new()
+  player.press(" 1qsz")
+  expect player.app.fire == player.app.night.start and player.screen().contains("Paused")
+}
+
+test "a damper's effects on its neighbors are spelled out, for ten seconds" {
+  var player = Player.new()
+  player.press("s")
+  expect player.screen().contains("less air for the middle and the lower, less heat for the upper.")
+  player.wait(10)
+  expect not player.screen().contains("less air")
+}
+
+test "a move that's refused says why" {
+  var player = Player.new()
+  player.press("aaa")
+  expect player.screen().contains("That damper is already shut.")
+}
+
+test "a pot that's being rushed gives warning before it cracks" {
+  var player = Player.new()
+  player.press("qqww")
+  while not player.screen().contains("too fast!") {
+    player.press("1")
+    player.wait(5)
+    expect player.app.fire.minute() < 100
+  }
+
+  expect firing.places().all(place => player.app.fire.pot_at(place).crack is none)
+}
+
+test "the night waits while the window is too small" {
+  var player = Player.new()
+  player.session.resize(each((77, 24), (80, 21), (1, 1), (0, 0)))
+  player.wait(2)
+  expect player.app.fire.tick == 0
+  player.session.resize((78, 22))
+  player.wait(2)
+  expect player.screen().contains("20:02")
 }

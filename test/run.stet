@@ -31,7 +31,7 @@ fn main() {
   var screen = tui.Pane.new(80, 24, 0)
   wait_for(terminal, edit screen, "20:00")
   wait_for(terminal, edit screen, "20:01")
-  terminal.add("q".bytes)
+  terminal.add("\x1b".bytes)
 
   // Read to the end, since it can't end while the terminal's buffer is full.
   while tasks.limit_waits(10s, () => terminal.next()) is not none {}

@@ -1,0 +1,144 @@
+// The readouts around the kiln: the clock, weather and wood above, and a panel for each chamber.
+import extra/tui { Frame, Run }
+import ./clock
+import ./firing { Firing, Place }
+import ./ink { run, strong }
+import ./keys
+import ./kiln { Chamber, Level }
+import ./night { Night }
+import ./notes
+
+pub const panel_rows = 5 + firing.pots_per_chamber
+
+const max_panel_columns = 36
+
+// The fuel that fills the fire's gauge.
+const full_fire = 4 * kiln.split_fuel
+
+// The draft that counts as 100%, which is about a wide-open kiln's in a breeze.
+const full_draft = 1370
+
+pub fn draw_header(edit frame: Frame, fire: Firing) {
+  var right: List<Run> = [run(fire.sky().name)]
+  if fire.forecast.next_change(fire.minute()) is some(change) {
+    right.push(run(", then {change.sky.name} at {clock.wall_time(change.minute)}", ink.faint))
+  }
+
+  right.push(run("   wood ", ink.faint))
+  right.push(strong("{fire.wood}".pad_start(3), if fire.wood <= 10 { ink.alarm } else { ink.wood }))
+  ink.put_right(edit frame, frame.columns - 1, 0, right)
+
+  length = frame.columns - 56
+  done = length * fire.tick / clock.night_ticks
+  frame.put_row(1, 0, [
+    strong(clock.wall_time(fire.minute()) + " "),
+    run("━".repeat(done), ink.gold),
+    run("─".repeat(length - done), ink.track),
+    run(" dawn", ink.faint),
+  ])
+}
+
+pub fn draw_panels(edit frame: Frame, top: Int, tonight: Night, fire: Firing) {
+  third = frame.columns / kiln.chamber_count
+  columns = min(third - 2, max_panel_columns)
+  for level in 0..kiln.chamber_count {
+    left = level * third + (third - columns) / 2
+    chamber = fire.kiln.chambers[level]
+    frame.put_row(left, top, [strong(ink.capitalized(kiln.chamber_names[level]), ink.plain)])
+    ink.put_right(edit frame, left + columns, top, heat(fire, level))
+    frame.put_row(left, top + 1, fire_gauge(chamber, level, columns - 10))
+    frame.put_row(left, top + 2, smoke_gauge(chamber, columns - 16))
+    frame.put_row(left, top + 3, damper_gauge(chamber, level))
+    ink.put_right(edit frame, left + columns, top + 3, ring_count(fire, level))
+    frame.put_row(left, top + 4, flows(fire, level))
+    for slot in 0..firing.pots_per_chamber {
+      place = Place { level, slot }
+      frame.put_row(left, top + 5 + slot, pot_name(tonight, place))
+      ink.put_right(edit frame, left + columns, top + 5 + slot, pot_needs(tonight, fire, place))
+    }
+  }
+}
+
+fn heat(fire: Firing, level: Level) -> List<Run> {
+  reading = fire.reading(level)
+  is_straining = fire.shelves[level].any(pot => pot.form.strain(reading) is not none)
+  arrow = if reading.climb < 0 { "▼" } else if reading.climb > 0 { "▲" } else { " " }
+  [
+    strong("{reading.degrees}° ", ink.ember),
+    run(
+      "{arrow}{notes.tenths(reading.climb)}/min",
+      if is_straining { ink.alarm } else { ink.faint },
+    ),
+  ]
+}
+
+fn fire_gauge(chamber: Chamber, level: Level, length: Int) -> List<Run> {
+  cells = min((chamber.fuel() * length + full_fire * 3 / 4) / full_fire, length)
+  fresh = if cells == 0 { 0 } else { (cells * chamber.fresh * 2 / chamber.fuel() + 1) / 2 }
+  [
+    strong("{keys.key_for(:stoke, level)}"),
+    run("   fire  ", ink.faint),
+    run("█".repeat(cells - fresh), ink.ember),
+    run("▒".repeat(fresh), ink.wood),
+    run("·".repeat(length - cells), ink.track),
+  ]
+}
+
+fn smoke_gauge(chamber: Chamber, length: Int) -> List<Run> {
+  cells = (chamber.smoke * length + kiln.thickest_smoke / 2) / kiln.thickest_smoke
+  is_smoky = chamber.smoke >= firing.smoky_from
+  color = if is_smoky { ink.smoke } else { ink.clean_air }
+  [
+    run("    air   ", ink.faint),
+    run("▓".repeat(cells), color),
+    run("·".repeat(length - cells), ink.track),
+    run(if is_smoky { " smoky" } else { " clean" }, color),
+  ]
+}
+
+fn damper_gauge(chamber: Chamber, level: Level) -> List<Run> {
+  [
+    strong("{keys.key_for(:open_damper, level)}/{keys.key_for(:close_damper, level)}"),
+    run(" damper ", ink.faint),
+    run(["shut", "1/4", "1/2", "3/4", "open"][chamber.damper]),
+  ]
+}
+
+fn ring_count(fire: Firing, level: Level) -> List<Run> {
+  left = fire.rings_left(level)
+  [
+    strong("{keys.key_for(:pull_ring, level)} "),
+    run("○".repeat(left)),
+    run("·".repeat(firing.rings_per_chamber - left), ink.track),
+  ]
+}
+
+// These are the two numbers that a neighbor's damper changes.
+fn flows(fire: Firing, level: Level) -> List<Run> {
+  percent = fire.kiln.draft(level, fire.sky()) * 100 / full_draft
+  var runs: List<Run> = [run("draft ", ink.faint), run("{percent}%".pad_end(5))]
+  if level > 0 {
+    tenths = fire.kiln.inflow(level, fire.sky()).heat * clock.ticks_per_minute / 100
+    runs.extend([run("exhaust ", ink.faint), run("+{notes.tenths(tenths)}°")])
+  }
+
+  runs
+}
+
+fn pot_name(tonight: Night, place: Place) -> List<Run> {
+  pot = tonight.start.shelves[place.level][place.slot]
+  order = tonight.order_at(place) else return [run(" {pot.glaze.name} {pot.form.name}", ink.faint)]
+  [run("★", ink.gold), run("{order.color.name} {pot.form.name}", ink.legible(order.color.rgb))]
+}
+
+fn pot_needs(tonight: Night, fire: Firing, place: Place) -> List<Run> {
+  pot = fire.shelves[place.level][place.slot]
+  if pot.form.strain(fire.reading(place.level)) is not none {
+    return [strong("too fast!", ink.alarm)]
+  }
+
+  is_molten = fire.reading(place.level).degrees >= pot.glaze.melts
+  melts = run("{pot.glaze.melts}°", if is_molten { ink.ember } else { ink.faint })
+  order = tonight.order_at(place) else return [melts]
+  [run("{order.air.name} ", if order.air == :smoky { ink.smoke } else { ink.clean_air }), melts]
+}

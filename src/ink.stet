@@ -1,0 +1,65 @@
+// The game's colors, and ways to write with them.
+import extra/tui { Frame, Run, Style }
+
+// A color as 0xRRGGBB.
+pub type Rgb = Int
+
+pub const paper = 0x14110f
+pub const plain = 0xddd2c2
+pub const faint = 0x8c8276
+pub const track = 0x453e37
+pub const gold = 0xffcf66
+pub const ember = 0xff8a30
+pub const alarm = 0xff5a48
+pub const wood = 0xb98b57
+pub const clean_air = 0x86cfe0
+pub const smoke = 0xb79cc9
+
+fn channel(color: Rgb, shift: Int) -> Int { (color >> shift) & 0xff }
+
+pub fn terminal_color(color: Rgb) -> tui.Color {
+  :rgb(u8(channel(color, 16)), u8(channel(color, 8)), u8(channel(color, 0)))
+}
+
+pub fn style(color: Rgb, background: Rgb = paper) -> Style {
+  Style { color: terminal_color(color), background: terminal_color(background) }
+}
+
+pub fn run(text: Str, color: Rgb = plain) -> Run { Run { text, style: style(color) } }
+
+pub fn strong(text: Str, color: Rgb = gold) -> Run {
+  Run { text, style: Style { ..style(color), bold: true } }
+}
+
+pub fn clear(edit frame: Frame) {
+  for row in 0..frame.rows { frame.put(0, row, " ".repeat(frame.columns), style(plain)) }
+}
+
+pub fn width(runs: [Run]) -> Int { runs.sum(each_run => each_run.text.char_count()) }
+
+// Writes runs that end just before this column.
+pub fn put_right(edit frame: Frame, end: Int, row: Int, runs: [Run]) {
+  frame.put_row(end - width(runs), row, runs)
+}
+
+// Lists keys with what they do, as in "Space pause  Esc quit".
+pub fn key_line(keys: [(Str, Str)]) -> List<Run> {
+  var runs = List<Run>()
+  for (key, action) in keys { runs.extend([strong(key), run(" {action}  ", faint)]) }
+  runs
+}
+
+pub fn capitalized(word: Str) -> Text { word.first_bytes(1).upper_ascii() + word[1..] }
+
+// Returns the color that's this percentage of the way from one to the other.
+pub fn mix(from: Rgb, to: Rgb, percent: Int) -> Rgb {
+  share = percent.clamp(0, 100)
+  [16, 8, 0].sum(shift => {
+    ((channel(from, shift) * (100 - share) + channel(to, shift) * share) / 100) << shift
+  })
+}
+
+// Lightens a glaze's color enough to be read on the paper.
+pub fn legible(color: Rgb) -> Rgb { mix(color, 0xffffff, 30) }
+
+expect mix(0x000000, 0xff8040, 50) == 0x7f4020 and mix(0x102030, 0xffffff, -5) == 0x102030

@@ -1,0 +1,12 @@
+// The keys that work the kiln. Each chamber has a column of the keyboard.
+import ./firing { Action }
+import ./kiln { Level }
+
+table row_for(action: Action) -> [Char; 3] {
+  :stoke        => ['1', '2', '3']
+  :open_damper  => ['q', 'w', 'e']
+  :close_damper => ['a', 's', 'd']
+  :pull_ring    => ['z', 'x', 'c']
+}
+
+pub fn key_for(action: Action, level: Level) -> Char { row_for(action)[level] }
