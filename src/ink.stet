@@ -15,6 +15,8 @@ pub const wood = 0xb98b57
 pub const clean_air = 0x86cfe0
 pub const smoke = 0xb79cc9
 
+const channel_shifts = [16, 8, 0]
+
 fn channel(color: Rgb, shift: Int) -> Int { (color >> shift) & 0xff }
 
 pub fn terminal_color(color: Rgb) -> tui.Color {
@@ -54,12 +56,25 @@ pub fn capitalized(word: Str) -> Text { word.first_bytes(1).upper_ascii() + word
 // Returns the color that's this percentage of the way from one to the other.
 pub fn mix(from: Rgb, to: Rgb, percent: Int) -> Rgb {
   share = percent.clamp(0, 100)
-  [16, 8, 0].sum(shift => {
+  channel_shifts.sum(shift => {
     ((channel(from, shift) * (100 - share) + channel(to, shift) * share) / 100) << shift
   })
+}
+
+// Returns the color at a point on a scale, whose stops are in rising order.
+pub fn gradient(stops: [(Int, Rgb)], at: Int) -> Rgb {
+  next = stops.find_where(((position, _)) => position > at) else return stops[stops.size - 1].1
+  if next == 0 { return stops[0].1 }
+  (from, to) = (stops[next - 1], stops[next])
+  mix(from.1, to.1, (at - from.0) * 100 / (to.0 - from.0))
+}
+
+pub fn distance(one: Rgb, other: Rgb) -> Int {
+  channel_shifts.sum(shift => (channel(one, shift) - channel(other, shift)).abs())
 }
 
 // Lightens a glaze's color enough to be read on the paper.
 pub fn legible(color: Rgb) -> Rgb { mix(color, 0xffffff, 30) }
 
 expect mix(0x000000, 0xff8040, 50) == 0x7f4020 and mix(0x102030, 0xffffff, -5) == 0x102030
+expect [-9, 15, 99].map(at => gradient([(10, 0x00), (20, 0x80)], at)) == [0x00, 0x40, 0x80]

@@ -102,5 +102,5 @@ pub fn progress(melt: Melt) -> Text {
 
 pub fn ring_note(glaze: Glaze, melt: Melt) -> Text {
   if melt.minutes == 0 { return "{glaze.name} dry" }
-  "{glaze.name} {glaze.color_in(melt.air()).name}, {progress(melt)}"
+  "{glaze.name} {glaze.color(melt).name}, {progress(melt)}"
 }

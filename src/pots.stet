@@ -84,9 +84,11 @@ pub fn Melt.air(self) -> Air {
   if @smoky_minutes * 3 < @minutes * 2 { :mixed } else { :smoky }
 }
 
-pub fn Fired.color(self) -> Color {
-  if @melt.minutes == 0 { :chalky } else { @pot.glaze.color_in(@melt.air()) }
+pub fn Glaze.color(self, melt: Melt) -> Color {
+  if melt.minutes == 0 { :chalky } else { @color_in(melt.air()) }
 }
+
+pub fn Fired.color(self) -> Color { @pot.glaze.color(@melt) }
 
 pub fn Fired.is_sound(self) -> Bool { @crack is none and @melt.surface() == :glossy }
 

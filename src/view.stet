@@ -8,6 +8,7 @@ import ./gauges
 import ./ink { run, strong }
 import ./keys
 import ./kiln
+import ./scene
 
 const min_columns = 78
 const min_rows = 22
@@ -45,6 +46,7 @@ fn draw(edit frame: Frame, app: App) {
   ink.clear(edit frame)
   panels_top = frame.rows - gauges.panel_rows - 2
   gauges.draw_header(edit frame, app.fire)
+  scene.draw(edit frame, 1, panels_top - 1, app.fire)
   gauges.draw_panels(edit frame, panels_top, app.night, app.fire)
   frame.put_row(1, frame.rows - 2, status(app))
   frame.put_row(1, frame.rows - 1, key_help(app))

@@ -86,3 +86,19 @@ test "the night waits while the window is too small" {
   player.wait(2)
   expect player.screen().contains("20:02")
 }
+
+test "a ring's findings stay under the pots after its notice has gone" {
+  var player = Player.new()
+  player.press("z")
+  expect player.screen().contains("Ring: ") and player.screen().count("dry") == 6
+  player.wait(10)
+  expect player.screen().count("dry") == 3
+}
+
+test "the cutaway fills a window of any shape" {
+  var player = Player.new()
+  player.session.resize((each(78, 81, 133, 400), each(22, 25, 51, 120)))
+  player.press("123z")
+  player.wait(1)
+  expect player.screen().contains("█") and player.screen().count("dry") == 6
+}
