@@ -6,6 +6,7 @@ import ./kiln { Chamber, Level, chamber_count }
 import ./notes
 import ./picture { Picture, clouds, noise }
 import ./pot_art { Stand }
+import ./sky_art
 
 const glow_by_degrees = [
   (10, 0x17120f),
@@ -21,6 +22,8 @@ const glow_by_degrees = [
 
 const flame_by_height = [(0, 0xfffbd8), (45, 0xffe060), (75, 0xff9420), (100, 0xe84c10)]
 const earth = 0x231c16
+const grass = 0x26361f
+const rime = 0xa9bccb
 const brick = 0x6b4f3f
 const soot = 0x2b2430
 const iron = 0xa9c0d4
@@ -70,7 +73,9 @@ fn Layout.stand(self, level: Level, slot: Int) -> Stand {
 pub fn draw(edit frame: Frame, top: Int, rows: Size, fire: Firing) {
   var canvas = Picture.new(frame.columns, rows)
   layout = Layout.new(canvas.width, canvas.height)
-  draw_hill(edit canvas, layout)
+  sky_art.draw(edit canvas, fire)
+  draw_smoke(edit canvas, layout, fire)
+  draw_hill(edit canvas, layout, fire)
   draw_woodpile(edit canvas, layout, fire.wood)
   draw_chimney(edit canvas, layout, fire)
   for level in 0..chamber_count { draw_chamber(edit canvas, layout, fire, level) }
@@ -81,9 +86,26 @@ pub fn draw(edit frame: Frame, top: Int, rows: Size, fire: Firing) {
 
 fn glow(chamber: Chamber) -> Rgb { ink.gradient(glow_by_degrees, chamber.degrees()) }
 
-fn draw_hill(edit canvas: Picture, layout: Layout) {
+// A smoky chamber leaks through its crown, and the chimney shows what the upper one lets out.
+fn draw_smoke(edit canvas: Picture, layout: Layout, fire: Firing) {
+  for level, chamber in fire.kiln.chambers {
+    crown = (layout.start(level) + layout.span / 2, layout.floor(level) - layout.height - 1)
+    sky_art.draw_plume(edit canvas, fire, crown, layout.height, max(chamber.smoke - 300, 0) / 7)
+  }
+
+  upper = fire.kiln.chambers[kiln.top]
+  mouth = (layout.start(chamber_count) + layout.chimney_width() / 2, layout.chimney_top() - 1)
+  strength = min(upper.degrees() / 20, 30) + upper.smoke * (2 + upper.damper) / 80
+  sky_art.draw_plume(edit canvas, fire, mouth, layout.height * 2, strength)
+}
+
+fn draw_hill(edit canvas: Picture, layout: Layout, fire: Firing) {
   for x in 0..canvas.width {
     for y in layout.ground(x)..canvas.height { canvas.wash(x, y, earth) }
+    is_bare = x < layout.left or x >= layout.start(chamber_count) + layout.chimney_width()
+    if is_bare {
+      canvas.wash(x, layout.ground(x), if fire.sky() == :frost { rime } else { grass })
+    }
   }
 }
 
@@ -134,7 +156,7 @@ fn draw_chamber(edit canvas: Picture, layout: Layout, fire: Firing, level: Level
   }
 
   draw_fire(edit canvas, layout, chamber, level, fire.tick)
-  shade = ink.mix(clay, ink.mix(light, 0x400c04, 62), chamber.degrees() / 6)
+  shade = ink.mix(clay, ink.mix(light, 0x1c0402, 62), chamber.degrees() / 4)
   for slot, pot in fire.shelves[level] {
     stand = layout.stand(level, slot)
     pot_art.draw_in_kiln(edit canvas, pot.form, stand, shade, ink.mix(shade, 0xffd9a0, 35))

@@ -102,3 +102,18 @@ test "the cutaway fills a window of any shape" {
   player.wait(1)
   expect player.screen().contains("█") and player.screen().count("dry") == 6
 }
+
+test "a whole night can be drawn, in each kind of weather" {
+  var player = Player.new(), skies = Set<Text>()
+  for number in 1..=4 {
+    player.app = App.new(number)
+    while not player.app.fire.is_over() {
+      player.press("123")
+      skies.add(player.app.fire.sky().name)
+      expect player.screen().lines()[0].contains(player.app.fire.sky().name)
+      for _ in 0..125 { player.app.pass_time() }
+    }
+  }
+
+  expect skies.size == 6
+}
