@@ -8,7 +8,8 @@ import ./notes
 // How long a notice stays up.
 const notice_ticks = 10 * clock.ticks_per_minute
 
-pub type Stage = firing | paused
+// `unloading` holds the position in `firing.places()` of the pot that's on show.
+pub type Stage = firing | paused | dawn | unloading(Size) | tally
 
 data Notice { text: Text, tick: Int }
 
@@ -24,10 +25,22 @@ pub fn App.new(number: NightNumber) -> App {
   App { night: tonight, fire: tonight.start }
 }
 
-pub fn App.toggle_pause(edit self) {
+// Pauses or resumes the firing, and after dawn goes on to the next pot.
+pub fn App.proceed(edit self) {
   @stage = match @stage {
     :firing => :paused
     :paused => :firing
+    :dawn => :unloading(0)
+    :unloading(index) if index + 1 < firing.pot_count => :unloading(index + 1)
+    :unloading(_) | :tally => :tally
+  }
+}
+
+pub fn App.look_back(edit self) {
+  match @stage {
+    :tally => @stage = :unloading(firing.pot_count - 1)
+    :unloading(index) if index > 0 => @stage = :unloading(index - 1)
+    else => {}
   }
 }
 
@@ -38,6 +51,7 @@ pub fn App.pass_time(edit self) {
   if @stage != :firing { return }
   sky = @fire.sky()
   @fire.advance()
+  if @fire.is_over() { @stage = :dawn }
   if @fire.sky() != sky {
     @say("The weather turns to {@fire.sky().name}: {@fire.sky().effect}.")
   }

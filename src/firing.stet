@@ -5,6 +5,7 @@ import ./pots { Fired, Glaze, Melt, Pot, Reading }
 import ./weather { Forecast, Sky }
 
 pub const pots_per_chamber = 3
+pub const pot_count = chamber_count * pots_per_chamber
 pub const rings_per_chamber = 4
 
 // From this much smoke up, a chamber counts as smoky.

@@ -11,6 +11,7 @@ pub const track = 0x453e37
 pub const gold = 0xffcf66
 pub const ember = 0xff8a30
 pub const alarm = 0xff5a48
+pub const good = 0x8fd67a
 pub const wood = 0xb98b57
 pub const clean_air = 0x86cfe0
 pub const smoke = 0xb79cc9
@@ -42,6 +43,17 @@ pub fn width(runs: [Run]) -> Int { runs.sum(each_run => each_run.text.char_count
 // Writes runs that end just before this column.
 pub fn put_right(edit frame: Frame, end: Int, row: Int, runs: [Run]) {
   frame.put_row(end - width(runs), row, runs)
+}
+
+// Writes a paragraph and returns the row after it.
+pub fn put_wrapped(edit frame: Frame, left: Int, top: Int, columns: Size, runs: [Run]) -> Int {
+  rows = tui.wrap(runs, columns)
+  for index, row in rows { frame.put_row(left, top + index, row) }
+  top + rows.size
+}
+
+pub fn put_centered(edit frame: Frame, row: Int, runs: [Run]) {
+  frame.put_row((frame.columns - width(runs)) / 2, row, runs)
 }
 
 // Lists keys with what they do, as in "Space pause  Esc quit".

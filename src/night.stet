@@ -109,6 +109,7 @@ fn choose_orders(trial: Firing, aims: Aims, edit rng: random.Rng) -> List<Order>
   }
 
   chosen.extend(fair.first_items(order_count - chamber_count))
+  chosen.sort_by(place => (place.level, place.slot))
   chosen.map(place => Order { place, air: aims[place.level], color: trial.pot_at(place).color() })
 }
 

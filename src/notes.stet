@@ -46,10 +46,17 @@ pub fn explain(pot: Fired, log: [Reading]) -> List<Text> {
   }
 
   if cause is :never_melted { return [most] }
-  [most, if pot.melt.minutes == 0 { dry_note(pot, log) } else { color_note(pot) }]
+  rest = match pot.melt.surface() {
+    :dry => dry_note(pot, log)
+    :underfired if cause is :cracked(_) => "{color_note(pot)} It was also underfired."
+    :ran if cause is :cracked(_) => "{color_note(pot)} It was also overfired."
+    else => color_note(pot)
+  }
+
+  [most, rest]
 }
 
-fn peak(log: [Reading]) -> Int { log.map(reading => reading.degrees).max() else 0 }
+pub fn peak(log: [Reading]) -> Int { log.map(reading => reading.degrees).max() else 0 }
 
 fn percent_melted(melt: Melt) -> Int { melt.work * 100 / pots.work_to_melt }
 

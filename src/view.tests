@@ -117,3 +117,42 @@ test "a whole night can be drawn, in each kind of weather" {
 
   expect skies.size == 6
 }
+
+// Skips to dawn, making the old potter's moves on the way.
+fn Player.copy_the_potter(edit self) {
+  while not @app.fire.is_over() {
+    if @app.night.solution[@app.fire.minute()] is some(move) {
+      @press("{keys.key_for(move.action, move.level)}")
+    }
+
+    for _ in 0..clock.ticks_per_minute { @app.pass_time() }
+  }
+}
+
+test "the night can be won by keys, and the pots come out one by one, each with its note" {
+  var player = Player.new()
+  player.copy_the_potter()
+  expect player.screen().contains("06:00") and player.screen().contains("Dawn.")
+  for index, place in firing.places() {
+    player.press(" ")
+    screen = player.screen().lower_ascii()
+    pot = player.app.fire.pot_at(place)
+    expect screen.contains("pot {index + 1} of 9") and screen.contains("turned the")
+    expect screen.contains("{pot.color().name} {pot.pot.glaze.name} {pot.pot.form.name}")
+    expect screen.contains("order filled") == (player.app.night.order_at(place) is not none)
+  }
+
+  player.press(" ")
+  expect player.screen().contains("5 of 5 orders filled")
+  player.press("\x1b[D")
+  expect player.screen().contains("Pot 9 of 9")
+}
+
+test "a kiln that was never lit gives chalky pots and fills no order" {
+  var player = Player.new()
+  for _ in 0..clock.night_ticks { player.app.pass_time() }
+  player.press(" ")
+  expect player.screen().contains("Chalky") and player.screen().contains("never melted")
+  player.press(" ".repeat(9))
+  expect player.screen().contains("0 of 5 orders filled")
+}

@@ -1,0 +1,147 @@
+// The screens after dawn: each pot with its story, and then all of them on a shelf.
+import extra/tui { Frame, Run }
+import ./clock
+import ./firing { Firing, Place }
+import ./ink { run, strong }
+import ./kiln
+import ./night { Night, Order }
+import ./notes
+import ./picture { Picture }
+import ./pot_art { Stand }
+import ./pots { Fired, Reading }
+
+const shelf_color = 0x5c4530
+
+// The chart's top, unless the chamber got hotter than this.
+const chart_degrees = 1350
+
+pub fn draw_pot(edit frame: Frame, tonight: Night, fire: Firing, index: Size) {
+  place = firing.places()[index]
+  pot = fire.pot_at(place)
+  log = fire.logs[place.level]
+  frame.put_row(1, 0, [
+    strong("Pot {index + 1} of {firing.pot_count}"),
+    run("  from the {kiln.chamber_names[place.level]} chamber", ink.faint),
+  ])
+
+  chart_rows = frame.rows / 4
+  chart_top = frame.rows - chart_rows - 2
+  picture_columns = frame.columns * 3 / 10
+  draw_shelf(edit frame, 1, 1, picture_columns, chart_top - 2, [pot])
+
+  left = picture_columns + 3
+  columns = min(frame.columns - left - 1, 70)
+  var row = max(chart_top / 2 - 6, 2)
+  frame.put_row(left, row, [
+    strong(ink.capitalized(notes.title(pot)), ink.legible(pot.color().rgb)),
+  ])
+  frame.put_row(left, row + 1, [verdict(tonight, fire, place)])
+  row += 3
+  for number, note in notes.explain(pot, log) {
+    color = if number == 0 { ink.plain } else { ink.faint }
+    row = ink.put_wrapped(edit frame, left, row, columns, [run(note, color)]) + 1
+  }
+
+  draw_chart(edit frame, chart_top, chart_rows, pot, log)
+}
+
+fn verdict(tonight: Night, fire: Firing, place: Place) -> Run {
+  order = tonight.order_at(place) else return run("Nobody ordered this one.", ink.faint)
+  if order.is_filled(fire) { return run("✓ Order filled.", ink.good) }
+  run("✗ Wanted whole, glossy and {order.color.name}, from {order.air.name} air.", ink.alarm)
+}
+
+// Draws pots side by side on a plank.
+fn draw_shelf(edit frame: Frame, left: Int, top: Int, columns: Size, rows: Size, shown: [Fired]) {
+  var canvas = Picture.new(columns, rows)
+  pitch = columns / shown.size
+  width = min(pitch * 9 / 10, (canvas.height - 2) * 8 / 10)
+  height = min(canvas.height - 2, width * 3 / 2)
+  floor = (canvas.height + height) / 2
+  for x in 0..columns { canvas.solid(x, floor, shelf_color) }
+  for slot, pot in shown {
+    stand = Stand { left: slot * pitch + (pitch - width) / 2, floor, width, height }
+    pot_art.draw_fired(edit canvas, pot, stand)
+  }
+
+  canvas.show(edit frame, left, top)
+}
+
+// Charts the chamber's heat through the night, colored by its air, and bright while the pot's glaze
+// was molten.
+fn draw_chart(edit frame: Frame, top: Int, rows: Size, pot: Fired, log: [Reading]) {
+  left = 7
+  var canvas = Picture.new(frame.columns - left - 1, rows)
+  scale = max(notes.peak(log), chart_degrees)
+  melts = pot.pot.glaze.melts
+  melt_y = canvas.height - (melts * canvas.height).ceil_div(scale)
+  for x in 0..canvas.width {
+    if x % 2 == 0 { canvas.wash(x, melt_y, ink.track) }
+    reading = log[x * log.size / canvas.width]
+    air = if reading.is_smoky { ink.smoke } else { ink.clean_air }
+    color = if reading.degrees >= melts { air } else { ink.mix(air, ink.paper, 60) }
+    for up in 0..(reading.degrees * canvas.height).ceil_div(scale) {
+      canvas.solid(x, canvas.height - 1 - up, color)
+    }
+  }
+
+  canvas.show(edit frame, left, top)
+  frame.put_row(1, top + melt_y / 2, [run("{melts}°", ink.ember)])
+  if pot.crack is some(crack) {
+    frame.put_row(left + crack.minute * canvas.width / log.size, top + rows - 1, [
+      strong("✗", ink.alarm),
+    ])
+  }
+
+  ink.put_centered(edit frame, top + rows, [
+    run("its chamber's heat, in ", ink.faint),
+    run("clean", ink.clean_air),
+    run(" and ", ink.faint),
+    run("smoky", ink.smoke),
+    run(" air, bright while molten", ink.faint),
+  ])
+  frame.put_row(1, top + rows, [run(clock.wall_time(0), ink.faint)])
+  ink.put_right(edit frame, frame.columns - 1, top + rows, [
+    run(clock.wall_time(log.size), ink.faint),
+  ])
+}
+
+pub fn draw_tally(edit frame: Frame, tonight: Night, fire: Firing) {
+  shelf_rows = frame.rows - 14
+  all_pots = firing.places().map(place => fire.pot_at(place))
+  filled = tonight.orders.count(order => order.is_filled(fire))
+  ink.put_centered(edit frame, 1, [
+    strong("Night {tonight.number}: {filled} of {tonight.orders.size} orders filled"),
+  ])
+  margin = frame.columns % firing.pot_count
+  draw_shelf(edit frame, margin / 2, 2, frame.columns - margin, shelf_rows, all_pots)
+
+  top = shelf_rows + 3
+  for index, order in tonight.orders {
+    frame.put_row(frame.columns / 2 - 34, top + index, order_line(order, fire))
+  }
+
+  sound = all_pots.count(pot => pot.is_sound())
+  wood = fire.wood.with_noun("split", "splits")
+  ink.put_centered(edit frame, top + 6, [
+    run("{sound} of {all_pots.size} pots are sound, with {wood} of wood left.", ink.faint),
+  ])
+  ink.put_centered(edit frame, top + 7, [run(remark(tonight.orders.size - filled))])
+}
+
+fn order_line(order: Order, fire: Firing) -> List<Run> {
+  pot = fire.pot_at(order.place)
+  wanted = "{order.color.name} {pot.pot.glaze.name} {pot.pot.form.name}".pad_end(22)
+  if order.is_filled(fire) {
+    return [run("✓ ", ink.good), run(wanted), run("filled", ink.faint)]
+  }
+
+  [run("✗ ", ink.alarm), run(wanted), run("came out: {notes.title(pot)}", ink.faint)]
+}
+
+table remark(missed: Int) -> Str {
+  0     => "The old potter turns each one over, and finds nothing to say. High praise."
+  1     => "\"One for the kiln god,\" says the old potter."
+  2..=3 => "\"The kiln is starting to talk to you,\" says the old potter."
+  else  => "The old potter puts the kettle on. \"There's always more clay.\""
+}
