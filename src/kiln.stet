@@ -22,6 +22,7 @@ pub const thickest_smoke = 1000
 pub type Smoke = Int where 0 <= it <= thickest_smoke
 
 const outside_degrees = 10
+const white_heat = 1_290_000
 
 // Each tick, one part in this many of the fresh wood chars to embers, and of the embers is spent.
 const charring_ticks = 45
@@ -102,12 +103,17 @@ fn next_smoke(smoke: Smoke, air_wanted: Size, air: Size) -> Smoke {
   if settled > smoke { (smoke * 2 + settled) / 3 } else { (smoke * 7 + settled) / 8 }
 }
 
+// A white-hot chamber also radiates, so no amount of wood takes it far past what a glaze can use.
+fn Chamber.wall_loss(self, sky: Sky) -> Size {
+  @warmth * sky.chill / 240_000 + max(@warmth - white_heat, 0) / 100
+}
+
 // Returns a chamber as it will be one tick later.
 fn Kiln.next(self, level: Level, sky: Sky) -> Chamber {
   chamber = @chambers[level]
   fire = @fire(level, sky)
   gained = fire.burned * ember_warmth + fire.charred / 4 + @inflow(level, sky).heat
-  lost = @exhaust(level, sky).heat + chamber.warmth * sky.chill / 240_000
+  lost = @exhaust(level, sky).heat + chamber.wall_loss(sky)
   Chamber {
     warmth: chamber.warmth + gained - lost,
     fresh: chamber.fresh - fire.charred,

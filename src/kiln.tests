@@ -67,3 +67,14 @@ test "wet wood smokes more, and a gale clears the air" {
   expect fired([3, 3, 3], :rain).chambers[0].smoke > usual
   expect fired([3, 3, 3], :gale).chambers[0].smoke < usual
 }
+
+test "however hard it's fired, a chamber stays under 1,500 degrees" {
+  var kiln = Kiln { chambers: [Chamber { damper: wide_open }; 3] }
+  sky = each(Sky.all)
+  pace = each(3..9)
+  for _ in 0..600 / pace {
+    for level in 0..chamber_count { kiln.stoke(level) }
+    kiln.wait(pace, sky)
+    expect kiln.chambers.all(chamber => chamber.degrees() < 1500)
+  }
+}
