@@ -9,14 +9,20 @@ import ./notes
 const notice_ticks = 10 * clock.ticks_per_minute
 
 // `unloading` holds the position in `firing.places()` of the pot that's on show.
-pub type Stage = firing | paused | dawn | unloading(Size) | tally
+pub type Stage = dusk | firing | paused | dawn | unloading(Size) | tally
+
+// Something that the player has called up over the game. Time waits for it.
+pub type Overlay = handbook | confirm_doze | confirm_quit
 
 data Notice { text: Text, tick: Int }
 
 pub type App {
   pub readonly night: Night,
   pub readonly fire: Firing,
-  pub readonly stage: Stage = :firing,
+  pub readonly stage: Stage = :dusk,
+  pub overlay: Overlay? = none,
+  // The old potter is making the moves, and the player is only watching.
+  pub readonly is_watching: Bool = false,
   notice: Notice? = none,
 }
 
@@ -25,11 +31,21 @@ pub fn App.new(number: NightNumber) -> App {
   App { night: tonight, fire: tonight.start }
 }
 
-// Pauses or resumes the firing, and after dawn goes on to the next pot.
+pub fn App.try_again(edit self) { self = App.new(@night.number) }
+
+pub fn App.next_night(edit self) { self = App.new(@night.number % night.night_count + 1) }
+
+pub fn App.watch_the_potter(edit self) {
+  self = App { night: @night, fire: copy @night.start, stage: :firing, is_watching: true }
+}
+
+pub fn App.is_running(self) -> Bool { @stage == :firing and @overlay is none }
+
+// Starts, pauses or resumes the firing, and after dawn goes on to the next pot.
 pub fn App.proceed(edit self) {
   @stage = match @stage {
     :firing => :paused
-    :paused => :firing
+    :dusk | :paused => :firing
     :dawn => :unloading(0)
     :unloading(index) if index + 1 < firing.pot_count => :unloading(index + 1)
     :unloading(_) | :tally => :tally
@@ -45,10 +61,17 @@ pub fn App.look_back(edit self) {
 }
 
 pub fn App.pass_time(edit self) {
-  claim if old @stage != :firing { identical(self, old self) }
-  claim if old @stage == :firing { @fire.tick == min((old @fire).tick + 1, clock.night_ticks) }
+  claim if old @stage != :firing or old @overlay is not none { identical(self, old self) }
+  claim if (old self).is_running() { @fire.tick == min((old @fire).tick + 1, clock.night_ticks) }
 
-  if @stage != :firing { return }
+  if not @is_running() { return }
+  @tick()
+}
+
+fn App.tick(edit self) {
+  is_her_turn = @is_watching and @fire.tick % clock.ticks_per_minute == 0
+  if is_her_turn and @night.solution[@fire.minute()] is some(move) { @make(move) }
+
   sky = @fire.sky()
   @fire.advance()
   if @fire.is_over() { @stage = :dawn }
@@ -57,10 +80,19 @@ pub fn App.pass_time(edit self) {
   }
 }
 
-pub fn App.play(edit self, move: Move) {
-  claim if old @stage != :firing { identical(self, old self) }
+// Lets the rest of the night go by at once. The player makes no more moves.
+pub fn App.doze(edit self) {
+  @overlay = none
+  while not @fire.is_over() { @tick() }
+}
 
-  if @stage != :firing { return }
+pub fn App.play(edit self, move: Move) {
+  claim if old @stage != :firing or old @overlay is not none { identical(self, old self) }
+
+  if @is_running() and not @is_watching { @make(move) }
+}
+
+fn App.make(edit self, move: Move) {
   @fire.play(move) catch refusal { return @say(refusal.message) }
   match move.action {
     :stoke => {}

@@ -65,3 +65,15 @@ test "any moves can be played through to dawn" (steps: List<(Move, u8)>, sky: Sk
   firing.wait(600)
   expect firing.is_over() and places().all(place => firing.pot_at(place).color() == :chalky)
 }
+
+test "the pace that's advised at dusk, a split every 20 seconds, cracks nothing" {
+  var firing = Firing.new([shelf; 3], Forecast.steady(each(Sky.all)), 100)
+  for _ in 0..each(0..3) { firing.play(Move { action: :open_damper, level: 0 }) }
+  for _ in 0..20 {
+    firing.play(Move { action: :stoke, level: 0 })
+    firing.wait(20)
+  }
+
+  expect firing.reading(0).degrees > pots.dry_degrees
+  expect places().all(place => firing.pot_at(place).crack is none)
+}

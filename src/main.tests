@@ -15,7 +15,7 @@ test "Esc quits, and the terminal is put back" {
   run_as_written()
   Stdin.after(2s, "\x1b")
   expect main() == 0 and Terminal.mode is :normal
-  expect Stdout.out.contains("damper")
+  expect Stdout.out.contains("Night at the Kiln")
 }
 
 test "Ctrl-C isn't a success" {
@@ -34,4 +34,16 @@ test "the terminal is put back after SIGTERM" {
 test "it says so if there's no terminal" {
   Terminal.attached = false
   expect main() == 1 and Log.lines.any(line => line.contains("can't use the terminal"))
+}
+
+test "--night chooses the night" {
+  run_as_written()
+  Env.arguments = ["--night", "42"]
+  Stdin.after(1s, "\x1b")
+  expect main() == 0 and Stdout.out.contains("Night 42.")
+}
+
+test "a night that doesn't exist is refused" {
+  Env.arguments = ["--night", each("0", "1000", "x")]
+  expect main() == 2
 }

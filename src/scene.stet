@@ -147,7 +147,7 @@ fn draw_chamber(edit canvas: Picture, layout: Layout, fire: Firing, level: Level
   for up in 0..layout.height {
     for x in 0..layout.span {
       y = floor - 1 - up
-      if layout.is_under_arch(x, up, layout.wall) {
+      if layout.is_under_arch(x, up, layout.wall) and layout.is_under_arch(x, up + 1, 0) {
         canvas.wash(left + x, y, air_color(layout, chamber, x, up, fire.tick + level * 40))
       } else if layout.is_under_arch(x, up, 0) {
         canvas.solid(left + x, y, ink.mix(brick, light, 8 + noise(x / 2, y / 2) / 12))

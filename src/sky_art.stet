@@ -45,7 +45,7 @@ pub fn draw(edit canvas: Picture, fire: Firing) {
 
   draw_stars(edit canvas, fire)
   draw_moon(edit canvas, fire.tick)
-  draw_ridge(edit canvas, ink.mix(horizon, 0x070a10, 65))
+  draw_ridge(edit canvas, ink.mix(horizon, 0x0a1418, 80))
   draw_clouds(edit canvas, fire)
   if fire.sky() == :rain { draw_rain(edit canvas, fire.tick) }
 }
@@ -64,7 +64,7 @@ fn draw_stars(edit canvas: Picture, fire: Firing) {
 // The moon rises on the left, and sinks behind the hill by dawn.
 fn draw_moon(edit canvas: Picture, tick: Int) {
   percent = tick * 100 / clock.night_ticks
-  radius = canvas.height / 24 + 1
+  radius = canvas.height / 40 + 2
   center_x = canvas.width * (5 + percent * 6 / 10) / 100
   center_y = radius + 1 + canvas.height * (percent - 45).pow(2) / 8000
   for y in -radius..=radius {

@@ -1,11 +1,12 @@
 // What the screen shows, and what each key does.
 import extra/term_ui as ui
 import extra/tui { Frame, Run }
-import ./app { App }
+import ./app { App, Overlay }
 import ./clock
 import ./dawn
 import ./firing { Action, Move }
 import ./gauges
+import ./handbook
 import ./ink { run, strong }
 import ./keys
 import ./kiln
@@ -18,15 +19,20 @@ const min_rows = 22
 pub fn show(edit app: App) {
   ui.with_size((columns, rows) => {
     if columns < min_columns or rows < min_rows {
-      ui.text("The kiln needs a window of {min_columns} by {min_rows}. The night will wait.")
+      ui.text(
+        "The kiln needs a window of {min_columns} by {min_rows}. The night will wait. Esc quits."
+      )
+      if ui.is_pressed(:escape) { ui.quit() }
     } else {
       ui.canvas((edit frame) => draw(edit frame, app))
       if ui.every("tick", clock.tick_time) { app.pass_time() }
-      read_keys(edit app)
+      if app.overlay is some(overlay) {
+        read_overlay_keys(edit app, overlay)
+      } else {
+        read_keys(edit app)
+      }
     }
   })
-
-  if ui.is_pressed(:escape) { ui.quit() }
 }
 
 // Caps Lock makes no difference.
@@ -34,17 +40,40 @@ fn is_typed(key: Char) -> Bool {
   ui.is_pressed(:char(key)) or ui.is_pressed(:char(key.upper_ascii()))
 }
 
+fn read_overlay_keys(edit app: App, overlay: Overlay) {
+  match overlay {
+    :handbook => if is_typed('?') { app.overlay = none }
+    :confirm_doze => if is_typed('y') { app.doze() }
+    :confirm_quit => if is_typed('y') { ui.quit() }
+  }
+
+  if is_typed('n') or is_typed(' ') or ui.is_pressed(:escape) { app.overlay = none }
+}
+
 fn read_keys(edit app: App) {
-  if ui.is_pressed(:char(' ')) { app.proceed() }
+  if is_typed('?') { app.overlay = :handbook }
+  if is_typed(' ') { app.proceed() }
   match app.stage {
+    :dusk => if ui.is_pressed(:enter) { app.proceed() }
     :firing | :paused => {
       if is_typed('p') { app.proceed() }
+      if ui.is_pressed(:enter) { app.overlay = :confirm_doze }
       work_kiln(edit app)
     }
     :dawn | :unloading(_) | :tally => {
       if ui.is_pressed(:right) or ui.is_pressed(:enter) { app.proceed() }
       if ui.is_pressed(:left) { app.look_back() }
     }
+  }
+
+  if app.stage == :tally {
+    if is_typed('r') { app.try_again() }
+    if is_typed('n') { app.next_night() }
+    if is_typed('o') { app.watch_the_potter() }
+  }
+
+  if ui.is_pressed(:escape) {
+    if app.stage is :dusk | :tally { ui.quit() } else { app.overlay = :confirm_quit }
   }
 }
 
@@ -58,8 +87,14 @@ fn work_kiln(edit app: App) {
 
 fn draw(edit frame: Frame, app: App) {
   ink.clear(edit frame)
+  if app.overlay is :handbook {
+    handbook.draw(edit frame)
+    return frame.put_row(1, frame.rows - 1, ink.key_line([("Space", "close the handbook")]))
+  }
+
   match app.stage {
-    :firing => draw_kiln(edit frame, app, run(app.news() else ""))
+    :dusk => draw_dusk(edit frame, app)
+    :firing => draw_kiln(edit frame, app, run(app.news() else idle_hint(app)))
     :paused => draw_kiln(edit frame, app, strong("Paused."))
     :dawn => draw_kiln(edit frame, app, strong("Dawn. The firing is over."))
     :unloading(index) => dawn.draw_pot(edit frame, app.night, app.fire, index)
@@ -67,6 +102,13 @@ fn draw(edit frame: Frame, app: App) {
   }
 
   frame.put_row(1, frame.rows - 1, key_help(app))
+}
+
+fn draw_dusk(edit frame: Frame, app: App) {
+  briefing_top = frame.rows - handbook.briefing_rows
+  gauges.draw_header(edit frame, app.fire)
+  scene.draw(edit frame, 1, briefing_top - 1, app.fire)
+  handbook.draw_briefing(edit frame, briefing_top, app.night)
 }
 
 fn draw_kiln(edit frame: Frame, app: App, status: Run) {
@@ -77,8 +119,25 @@ fn draw_kiln(edit frame: Frame, app: App, status: Run) {
   frame.put_row(1, frame.rows - 2, [status])
 }
 
+fn idle_hint(app: App) -> Text {
+  if app.is_watching {
+    return "The old potter is firing this night, with the wood that you had."
+  }
+
+  if app.fire.wood == 0 { "The woodpile is gone. Enter dozes until dawn." } else { "" }
+}
+
+fn question(text: Str) -> List<Run> {
+  [strong("{text}  ", ink.alarm)] + ink.key_line([("y", "yes"), ("n", "no")])
+}
+
 fn key_help(app: App) -> List<Run> {
+  if app.overlay is :confirm_doze { return question("Doze until dawn?") }
+  if app.overlay is :confirm_quit { return question("Quit, and lose this firing?") }
+
   stage_keys = match app.stage {
+    :dusk => ink.key_line([("Space", "begin")])
+    :firing if app.is_watching => ink.key_line([("Space", "pause"), ("Enter", "skip to dawn")])
     :firing => ink.key_line([
       ("123", "stoke"),
       ("qwe", "open"),
@@ -86,11 +145,16 @@ fn key_help(app: App) -> List<Run> {
       ("zxc", "ring"),
       ("Space", "pause"),
     ])
-    :paused => ink.key_line([("Space", "carry on")])
+    :paused => ink.key_line([("Space", "carry on"), ("Enter", "doze until dawn")])
     :dawn => ink.key_line([("Space", "unload the pots")])
     :unloading(_) => ink.key_line([("Space", "next"), ("←", "back")])
-    :tally => ink.key_line([("←", "back")])
+    :tally => ink.key_line([
+      ("n", "next night"),
+      ("r", "retry"),
+      ("o", "watch the old potter"),
+      ("←", "back"),
+    ])
   }
 
-  stage_keys + ink.key_line([("Esc", "quit")])
+  stage_keys + ink.key_line([("?", "help"), ("Esc", "quit")])
 }

@@ -2,8 +2,15 @@
 
 type Player { app: App, session: ui.Session }
 
-fn Player.new() -> Player {
-  Player { app: App.new(1), session: ui.Session.new((80, 24)) }
+fn Player.at_dusk(number: Int = 1) -> Player {
+  Player { app: App.new(number), session: ui.Session.new((80, 24)) }
+}
+
+// Returns a player who has just begun the firing.
+fn Player.new(number: Int = 1) -> Player {
+  var player = Player.at_dusk(number)
+  player.press(" ")
+  player
 }
 
 fn Player.screen(edit self) -> Text {
@@ -104,9 +111,9 @@ test "the cutaway fills a window of any shape" {
 }
 
 test "a whole night can be drawn, in each kind of weather" {
-  var player = Player.new(), skies = Set<Text>()
+  var skies = Set<Text>()
   for number in 1..=4 {
-    player.app = App.new(number)
+    var player = Player.new(number)
     while not player.app.fire.is_over() {
       player.press("123")
       skies.add(player.app.fire.sky().name)
@@ -155,4 +162,92 @@ test "a kiln that was never lit gives chalky pots and fills no order" {
   expect player.screen().contains("Chalky") and player.screen().contains("never melted")
   player.press(" ".repeat(9))
   expect player.screen().contains("0 of 5 orders filled")
+}
+
+test "dusk lists the orders and the wood, and waits for the player" {
+  var player = Player.at_dusk(each(1..=10))
+  player.session.resize((78, 22))
+  player.press("1q")
+  player.wait(1)
+  screen = player.screen()
+  expect player.app.fire == player.app.night.start and screen.contains("keep stoking.")
+  expect screen.contains("{player.app.fire.wood} splits")
+  for order in player.app.night.orders {
+    pot = player.app.fire.pot_at(order.place).pot
+    expect screen.contains("{order.color.name} {pot.glaze.name} {pot.form.name}")
+  }
+}
+
+test "the handbook fits the smallest window, and time waits while it's open" {
+  var player = Player.new()
+  player.session.resize((78, 22))
+  player.press("?1")
+  player.wait(2)
+  screen = player.screen()
+  expect screen.contains("copper  1120°  green   blush   red")
+    and screen.contains("jar   ▲5.0°  ▼4.4°")
+  expect screen.contains("A fresh split") and screen.contains("frost: walls that lose heat")
+  expect player.app.fire == player.app.night.start
+  player.press(each(" ", "?", "\x1b"))
+  player.wait(2)
+  expect player.screen().contains("20:02") and not player.session.has_quit()
+}
+
+test "dozing gives just the night that waiting would have" {
+  var dozer = Player.new(), waiter = Player.new()
+  dozer.press("112q\r")
+  dozer.wait(2)
+  expect dozer.app.fire.tick == 0 and dozer.screen().contains("until dawn?")
+  dozer.press("y")
+
+  waiter.press("112q")
+  for _ in 0..clock.night_ticks { waiter.app.pass_time() }
+  expect dozer.app.fire == waiter.app.fire and dozer.app.stage == :dawn
+}
+
+test "Esc asks before it throws a firing away" {
+  var player = Player.new()
+  player.press("\x1b")
+  expect player.screen().contains("lose this firing?")
+  player.press("n")
+  player.wait(1)
+  expect player.screen().contains("20:01") and not player.session.has_quit()
+  player.press("\x1b")
+  player.press("y")
+  expect player.session.has_quit()
+}
+
+fn Player.skip_to_tally(edit self) { @press("\ry" + " ".repeat(10)) }
+
+test "after the tally comes the same night again, or the next" {
+  var player = Player.new(999)
+  player.press("1")
+  player.skip_to_tally()
+  player.press("r")
+  expect player.app == App.new(999)
+  player.press(" ")
+  player.skip_to_tally()
+  player.press("n")
+  expect player.app == App.new(1)
+}
+
+test "the old potter shows that the orders could be filled, whatever keys are pressed" {
+  var player = Player.new(each(1, 2, 3))
+  player.skip_to_tally()
+  expect player.screen().contains("0 of 5") and player.screen().contains("Esc quit")
+  player.press("o")
+  player.wait(3)
+  player.press("111aaddd")
+  player.skip_to_tally()
+  expect player.screen().contains("5 of 5 orders filled")
+}
+
+test "no keys and no waiting break the game" (steps: List<(u8, u8)>) {
+  var player = Player.at_dusk()
+  presses = "123qweasdzxc  \r\ryynrop?".char_list()
+  for (key, ticks) in steps.first_items(30) {
+    player.press("{presses[key % presses.size]}")
+    for _ in 0..ticks { player.app.pass_time() }
+    expect player.app.fire.is_over() == (player.app.stage is :dawn | :unloading(_) | :tally)
+  }
 }

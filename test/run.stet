@@ -1,6 +1,6 @@
 // Types into the built program, PROGRAM, on a terminal of its own, and checks what it draws.
 //
-// Keep this to starting, a key or two and quitting. Test whole screens with a ui.Session.
+// It begins a night, stokes, dozes until dawn and unloads the pots.
 import exec
 import net
 import settings
@@ -29,8 +29,15 @@ fn main() {
   :started(child) = exec.start(program, options) else panic("it didn't start")
   terminal = Exec.stream(child, :input) else panic("it has no terminal")
   var screen = tui.Pane.new(80, 24, 0)
-  wait_for(terminal, edit screen, "20:00")
+  wait_for(terminal, edit screen, "Night at the Kiln")
+  terminal.add(" ".bytes)
   wait_for(terminal, edit screen, "20:01")
+  terminal.add("11\ry".bytes)
+  wait_for(terminal, edit screen, "Dawn.")
+  terminal.add(" ".bytes)
+  wait_for(terminal, edit screen, "never melted")
+  terminal.add("         ".bytes)
+  wait_for(terminal, edit screen, "0 of 5 orders filled")
   terminal.add("\x1b".bytes)
 
   // Read to the end, since it can't end while the terminal's buffer is full.

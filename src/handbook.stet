@@ -1,0 +1,119 @@
+// What the player is told: tonight's orders at dusk, and the old potter's handbook.
+import extra/tui { Frame, Run }
+import ./ink { run, strong }
+import ./kiln
+import ./night { Night }
+import ./notes
+import ./pots { Air, Form, Glaze }
+import ./weather { Sky }
+
+// Everything here fits the smallest window.
+const columns = 76
+
+pub const briefing_rows = 10
+
+const first_advice = "Light the lower chamber first, with a split every 20 seconds to start. "
+  + "Its exhaust warms the next. "
+  + "Hold each chamber some 50° above its glazes' melting points until a test ring says done. "
+  + "An open damper keeps the air clean. For smoke, narrow it and keep stoking."
+
+pub fn draw_briefing(edit frame: Frame, top: Int, tonight: Night) {
+  left = (frame.columns - columns) / 2
+  frame.put_row(left, top, [
+    strong("Night at the Kiln"),
+    run(
+      "  Night {tonight.number}. You have {tonight.start.wood} splits of wood, and these orders:"
+    ),
+  ])
+  for level in 0..kiln.chamber_count {
+    frame.put_row(left, top + 1 + level, chamber_orders(tonight, level))
+  }
+
+  _ = ink.put_wrapped(edit frame, left, top + 5, columns, [run(first_advice, ink.faint)])
+}
+
+fn chamber_orders(tonight: Night, level: kiln.Level) -> List<Run> {
+  var runs: List<Run> = [run(ink.capitalized(kiln.chamber_names[level]).pad_end(7))]
+  for index, order in tonight.orders.filter(order => order.place.level == level) {
+    if index == 0 {
+      runs.push(
+        run("{order.air.name}:", if order.air == :smoky { ink.smoke } else { ink.clean_air })
+      )
+    }
+
+    pot = tonight.start.shelves[level][order.place.slot]
+    runs.push(
+      run("  {order.color.name} {pot.glaze.name} {pot.form.name}", ink.legible(order.color.rgb))
+    )
+  }
+
+  runs
+}
+
+fn lessons() -> List<(Text, Text)> {
+  [
+    (
+      "Wood",
+      "A fresh split eats air and smokes, and its heat comes later. Stoking a starved fire "
+        + "harder only wastes wood.",
+    ),
+    (
+      "Dampers",
+      "Closing one gives its chamber and the one below less air, and sends less heat to the "
+        + "one above. Smoke drifts uphill with the exhaust.",
+    ),
+    (
+      "Melting",
+      "40 minutes at 50° over its melting point finishes a glaze, and eight times as much "
+        + "makes it run. A test ring shows how far it has got.",
+    ),
+    (
+      "Color",
+      "Only the air while a glaze is molten counts, as it cools too. Up to a third smoke is "
+        + "clean, and two thirds or more is smoky.",
+    ),
+    (
+      "Cracks",
+      "{pots.minutes_to_crack} minutes in all of \"too fast!\" crack a pot. That's climbing "
+        + "too fast below {pots.dry_degrees}°, or falling too fast at any heat.",
+    ),
+  ]
+}
+
+pub fn draw(edit frame: Frame) {
+  left = (frame.columns - columns) / 2
+  var row = (frame.rows - 21) / 2
+  for (topic, lesson) in lessons() {
+    frame.put_row(left, row, [strong(topic)])
+    row = ink.put_wrapped(edit frame, left + 8, row, columns - 8, [run(lesson)])
+  }
+
+  draw_glazes(edit frame, left, row + 1)
+  draw_forms(edit frame, left + 44, row + 1)
+  for index, sky in Sky.all {
+    frame.put_row(left + index % 2 * 44, row + 8 + index / 2, [
+      run("{sky.name}: "),
+      run(sky.effect, ink.faint),
+    ])
+  }
+}
+
+fn draw_glazes(edit frame: Frame, left: Int, top: Int) {
+  frame.put_row(left, top, [strong("Glaze   melts  clean   mixed   smoky")])
+  for index, glaze in Glaze.all {
+    colors = Air.all.map(air => {
+      color = glaze.color_in(air)
+      run(color.name.pad_end(8), ink.legible(color.rgb))
+    })
+
+    frame.put_row(left, top + 1 + index, [run("{glaze.name.pad_end(8)}{glaze.melts}°  ")] + colors)
+  }
+}
+
+fn draw_forms(edit frame: Frame, left: Int, top: Int) {
+  frame.put_row(left, top, [strong("Form  bears, each minute")])
+  for index, form in Form.all {
+    limits = "▲{notes.tenths(form.max_climb)}°  ▼{notes.tenths(form.max_fall)}°"
+    frame.put_row(left, top + 1 + index, [run(form.name.pad_end(6) + limits)])
+  }
+}
