@@ -20,14 +20,15 @@ const glow_by_degrees = [
   (1400, 0xfffbe8),
 ]
 
+// Hot clay is kept red, since a brown would come out olive on a terminal with 256 colors.
+const clay_by_degrees = [(10, 0x9c8570), (400, 0x220806), (900, 0x500c04), (1300, 0x901c08)]
 const flame_by_height = [(0, 0xfffbd8), (45, 0xffe060), (75, 0xff9420), (100, 0xe84c10)]
 const earth = 0x231c16
 const grass = 0x26361f
 const rime = 0xa9bccb
 const brick = 0x6b4f3f
-const soot = 0x2b2430
+const soot = 0x38182c
 const iron = 0xa9c0d4
-const clay = 0x9c8570
 
 // Where things are, in pixels. Floors are on even rows, so that text can go right below them.
 data Layout { left: Int, span: Int, height: Int, rise: Int, wall: Int, lowest_floor: Int }
@@ -156,10 +157,10 @@ fn draw_chamber(edit canvas: Picture, layout: Layout, fire: Firing, level: Level
   }
 
   draw_fire(edit canvas, layout, chamber, level, fire.tick)
-  shade = ink.mix(clay, ink.mix(light, 0x1c0402, 62), chamber.degrees() / 4)
+  shade = ink.gradient(clay_by_degrees, chamber.degrees())
   for slot, pot in fire.shelves[level] {
     stand = layout.stand(level, slot)
-    pot_art.draw_in_kiln(edit canvas, pot.form, stand, shade, ink.mix(shade, 0xffd9a0, 35))
+    pot_art.draw_in_kiln(edit canvas, pot.form, stand, shade, ink.mix(shade, 0xff8a3c, 45))
   }
 }
 
