@@ -144,6 +144,10 @@ fn Form.first_crack(self, log: [Reading]) -> Crack? {
 
 // Returns what became of a pot whose chamber had these readings, one for each minute.
 pub fn Pot.fire(self, log: [Reading]) -> Fired uses nothing {
+  claim result.pot == self and result.melt == @glaze.melt(log)
+  claim (result.crack is none)
+    == (minutes_of(:steam, @form, log) < 10 and minutes_of(:chill, @form, log) < 10)
+
   // A pot that never met smoke doesn't get a smoky color, and one that met nothing else does.
   claim if log.all(reading => not reading.is_smoky) {
     result.color() == :chalky or result.color() == @glaze.clean
