@@ -15,3 +15,18 @@ The spec leaves these open. Each has the answer that the game gives today.
 5. Wood leaves the pile only when I stoke, one split at a time, and I can't burn what I don't have.
 6. A test ring never lies about the glazes in its chamber.
 7. Time runs steadily, for ten minutes from dusk to dawn, and nothing changes while it's paused.
+
+## Other rules
+- Every night orders a pot from each chamber, and calls for clean air in at least one and smoke in
+  at least one. No order calls for a mixed color.
+- The woodpile is what the old potter burned on that night, and 15% more.
+- Each chamber has four test rings. Pulling one costs no heat, and it doesn't show cracks. It says
+  "hot!" once a glaze is three quarters of the way to running.
+- Every pot in a chamber has the same heat and air, wherever it stands.
+- Minutes of climbing too fast and of falling too fast are counted separately.
+- A shut damper still leaks a little. All three start half open.
+- Pots are judged as they are at 06:00, however hot the kiln still is.
+- The weather may change at 22:30, 01:00 and 03:30. The top line gives the next change.
+- Time also waits at dusk, while the handbook or a question is up, and while the window is too small.
+- `p` pauses too, and capital letters work like small ones.
+- Night 1 follows night 999. Nothing is saved between runs.
