@@ -12,7 +12,7 @@ import ./view
 
 // Night at the Kiln: stoke a hillside wood kiln until dawn, and see what it did to your pots.
 data Options {
-  night: NightNumber?,  // play this night, from 1 to 999, and not one at random
+  night: NightNumber?,  // play this night, and not one at random
 }
 
 Options is cli.Cli { night as "-n --night N" }
