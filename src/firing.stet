@@ -160,5 +160,13 @@ pub fn Firing.ring_sample(self, level: Level, minute: Size, glaze: Glaze) -> Mel
 
 // Returns a pot as it would be if it were taken out now.
 pub fn Firing.pot_at(self, place: Place) -> Fired {
+  // It's the pot that was loaded there, and only its own chamber's log counts.
+  spec pot = @shelves[place.level][place.slot]
+  spec log = @logs[place.level]
+  claim result == pot.fire(log) and result.pot == pot
+  claim result.color() == pots.color_from(pot.glaze, log)
+  claim result.melt.surface() == pots.surface_from(pot.glaze, log)
+  claim (result.crack is none) == pots.stays_whole(pot.form, log)
+
   @shelves[place.level][place.slot].fire(@logs[place.level])
 }

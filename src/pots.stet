@@ -125,6 +125,7 @@ fn Form.first_crack(self, log: [Reading]) -> Crack? {
     == (minutes_of(:steam, self, log) < 10 and minutes_of(:chill, self, log) < 10)
   claim if result is some(crack) {
     crack.minute < log.size
+      and stays_whole(self, log[..crack.minute])
       and minutes_of(crack.cause, self, log[..crack.minute]) == 9
       and minutes_of(crack.cause, self, log[..crack.minute + 1]) == 10
   }
@@ -142,11 +143,40 @@ fn Form.first_crack(self, log: [Reading]) -> Crack? {
   none
 }
 
+// The next three are the handbook's rules, in terms of a chamber's readings alone. They have their
+// own numbers and call none of the code above, so that one slip can't change both.
+pub spec fn color_from(glaze: Glaze, log: [Reading]) -> Color {
+  molten = log.count(reading => reading.degrees >= glaze.melts)
+  in_smoke = log.count(reading => reading.degrees >= glaze.melts and reading.is_smoky)
+  if molten == 0 { return :chalky }
+  if 3 * in_smoke >= 2 * molten { return glaze.smoky }
+  if 3 * in_smoke > molten { glaze.mixed } else { glaze.clean }
+}
+
+pub spec fn surface_from(glaze: Glaze, log: [Reading]) -> Surface {
+  work = log.sum(reading => max(reading.degrees - glaze.melts, 0))
+  if log.count(reading => reading.degrees >= glaze.melts) == 0 { return :dry }
+  if work >= 8 * 40 * 50 { :ran } else if work >= 40 * 50 { :glossy } else { :underfired }
+}
+
+pub spec fn stays_whole(form: Form, log: [Reading]) -> Bool {
+  minutes_of(:steam, form, log) < 10 and minutes_of(:chill, form, log) < 10
+}
+
 // Returns what became of a pot whose chamber had these readings, one for each minute.
 pub fn Pot.fire(self, log: [Reading]) -> Fired uses nothing {
   claim result.pot == self and result.melt == @glaze.melt(log)
-  claim (result.crack is none)
-    == (minutes_of(:steam, @form, log) < 10 and minutes_of(:chill, @form, log) < 10)
+  claim result.color() == color_from(@glaze, log)
+  claim result.melt.surface() == surface_from(@glaze, log)
+  claim (result.crack is none) == stays_whole(@form, log)
+
+  // A crack is dated to the tenth minute of the strain that's blamed for it, and the other strain
+  // hadn't got there first.
+  claim if result.crack is some(crack) {
+    crack.minute < log.size
+      and stays_whole(@form, log[..crack.minute])
+      and minutes_of(crack.cause, @form, log[..crack.minute + 1]) == 10
+  }
 
   // A pot that never met smoke doesn't get a smoky color, and one that met nothing else does.
   claim if log.all(reading => not reading.is_smoky) {
