@@ -33,6 +33,14 @@ pub type Night {
   claim fills_every_order(@start, @solution, @orders)
 
 pub fn Order.is_filled(self, fire: Firing) -> Bool {
+  // The pot has to be whole, glossy and the right color, going by what its own chamber had.
+  spec loaded = fire.shelves[@place.level][@place.slot]
+  spec log = fire.logs[@place.level]
+  claim result
+    == (pots.stays_whole(loaded.form, log)
+      and pots.surface_from(loaded.glaze, log) == :glossy
+      and pots.color_from(loaded.glaze, log) == @color)
+
   pot = fire.pot_at(@place)
   pot.is_sound() and pot.color() == @color
 }
@@ -65,6 +73,9 @@ pub fn Night.new(number: NightNumber) -> Night {
 }
 
 pub fn Night.order_at(self, place: Place) -> Order? {
+  claim (result is none) == @orders.all(order => order.place != place)
+  claim if result is some(order) { order.place == place and @orders.has(order) }
+
   @orders.first_where(order => order.place == place)
 }
 

@@ -56,6 +56,35 @@ test "the check refuses too little wood, the wrong color, and moves that stop be
   expect not fills_every_order(night.start, night.solution[..599], night.orders)
 }
 
+// Returns a firing of nine copper vases, in which the lower chamber had a split every ten minutes
+// until `is_enough`. Until it's dry, it has one every `early_pace` minutes.
+fn lower_fired(early_pace: Int, is_enough: fn(pots.Melt) -> Bool) -> Firing {
+  vase = Pot { glaze: :copper, form: :vase }
+  var fire = Firing.new([[vase; 3]; 3], Forecast.steady(:breeze), endless_wood)
+  for _ in 0..2 { fire.play(Move { action: :open_damper, level: 0 }) }
+  while not is_enough(vase.glaze.melt(fire.logs[0])) and not fire.is_over() {
+    pace = if fire.reading(0).degrees < pots.dry_degrees { early_pace } else { 10 }
+    if fire.minute() % pace == 0 { fire.play(Move { action: :stoke, level: 0 }) }
+    for _ in 0..clock.ticks_per_minute { fire.advance() }
+  }
+
+  fire
+}
+
+test "a pot of the right color fills its order only if it's whole and glossy" {
+  order = Order { place: Place { level: 0, slot: 1 }, air: :clean, color: :green }
+  surface = each(pots.Surface.underfired, :glossy, :ran)
+  is_rushed = each(false, true)
+  fire = lower_fired(if is_rushed { 8 } else { 20 }, melt => melt.surface() == surface)
+  pot = fire.pot_at(order.place)
+  expect pot.color() == :green and pot.melt.surface() == surface
+  expect (pot.crack is not none) == is_rushed
+
+  expect order.is_filled(fire) == (surface == :glossy and not is_rushed)
+  expect not Order { ..order, color: :red }.is_filled(fire)
+  expect not Order { ..order, place: Place { level: 2, slot: 1 } }.is_filled(fire)
+}
+
 test "a player who knows her rules but misses half her chances fills nine orders in ten" {
   var total = 0, rng = random.new(1)
   for number in 1..=40 {
