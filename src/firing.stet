@@ -59,7 +59,12 @@ pub fn Firing.minute(self) -> Size { @tick / ticks_per_minute }
 
 pub fn Firing.is_over(self) -> Bool { @tick == night_ticks }
 
-pub fn Firing.sky(self) -> Sky { @forecast.at(@minute()) }
+// Returns the weather now, which is both what the top line shows and what the kiln has.
+pub fn Firing.sky(self) -> Sky {
+  claim result == @forecast.at(@tick / 5)
+
+  @forecast.at(@minute())
+}
 
 pub fn Firing.rings_left(self, level: Level) -> Int { rings_per_chamber - @rings[level].size }
 
@@ -79,6 +84,15 @@ fn Firing.measure(self, level: Level) -> Reading {
 pub fn Firing.advance(edit self) {
   claim @tick == min(old @tick + 1, night_ticks)
   claim @wood == old @wood and @shelves == old @shelves and @rings == old @rings
+  claim @forecast == old @forecast
+  claim if (old self).is_over() { identical(self, old self) }
+
+  // The kiln changes just as `Kiln.next` says, in the weather of that moment.
+  claim if not (old self).is_over() {
+    every level in 0..chamber_count {
+      @kiln.chambers[level] == (old @kiln).next(level, (old self).sky())
+    }
+  }
 
   // Time adds no fuel to a fire.
   claim every level in 0..chamber_count {

@@ -55,6 +55,23 @@ test "a ring shows each glaze as it was when the ring was pulled" {
   expect pot.melt.minutes > 0 and firing.pot_at(Place { level: 0, slot }).melt != pot.melt
 }
 
+test "the kiln has each spell of weather in its turn" {
+  spells = [Sky.fog, :gale, :rain, :frost]
+  var firing = Firing.new([shelf; 3], Forecast { spells }, 100), bare = Kiln {}
+  for sky in spells {
+    for _ in 0..10 {
+      expect firing.sky() == sky
+      firing.play(Move { action: :stoke, level: 0 })
+      firing.wait(15)
+      bare.stoke(0)
+      for _ in 0..75 { bare.step(sky) }
+      expect firing.kiln == bare
+    }
+  }
+
+  expect firing.is_over()
+}
+
 test "any moves can be played through to dawn" (steps: List<(Move, u8)>, sky: Sky) {
   var firing = Firing.new([shelf; 3], Forecast.steady(sky), 5)
   for (move, ticks) in steps {

@@ -109,7 +109,7 @@ fn Chamber.wall_loss(self, sky: Sky) -> Size {
 }
 
 // Returns a chamber as it will be one tick later.
-fn Kiln.next(self, level: Level, sky: Sky) -> Chamber {
+pub fn Kiln.next(self, level: Level, sky: Sky) -> Chamber {
   chamber = @chambers[level]
   fire = @fire(level, sky)
   gained = fire.burned * ember_warmth + fire.charred / 4 + @inflow(level, sky).heat
@@ -123,7 +123,11 @@ fn Kiln.next(self, level: Level, sky: Sky) -> Chamber {
   }
 }
 
-pub fn Kiln.step(edit self, sky: Sky) { @chambers = [@next(0, sky), @next(1, sky), @next(2, sky)] }
+pub fn Kiln.step(edit self, sky: Sky) {
+  claim every level in 0..chamber_count { @chambers[level] == (old self).next(level, sky) }
+
+  @chambers = [@next(0, sky), @next(1, sky), @next(2, sky)]
+}
 
 pub fn Kiln.stoke(edit self, level: Level) { @chambers[level].fresh += split_fuel }
 

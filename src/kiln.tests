@@ -68,6 +68,18 @@ test "wet wood smokes more, and a gale clears the air" {
   expect fired([3, 3, 3], :gale).chambers[0].smoke < usual
 }
 
+test "frost takes the heat from the walls, and the air is weak in a calm and weaker in fog" {
+  var mild = Kiln { chambers: [Chamber { warmth: 1_000_000, damper: 0 }; 3] }
+  drafts = [Sky.fog, :calm, :breeze, :gale].map(sky => mild.draft(0, sky))
+  expect drafts[0] < drafts[1] < drafts[2] < drafts[3]
+
+  // A gale draws more heat up the flue than frost does, so this difference comes from the walls.
+  var frosty = copy mild
+  mild.wait(60, :gale)
+  frosty.wait(60, :frost)
+  expect frosty.chambers[0].degrees() < mild.chambers[0].degrees() - 5
+}
+
 test "however hard it's fired, a chamber stays under 1,500 degrees" {
   var kiln = Kiln { chambers: [Chamber { damper: wide_open }; 3] }
   sky = each(Sky.all)

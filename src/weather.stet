@@ -33,10 +33,26 @@ pub fn Forecast.draw(edit rng: random.Rng) -> Forecast {
 
 // The last spell lasts on past dawn.
 pub fn Forecast.at(self, minute: Size) -> Sky {
+  // The spells after the first begin at 22:30, 01:00 and 03:30.
+  claim result == @spells[[150, 300, 450].count(start => start <= minute)]
+
   @spells[min(minute / spell_minutes, spell_count - 1)]
 }
 
 pub fn Forecast.next_change(self, minute: Size) -> Change? {
+  // The weather holds until the change that's forecast, or for good if none is.
+  claim if result is some(change) {
+    minute < change.minute < clock.night_minutes
+      and change.sky == @at(change.minute)
+      and change.sky != @at(minute)
+  }
+
+  claim every later: Size {
+    if minute <= later and (result is none or result is some(change) and later < change.minute) {
+      @at(later) == @at(minute)
+    }
+  }
+
   for index, sky in @spells {
     start = index * spell_minutes
     if start > minute and sky != @at(minute) { return Change { minute: start, sky } }
