@@ -144,11 +144,40 @@ pub fn Firing.refusal(self, move: Move) -> Refusal? {
 
 pub fn Firing.play(edit self, move: Move) {
   claim if fails { identical(self, old self) }
-  claim @tick == old @tick and @logs == old @logs and @shelves == old @shelves
+  claim identical(self, Firing { ..old self, wood: @wood, kiln: @kiln, rings: @rings })
 
-  // A stoke works whenever there's wood and it isn't dawn. It moves one split from the pile to that
-  // chamber's fire, and nothing else moves any wood.
-  claim if move.action == :stoke { succeeds == (old @wood > 0 and @tick < night_ticks) }
+  // Until dawn, a move works whenever there's wood, a notch or a ring left for it.
+  spec notches = (old @kiln).chambers[move.level].damper
+  claim succeeds
+    == (@tick < night_ticks and match move.action {
+      :stoke => old @wood > 0
+      :open_damper => notches < 4
+      :close_damper => notches > 0
+      :pull_ring => (old @rings)[move.level].size != 4
+    })
+
+  // It makes just the difference that `closing_a_damper` or `fresh_wood_takes_air_first` is about.
+  claim if succeeds {
+    match move.action {
+      :stoke => kiln.is_stoked(old @kiln, @kiln, move.level)
+      :open_damper => kiln.is_closed_further(@kiln, old @kiln, move.level)
+        and @kiln.chambers[move.level].damper == notches + 1
+      :close_damper => kiln.is_closed_further(old @kiln, @kiln, move.level)
+        and @kiln.chambers[move.level].damper == notches - 1
+      :pull_ring => @kiln == old @kiln
+    }
+  }
+
+  // A ring comes from the chamber that was asked for, and is dated now.
+  claim every level in 0..chamber_count {
+    if succeeds and move == Move { action: :pull_ring, level } {
+      @rings[level] == (old @rings)[level] + [@minute()]
+    } else {
+      @rings[level] == (old @rings)[level]
+    }
+  }
+
+  // A stoke moves one split from the pile to that chamber's fire, and nothing else moves any wood.
   claim @wood == old @wood - if succeeds and move.action == :stoke { 1 } else { 0 }
   claim every level in 0..chamber_count {
     splits = if level == move.level { old @wood - @wood } else { 0 }

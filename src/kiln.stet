@@ -139,7 +139,7 @@ spec fn is_in_range(kiln: Kiln) -> Bool {
 }
 
 // Says that two kilns are the same, but that one damper is further closed in the second.
-spec fn is_closed_further(open: Kiln, closed: Kiln, level: Level) -> Bool {
+pub spec fn is_closed_further(open: Kiln, closed: Kiln, level: Level) -> Bool {
   closed.chambers[level].damper < open.chambers[level].damper and every other in 0..chamber_count {
     closed.chambers[other]
       == if other == level {
@@ -147,6 +147,16 @@ spec fn is_closed_further(open: Kiln, closed: Kiln, level: Level) -> Bool {
       } else {
         open.chambers[other]
       }
+  }
+}
+
+// Says that two kilns are the same, but that one fire has a fresh split more in the second.
+pub spec fn is_stoked(before: Kiln, after: Kiln, level: Level) -> Bool {
+  every other in 0..chamber_count {
+    added = if other == level { split_fuel } else { 0 }
+    after.chambers[other].fresh == before.chambers[other].fresh + added
+      and after.chambers[other]
+        == Chamber { ..before.chambers[other], fresh: after.chambers[other].fresh }
   }
 }
 
@@ -196,12 +206,7 @@ pub proof fn closing_a_damper(open: Kiln, closed: Kiln, level: Level, sky: Sky) 
 
 // In the tick after a stoke, the fire wants far more air, and has gained under a tenth of a degree.
 pub proof fn fresh_wood_takes_air_first(before: Kiln, after: Kiln, level: Level, sky: Sky) {
-  require is_in_range(before)
-  require every other in 0..chamber_count {
-    added = if other == level { split_fuel } else { 0 }
-    after.chambers[other]
-      == Chamber { ..before.chambers[other], fresh: before.chambers[other].fresh + added }
-  }
+  require is_in_range(before), is_stoked(before, after, level)
 
   claim after.fire(level, sky).air_wanted >= before.fire(level, sky).air_wanted + 600
   claim after.next(level, sky).smoke >= before.next(level, sky).smoke
