@@ -40,8 +40,44 @@ pub type Firing {
   // The kiln at the last reading, from which the next one's climb is measured.
   minute_ago: Kiln = Kiln {},
 }
+  // Every firing stays in the range that the lemmas on dampers and fresh wood are about.
+  claim kiln.is_in_range(@kiln)
+  claim every chamber in @kiln.chambers {
+    chamber.fuel() + @wood * kiln.split_fuel <= 1_000_000_000
+  }
 
+  // No minute is missing from a log, and no ring comes from the future.
+  claim every level in 0..chamber_count {
+    @logs[level].size == @tick / ticks_per_minute
+      and @rings[level].size <= rings_per_chamber
+      and every minute in @rings[level] { minute <= @logs[level].size }
+  }
+
+  // These hold of any method that's added later, too. Fuel comes only from the woodpile, which
+  // never grows, and the past, the pots and the forecast stay as they were.
+  claim every method {
+    @wood <= old @wood
+      and fuel_in(@kiln) - fuel_in(old @kiln) <= (old @wood - @wood) * kiln.split_fuel
+  }
+
+  claim every method {
+    @tick >= old @tick
+      and @shelves == old @shelves
+      and @forecast == old @forecast
+      and every level in 0..chamber_count { (old @logs)[level].is_prefix_of(@logs[level]) }
+  }
+
+spec fn fuel_in(burning: Kiln) -> Int {
+  burning.chambers[0].fuel() + burning.chambers[1].fuel() + burning.chambers[2].fuel()
+}
+
+// A night's woodpile is under 700 splits, since the old potter stokes at most once a minute.
 pub fn Firing.new(shelves: Shelves, forecast: Forecast, wood: Size) -> Firing {
+  require wood <= 100_000
+
+  claim result.shelves == shelves and result.forecast == forecast and result.wood == wood
+  claim result.tick == 0 and result.kiln == Kiln {}
+
   Firing { shelves, forecast, wood }
 }
 
@@ -69,19 +105,22 @@ pub fn Firing.sky(self) -> Sky {
 pub fn Firing.rings_left(self, level: Level) -> Int { rings_per_chamber - @rings[level].size }
 
 // Returns the latest reading, which is both what the gauges show and what the pots had.
-pub fn Firing.reading(self, level: Level) -> Reading { @logs[level].last() else @measure(level) }
+pub fn Firing.reading(self, level: Level) -> Reading {
+  @logs[level].last() else measure(@kiln, @minute_ago, level)
+}
 
-fn Firing.measure(self, level: Level) -> Reading {
-  chamber = @kiln.chambers[level]
+fn measure(now: Kiln, minute_ago: Kiln, level: Level) -> Reading {
+  chamber = now.chambers[level]
   Reading {
     degrees: chamber.degrees(),
-    climb: (chamber.warmth - @minute_ago.chambers[level].warmth) / 100,
+    climb: (chamber.warmth - minute_ago.chambers[level].warmth) / 100,
     is_smoky: chamber.smoke >= smoky_from,
   }
 }
 
 // Lets one tick pass, unless it's dawn.
 pub fn Firing.advance(edit self) {
+  claim never panics
   claim @tick == min(old @tick + 1, night_ticks)
   claim @wood == old @wood and @shelves == old @shelves and @rings == old @rings
   claim @forecast == old @forecast
@@ -123,10 +162,9 @@ pub fn Firing.advance(edit self) {
   @tick += 1
   if @tick % ticks_per_minute != 0 { return }
 
-  readings = [@measure(0), @measure(1), @measure(2)]
-  @logs[0].push(readings[0])
-  @logs[1].push(readings[1])
-  @logs[2].push(readings[2])
+  @logs[0].push(measure(@kiln, @minute_ago, 0))
+  @logs[1].push(measure(@kiln, @minute_ago, 1))
+  @logs[2].push(measure(@kiln, @minute_ago, 2))
   @minute_ago = @kiln
 }
 
@@ -143,6 +181,7 @@ pub fn Firing.refusal(self, move: Move) -> Refusal? {
 }
 
 pub fn Firing.play(edit self, move: Move) {
+  claim never panics
   claim if fails { identical(self, old self) }
   claim identical(self, Firing { ..old self, wood: @wood, kiln: @kiln, rings: @rings })
 
@@ -153,7 +192,7 @@ pub fn Firing.play(edit self, move: Move) {
       :stoke => old @wood > 0
       :open_damper => notches < 4
       :close_damper => notches > 0
-      :pull_ring => (old @rings)[move.level].size != 4
+      :pull_ring => (old @rings)[move.level].size < 4
     })
 
   // It makes just the difference that `closing_a_damper` or `fresh_wood_takes_air_first` is about.

@@ -110,6 +110,9 @@ fn Chamber.wall_loss(self, sky: Sky) -> Size {
 
 // Returns a chamber as it will be one tick later.
 pub fn Kiln.next(self, level: Level, sky: Sky) -> Chamber {
+  claim result.damper == @chambers[level].damper and result.fuel() <= @chambers[level].fuel()
+  claim if is_in_range(self) { result.warmth <= 1_000_000_000 }
+
   chamber = @chambers[level]
   fire = @fire(level, sky)
   gained = fire.burned * ember_warmth + fire.charred / 4 + @inflow(level, sky).heat
@@ -132,7 +135,7 @@ pub fn Kiln.step(edit self, sky: Sky) {
 pub fn Kiln.stoke(edit self, level: Level) { @chambers[level].fresh += split_fuel }
 
 // Rules out numbers that would overflow: a million degrees, or 100,000 splits in a chamber.
-spec fn is_in_range(kiln: Kiln) -> Bool {
+pub spec fn is_in_range(kiln: Kiln) -> Bool {
   every chamber in kiln.chambers {
     max(chamber.warmth, chamber.fresh + chamber.embers) <= 1_000_000_000
   }
