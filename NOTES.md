@@ -4,6 +4,8 @@
 The spec leaves these open. Each has the answer that the game gives today.
 - May I work the kiln while it's paused? No. A pause is for reading and thinking.
 - How quick must I be for the orders to count as achievable? One key a second is always enough.
+- Must closing a damper always cool the chamber above? No. Less heat reaches it, but so does less
+  smoke, so a fire up there that was starved may burn better and end up hotter.
 
 ## Rules that must always hold
 1. Every order of a night can be filled, all in one firing, with the wood that I'm given.

@@ -207,6 +207,73 @@ pub proof fn closing_a_damper(open: Kiln, closed: Kiln, level: Level, sky: Sky) 
   )
 }
 
+// The heat that a closed damper holds back is really missed by the chamber above. The exception is
+// a starved fire there, which also gets less smoke from below, and may burn the better for it.
+pub proof fn closing_cools_the_chamber_above(open: Kiln, closed: Kiln, level: Level, sky: Sky) {
+  require is_in_range(open), is_closed_further(open, closed, level), level < top
+
+  spec above = level + 1
+  claim closed.inflow(above, sky).heat <= open.inflow(above, sky).heat
+  claim closed.inflow(above, sky).fumes <= open.inflow(above, sky).fumes
+  claim if open.chambers[level].degrees() >= 100
+      and open.fire(above, sky).air_wanted <= open.draft(above, sky) {
+    closed.next(above, sky).warmth < open.next(above, sky).warmth
+  }
+
+  closing_a_damper(open, closed, level, sky)
+  (less, more) = (closed.draft(level, sky), open.draft(level, sky))
+  prove less <= more
+  prove open.chambers[level].warmth * less <= open.chambers[level].warmth * more
+  prove open.chambers[level].smoke * less <= open.chambers[level].smoke * more
+  prove closed.exhaust(level, sky).heat <= open.exhaust(level, sky).heat
+  prove closed.exhaust(level, sky).fumes <= open.exhaust(level, sky).fumes
+  prove closed.chambers[above] == open.chambers[above]
+  prove closed.draft(above, sky) == open.draft(above, sky)
+  prove closed.exhaust(above, sky) == open.exhaust(above, sky)
+  prove closed.fire(above, sky).charred == open.fire(above, sky).charred
+  prove closed.fire(above, sky).burned <= open.fire(above, sky).spent
+}
+
+// Of two kilns that differ only in one chamber's heat, the hotter warms the next chamber up more.
+pub proof fn exhaust_warms_the_chamber_above(cool: Kiln, hot: Kiln, level: Level, sky: Sky) {
+  require is_in_range(cool), is_in_range(hot)
+  require hot.chambers[level].degrees() >= cool.chambers[level].degrees() + 100
+  require every other in 0..chamber_count {
+    warmth = if other == level { hot.chambers[other].warmth } else { cool.chambers[other].warmth }
+    hot.chambers[other] == Chamber { ..cool.chambers[other], warmth }
+  }
+
+  claim if level < top {
+    hot.next(level + 1, sky).warmth > cool.next(level + 1, sky).warmth
+  }
+
+  prove every other in 0..chamber_count { hot.draft(other, sky) == cool.draft(other, sky) }
+  prove every other in 0..chamber_count {
+    if other != level { hot.exhaust(other, sky) == cool.exhaust(other, sky) }
+  }
+
+  prove every other in 0..chamber_count {
+    if other != level + 1 { hot.inflow(other, sky) == cool.inflow(other, sky) }
+  }
+
+  air = cool.draft(level, sky)
+  prove hot.chambers[level].warmth * air >= cool.chambers[level].warmth * air + 7_000_000
+  prove hot.exhaust(level, sky).heat >= cool.exhaust(level, sky).heat + 3
+  prove hot.exhaust(level, sky).fumes == cool.exhaust(level, sky).fumes
+  prove every other in 0..chamber_count {
+    hot.inflow(other, sky).fumes == cool.inflow(other, sky).fumes
+  }
+
+  prove every other in 0..chamber_count { hot.fire(other, sky) == cool.fire(other, sky) }
+  if level < top {
+    above = level + 1
+    prove hot.chambers[above] == cool.chambers[above]
+    prove hot.fire(above, sky) == cool.fire(above, sky)
+    prove hot.exhaust(above, sky) == cool.exhaust(above, sky)
+    prove hot.inflow(above, sky).heat > cool.inflow(above, sky).heat
+  }
+}
+
 // In the tick after a stoke, the fire wants far more air, and has gained under a tenth of a degree.
 pub proof fn fresh_wood_takes_air_first(before: Kiln, after: Kiln, level: Level, sky: Sky) {
   require is_in_range(before), is_stoked(before, after, level)

@@ -56,6 +56,15 @@ test "over hours, a closed middle damper smokes its chamber and the lower, and c
   expect closed[2].degrees() < open[2].degrees() - 20
 }
 
+test "a starved fire gains from a closed damper below it, since it gets less smoke" {
+  smoking = Chamber { warmth: 1_000_000, smoke: thickest_smoke, damper: wide_open }
+  starved = Chamber { warmth: 1_000_000, embers: 60_000, damper: 2 }
+  open = Kiln { chambers: [smoking, starved, Chamber {}] }
+  closed = Kiln { chambers: [Chamber { ..smoking, damper: 3 }, starved, Chamber {}] }
+  expect closed.inflow(1, :breeze).heat < open.inflow(1, :breeze).heat
+  expect closed.next(1, :breeze).warmth > open.next(1, :breeze).warmth
+}
+
 test "stoking a choked fire harder gives smoke and less heat" {
   patient = fired([2, 2, 2], :breeze, pace: 10).chambers[0]
   hasty = fired([2, 2, 2], :breeze, pace: 5).chambers[0]
