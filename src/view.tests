@@ -1,34 +1,4 @@
-// A Session runs the view with no terminal.
-
-type Player { app: App, session: ui.Session }
-
-fn Player.at_dusk(number: Int = 1) -> Player {
-  Player { app: App.new(number), session: ui.Session.new((80, 24)) }
-}
-
-// Returns a player who has just begun the firing.
-fn Player.new(number: Int = 1) -> Player {
-  var player = Player.at_dusk(number)
-  player.press(" ")
-  player
-}
-
-fn Player.screen(edit self) -> Text {
-  @session.render((edit provider) => with ui.View = edit provider { show(edit @app) }).text()
-}
-
-fn Player.press(edit self, keys: Str) {
-  @session.send_keys(keys)
-  _ = @screen()
-}
-
-fn Player.wait(edit self, seconds: Int) {
-  _ = @screen()
-  for _ in 0..seconds * clock.ticks_per_minute {
-    @session.advance(clock.tick_time)
-    _ = @screen()
-  }
-}
+import ./player { Player }
 
 test "a minute passes each second, except in a pause" {
   var player = Player.new()
@@ -125,17 +95,6 @@ test "a whole night can be drawn, in each kind of weather" {
   expect skies.size == 6
 }
 
-// Skips to dawn, making the old potter's moves on the way.
-fn Player.copy_the_potter(edit self) {
-  while not @app.fire.is_over() {
-    if @app.night.solution[@app.fire.minute()] is some(move) {
-      @press("{keys.key_for(move.action, move.level)}")
-    }
-
-    for _ in 0..clock.ticks_per_minute { @app.pass_time() }
-  }
-}
-
 test "the night can be won by keys, and the pots come out one by one, each with its note" {
   var player = Player.new()
   player.copy_the_potter()
@@ -216,8 +175,6 @@ test "Esc asks before it throws a firing away" {
   player.press("y")
   expect player.session.has_quit()
 }
-
-fn Player.skip_to_tally(edit self) { @press("\ry" + " ".repeat(10)) }
 
 test "after the tally comes the same night again, or the next" {
   var player = Player.new(999)

@@ -1,0 +1,54 @@
+// A player for the tests, who has only the keys and the screen. A Session runs the view with no
+// terminal.
+import extra/term_ui as ui
+import extra/tui { Frame }
+import ./app { App }
+import ./clock
+import ./keys
+import ./view
+
+pub data Player { app: App, session: ui.Session }
+
+pub fn Player.at_dusk(number: Int = 1) -> Player {
+  Player { app: App.new(number), session: ui.Session.new((80, 24)) }
+}
+
+// Returns a player who has just begun the firing.
+pub fn Player.new(number: Int = 1) -> Player {
+  var player = Player.at_dusk(number)
+  player.press(" ")
+  player
+}
+
+pub fn Player.frame(edit self) -> Frame {
+  @session.render((edit provider) => with ui.View = edit provider { view.show(edit @app) })
+}
+
+pub fn Player.screen(edit self) -> Text { @frame().text() }
+
+pub fn Player.press(edit self, typed: Str) {
+  @session.send_keys(typed)
+  _ = @screen()
+}
+
+pub fn Player.wait(edit self, seconds: Int) {
+  _ = @screen()
+  for _ in 0..seconds * clock.ticks_per_minute {
+    @session.advance(clock.tick_time)
+    _ = @screen()
+  }
+}
+
+// Skips ahead to that minute, making the old potter's moves on the way. She gives each chamber a
+// different night, so a screen that mixes them up won't pass for the right one.
+pub fn Player.copy_the_potter(edit self, until: Int = clock.night_minutes) {
+  while @app.fire.minute() < until {
+    if @app.night.solution[@app.fire.minute()] is some(move) {
+      @press("{keys.key_for(move.action, move.level)}")
+    }
+
+    for _ in 0..clock.ticks_per_minute { @app.pass_time() }
+  }
+}
+
+pub fn Player.skip_to_tally(edit self) { @press("\ry" + " ".repeat(10)) }
