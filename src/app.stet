@@ -117,9 +117,6 @@ fn damper_note(level: Level, verb: Str, amount: Str) -> Text {
 }
 
 fn App.ring_note(self, level: Level) -> Text {
-  samples = @fire.shelves[level].map(pot => {
-    notes.ring_note(pot.glaze, @fire.ring_sample(level, @fire.minute(), pot.glaze))
-  })
-
+  samples = @fire.ring(level, @fire.minute()).map(dab => notes.ring_note(dab.glaze, dab.melt))
   "Ring: {samples.join(" · ")}"
 }

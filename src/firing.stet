@@ -17,6 +17,9 @@ pub type Slot = Int where 0 <= it < pots_per_chamber
 // Where a pot stands.
 pub data Place { level: Level, slot: Slot }
 
+// A spot of glaze on a test ring.
+pub data Dab { glaze: Glaze, melt: Melt }
+
 pub type Action = stoke | open_damper | close_damper | pull_ring
 pub data Move { action: Action, level: Level }
 
@@ -235,9 +238,22 @@ pub fn Firing.play(edit self, move: Move) {
   }
 }
 
-// Returns how a dab of glaze looked on a ring that was pulled from a chamber at that minute.
-pub fn Firing.ring_sample(self, level: Level, minute: Size, glaze: Glaze) -> Melt {
-  glaze.melt(@logs[level][..minute])
+// Returns a ring that was pulled from a chamber at that minute. It has a dab for each pot there.
+pub fn Firing.ring(self, level: Level, minute: Size) -> List<Dab> {
+  claim result.size == pots_per_chamber
+  claim every slot, dab in result {
+    dab.glaze == @shelves[level][slot].glaze and dab.melt == dab.glaze.melt(@logs[level][..minute])
+  }
+
+  // A ring that's pulled now shows just what has become of the pots beside it.
+  claim if minute == @minute() {
+    every slot, dab in result {
+      if @pot_at(Place { level, slot }) returns pot { dab.melt == pot.melt }
+    }
+  }
+
+  log = @logs[level][..minute]
+  @shelves[level].map(pot => Dab { glaze: pot.glaze, melt: pot.glaze.melt(log) })
 }
 
 // Returns a pot as it would be if it were taken out now.

@@ -51,7 +51,7 @@ test "a ring shows each glaze as it was when the ring was pulled" {
   slot = each(0..pots_per_chamber)
   pot = firing.pot_at(Place { level: 0, slot })
   firing.roar(80)
-  expect firing.ring_sample(0, firing.rings[0][0], pot.pot.glaze) == pot.melt
+  expect firing.ring(0, firing.rings[0][0])[slot] == Dab { glaze: pot.pot.glaze, melt: pot.melt }
   expect pot.melt.minutes > 0 and firing.pot_at(Place { level: 0, slot }).melt != pot.melt
 }
 

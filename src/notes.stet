@@ -99,6 +99,12 @@ fn color_note(pot: Fired) -> Text {
 
 // Returns how far a glaze has melted, in at most four characters.
 pub fn progress(melt: Melt) -> Text {
+  // A ring calls a glaze finished exactly if a pot that was taken out then would be glossy.
+  claim (result == "done" or result == "hot!") == (melt.surface() == :glossy)
+  claim (result == "hot!") == (melt.surface() == :glossy and melt.work >= 12_000)
+  claim (result == "ran") == (melt.surface() == :ran)
+  claim (result == "dry") == (melt.surface() == :dry)
+
   match melt.surface() {
     :dry => "dry"
     :underfired => "{percent_melted(melt)}%"

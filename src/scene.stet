@@ -210,11 +210,10 @@ fn label_ring(edit frame: Frame, top: Int, layout: Layout, fire: Firing, level: 
   minute = fire.rings[level].last() else return
   row = top + layout.floor(level) / 2
   frame.put(layout.start(level) + layout.wall + 1, row, "○", ink.style(ink.plain, earth))
-  for slot, pot in fire.shelves[level] {
-    melt = fire.ring_sample(level, minute, pot.glaze)
-    text = notes.progress(melt)
+  for slot, dab in fire.ring(level, minute) {
+    text = notes.progress(dab.melt)
     stand = layout.stand(level, slot)
-    style = ink.style(ink.legible(pot.glaze.color(melt).rgb), earth)
+    style = ink.style(ink.legible(dab.glaze.color(dab.melt).rgb), earth)
     frame.put(stand.left + (stand.width - text.size + 1) / 2, row, text, style)
   }
 }

@@ -1,4 +1,7 @@
+import ./firing { Place }
+import ./notes
 import ./player { Player }
+import ./pots { Fired }
 
 test "a minute passes each second, except in a pause" {
   var player = Player.new()
@@ -70,6 +73,50 @@ test "a ring's findings stay under the pots after its notice has gone" {
   expect player.screen().contains("Ring: ") and player.screen().count("dry") == 6
   player.wait(10)
   expect player.screen().count("dry") == 3
+}
+
+// Returns the words under the pots, with their colors, for the chamber that's lowest on the screen
+// of those that have had a ring pulled.
+fn ring_labels(frame: Frame) -> List<(Text, tui.Color)> {
+  scene_rows = frame.runs()[..frame.rows - gauges.panel_rows - 2]
+  row = scene_rows.last_where(runs => runs.any(part => part.text.contains("○"))) else return []
+  row
+    .filter(part => part.text.bytes.any(byte => byte.is_letter() or byte.is_digit()))
+    .map(part => (Text(part.text.trim()), part.style.color))
+}
+
+fn label_for(pot: Fired) -> (Text, tui.Color) {
+  (notes.progress(pot.melt), ink.terminal_color(ink.legible(pot.color().rgb)))
+}
+
+test "a ring shows the glazes of its own chamber, as they were when it was pulled" {
+  var player = Player.new(each(1, 2))
+  player.session.resize((120, 40))
+
+  // From the top down, so that each new ring is the lowest on the screen.
+  for level in reverse 0..3 {
+    player.copy_the_potter(until: 450 - level * 35)
+    player.press(["z", "x", "c"][level])
+    now = [0, 1, 2].map(slot => player.app.fire.pot_at(Place { level, slot }))
+    said = now.map(pot => notes.ring_note(pot.pot.glaze, pot.melt))
+    expect player.screen().lines()[38].trim() == "Ring: {said.join(" · ")}"
+
+    player.copy_the_potter(until: 480 - level * 35)
+    expect ring_labels(player.frame()) == now.map(label_for)
+  }
+}
+
+test "a second ring takes the place of the first" {
+  var player = Player.new()
+  player.session.resize((120, 40))
+  player.press("x")
+  first = ring_labels(player.frame())
+  player.copy_the_potter(until: 400)
+  expect ring_labels(player.frame()) == first
+
+  player.press("x")
+  now = [0, 1, 2].map(slot => label_for(player.app.fire.pot_at(Place { level: 1, slot })))
+  expect ring_labels(player.frame()) == now and now != first
 }
 
 test "the cutaway fills a window of any shape" {
