@@ -70,6 +70,8 @@ fn draw_shelf(edit frame: Frame, left: Int, top: Int, columns: Size, rows: Size,
 // Charts the chamber's heat through the night, colored by its air, and bright while the pot's glaze
 // was molten.
 fn draw_chart(edit frame: Frame, top: Int, rows: Size, pot: Fired, log: [Reading]) {
+  proved require pot == pot.pot.fire(log)
+
   left = 7
   var canvas = Picture.new(frame.columns - left - 1, rows)
   scale = max(notes.peak(log), chart_degrees)

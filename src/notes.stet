@@ -10,6 +10,13 @@ pub fn main_cause(pot: Fired) -> Cause {
   claim (result is :air) == pot.is_sound()
   claim if pot.crack is some(crack) { result == :cracked(crack) } else { result is not :cracked(_) }
 
+  // A whole pot's note blames the heat in the way that its surface shows.
+  claim if pot.crack is none {
+    (result is :never_melted) == (pot.melt.surface() == :dry)
+      and (result is :too_little_heat) == (pot.melt.surface() == :underfired)
+      and (result is :too_much_heat) == (pot.melt.surface() == :ran)
+  }
+
   if pot.crack is some(crack) { return :cracked(crack) }
   match pot.melt.surface() {
     :dry => :never_melted
@@ -33,8 +40,10 @@ pub fn title(pot: Fired) -> Text {
   "{flaw}{pot.color().name} {pot.pot.glaze.name} {pot.pot.form.name}"
 }
 
-// Explains what mattered most, and then the color if that wasn't it. `log` is the pot's chamber's.
+// Explains what mattered most, and then the color if that wasn't it.
 pub fn explain(pot: Fired, log: [Reading]) -> List<Text> {
+  proved require pot == pot.pot.fire(log)  // The figures come from the log that made this pot.
+
   cause = main_cause(pot)
   most = match cause {
     :cracked(crack) => crack_note(pot, crack, log[crack.minute])
@@ -56,7 +65,12 @@ pub fn explain(pot: Fired, log: [Reading]) -> List<Text> {
   [most, rest]
 }
 
-pub fn peak(log: [Reading]) -> Int { log.map(reading => reading.degrees).max() else 0 }
+pub fn peak(log: [Reading]) -> Int {
+  claim log.all(reading => reading.degrees <= result)
+  claim log.is_empty() or log.any(reading => reading.degrees == result)
+
+  log.map(reading => reading.degrees).max() else 0
+}
 
 fn percent_melted(melt: Melt) -> Int { melt.work * 100 / pots.work_to_melt }
 

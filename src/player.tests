@@ -52,3 +52,13 @@ pub fn Player.copy_the_potter(edit self, until: Int = clock.night_minutes) {
 }
 
 pub fn Player.skip_to_tally(edit self) { @press("\ry" + " ".repeat(10)) }
+
+// Returns what a line of the screen has in these columns, without the blanks around it.
+pub fn cells(line: Str, from: Int, to: Int) -> Text {
+  var found = ""
+  for column, glyph in line.char_list() {
+    if from <= column < to { found.push_char(glyph) }
+  }
+
+  found.trim()
+}

@@ -1,0 +1,127 @@
+import ./player { Player, cells }
+
+// Returns a player at dawn, who followed the old potter until `until`, and then let the fires die.
+fn at_dawn(number: Int, until: Int = clock.night_minutes) -> Player {
+  var player = Player.new(number)
+  player.copy_the_potter(until)
+  player.app.doze()
+  player
+}
+
+// Returns the words beside the pot, with the lines joined up again.
+fn story(frame: Frame) -> Text {
+  beside = frame.text().lines()[1..16].map(line => cells(line, 26, 80))
+  beside.filter(line => line != "").join(" ")
+}
+
+test "each pot's note has the figures of its own chamber" {
+  var player = at_dawn(each(1, 2, 3))
+  var peaks = Set<Int>()
+  for level, name in ["lower", "middle", "upper"] {
+    log = player.app.fire.logs[level]
+    peak = log.map(reading => reading.degrees).sorted()[599]
+    peaks.add(peak)
+    for pot in copy player.app.night.start.shelves[level] {
+      player.press(" ")
+      molten = log.filter(reading => reading.degrees >= pot.glaze.melts)
+      smoky = molten.count(reading => reading.is_smoky)
+      told = story(player.frame())
+      expect player.screen().lines()[0].contains("from the {name} chamber")
+      expect told.contains("{pot.glaze.name} {pot.form.name}")
+      expect told.contains("smoky for {smoky} of the {molten.size} minutes")
+      expect told.contains(
+        "had {molten.size} minutes at {pot.glaze.melts}° or more, peaking at {peak}°"
+      )
+    }
+  }
+
+  expect peaks.size == 3
+}
+
+// Returns the colors in each column of the chart's picture, from the bottom up.
+fn chart_pixels(frame: Frame) -> List<List<tui.Color>> {
+  var columns = List.filled(72, List<tui.Color>())
+  for runs in reverse frame.runs()[16..22] {
+    row = runs.flat_map(part => part.text.char_list().map(glyph => (glyph, part.style)))
+    for x, (glyph, style) in row[7..79] {
+      columns[x].push(if glyph is '█' | '▄' { style.color } else { style.background })
+      columns[x].push(if glyph is '█' | '▀' { style.color } else { style.background })
+    }
+  }
+
+  columns
+}
+
+test "each pot's chart has the heat and air of its own chamber" {
+  var player = at_dawn(each(1, 2))
+  for place in firing.places() {
+    player.press(" ")
+    melts = player.app.fire.shelves[place.level][place.slot].glaze.melts
+    for x, pixels in chart_pixels(player.frame()) {
+      reading = player.app.fire.logs[place.level][x * 600 / 72]
+      air = if reading.is_smoky { ink.smoke } else { ink.clean_air }
+      color = if reading.degrees >= melts { air } else { ink.mix(air, ink.paper, 60) }
+      expect pixels.count(pixel => pixel == ink.terminal_color(color))
+        == (reading.degrees * 12).ceil_div(1350)
+    }
+  }
+}
+
+test "a crack is told and marked at the time that it happened, on that pot alone" {
+  var player = Player.new()
+  player.press("ee")
+  for _ in 0..6 {
+    player.press("3")
+    for _ in 0..8 * clock.ticks_per_minute { player.app.pass_time() }
+  }
+
+  player.press("\ry")
+  for place in firing.places() {
+    player.press(" ")
+    form = player.app.fire.shelves[place.level][place.slot].form
+    log = player.app.fire.logs[place.level]
+    rushed =
+      List.filled_by(600, minute => minute).filter(minute => log[minute].climb > form.max_climb)
+    mark = player.screen().lines()[21].char_list().find('✗')
+    expect (rushed.size >= 10) == (place.level == 2)
+    if rushed.get(9) is some(minute) {
+      expect story(player.frame())
+        .contains("It cracked at {clock.wall_time(minute + 1)}, at {log[minute].degrees}°")
+      expect mark == 7 + minute * 72 / 600
+    } else {
+      expect mark is none and not story(player.frame()).contains("racked")
+    }
+  }
+}
+
+test "the verdicts and the tally count an underfired pot of the right color as a miss" {
+  var player = at_dawn(1, until: 400)
+  var filled = 0, near_misses = 0, lines = List<Text>()
+  for place in firing.places() {
+    player.press(" ")
+    pot = player.app.fire.pot_at(place)
+    told = story(player.frame())
+    order = player.app.night.orders.first_where(wanted => wanted.place == place) else {
+      expect told.contains("Nobody ordered this one.")
+      continue
+    }
+
+    name = "{order.color.name} {pot.pot.glaze.name} {pot.pot.form.name}".pad_end(22)
+    if pot.crack is none and pot.melt.surface() == :glossy and pot.color() == order.color {
+      filled += 1
+      lines.push("✓ {name}filled")
+      expect told.contains("✓ Order filled.")
+    } else {
+      if pot.crack is none and pot.color() == order.color { near_misses += 1 }
+      lines.push("✗ {name}came out: {notes.title(pot)}")
+      expect told.contains("✗ Wanted whole, glossy and {order.color.name}, from {order.air.name}")
+    }
+  }
+
+  player.press(" ")
+  screen = player.screen()
+  sound = firing.places().count(place => player.app.fire.pot_at(place).is_sound())
+  expect filled > 0 and near_misses > 0 and screen.contains("{filled} of 5 orders filled")
+  expect screen.lines()[13..18].map(line => Text(line.trim())) == lines
+  expect screen.contains("{sound} of 9 pots are sound, with {player.app.fire.wood} splits")
+}
