@@ -109,6 +109,8 @@ pub fn Firing.rings_left(self, level: Level) -> Int { rings_per_chamber - @rings
 
 // Returns the latest reading, which is both what the gauges show and what the pots had.
 pub fn Firing.reading(self, level: Level) -> Reading {
+  claim if @minute() > 0 { result == @logs[level][@minute() - 1] }
+
   @logs[level].last() else measure(@kiln, @minute_ago, level)
 }
 

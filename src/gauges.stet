@@ -4,9 +4,10 @@ import ./clock
 import ./firing { Firing, Place }
 import ./ink { run, strong }
 import ./keys
-import ./kiln { Chamber, Level }
+import ./kiln { Chamber, Kiln, Level }
 import ./night { Night }
 import ./notes
+import ./weather { Sky }
 
 pub const panel_rows = 5 + firing.pots_per_chamber
 
@@ -85,6 +86,9 @@ fn fire_gauge(chamber: Chamber, level: Level, length: Int) -> List<Run> {
 }
 
 fn smoke_gauge(chamber: Chamber, length: Int) -> List<Run> {
+  // The word changes at the same smoke as a log's `is_smoky` does.
+  claim result.last()?.text == if chamber.smoke >= 500 { " smoky" } else { " clean" }
+
   cells = (chamber.smoke * length + kiln.thickest_smoke / 2) / kiln.thickest_smoke
   is_smoky = chamber.smoke >= firing.smoky_from
   color = if is_smoky { ink.smoke } else { ink.clean_air }
@@ -113,9 +117,21 @@ fn ring_count(fire: Firing, level: Level) -> List<Run> {
   ]
 }
 
+fn draft_percent(draft: Size) -> Int { draft * 100 / full_draft }
+
+// Rounding never hides what a damper does to the draft in its chamber or the one below.
+pub proof fn a_closed_damper_shows(open: Kiln, closed: Kiln, level: Level, sky: Sky) {
+  require kiln.is_closed_further(open, closed, level)
+
+  claim draft_percent(closed.draft(level, sky)) < draft_percent(open.draft(level, sky))
+  claim if level > 0 {
+    draft_percent(closed.draft(level - 1, sky)) < draft_percent(open.draft(level - 1, sky))
+  }
+}
+
 // These are the two numbers that a neighbor's damper changes.
 fn flows(fire: Firing, level: Level) -> List<Run> {
-  percent = fire.kiln.draft(level, fire.sky()) * 100 / full_draft
+  percent = draft_percent(fire.kiln.draft(level, fire.sky()))
   var runs: List<Run> = [run("draft ", ink.faint), run("{percent}%".pad_end(5))]
   if level > 0 {
     tenths = fire.kiln.inflow(level, fire.sky()).heat * clock.ticks_per_minute / 100

@@ -1,0 +1,161 @@
+// These read the gauges off the whole screen, as a player does.
+import ./firing { Move }
+import ./player { Player, cells }
+import ./pots { Form, Reading }
+
+// Returns the rows of a chamber's panel, with one space between words.
+fn panel(screen: Str, level: Level) -> List<Text> {
+  screen.lines()[14..22].map(line => {
+    row = cells(line, level * 26, level * 26 + 26)
+    row.words().list().join(" ")
+  })
+}
+
+fn one_place(tenths: Int) -> Text { (F64(tenths.abs()) / 10.0).to_fixed(1) }
+
+fn is_strained(form: Form, had: Reading) -> Bool {
+  had.climb < -form.max_fall or (had.degrees < 600 and had.climb > form.max_climb)
+}
+
+fn check_panel(rows: [Text], tonight: Night, fire: Firing, level: Level) {
+  chamber = fire.kiln.chambers[level]
+  had = fire.logs[level][fire.minute() - 1]
+  arrow = ["▼", "", "▲"][had.climb.sign() + 1]
+  name = ["Lower", "Middle", "Upper"][level]
+  expect rows[0] == "{name} {had.degrees}° {arrow}{one_place(had.climb)}/min"
+
+  // The fire's bar is within a cell of its fuel, and of its fresh wood's share of that.
+  (embers, fresh) = (rows[1].count("█"), rows[1].count("▒"))
+  expect ((embers + fresh) * 40_000 - min(chamber.fuel(), 40_000) * 14).abs() < 40_000
+  expect (fresh * chamber.fuel() - (embers + fresh) * chamber.fresh).abs() <= chamber.fuel()
+
+  expect rows[2].ends_with(if had.is_smoky { "smoky" } else { "clean" })
+  expect (rows[2].count("▓") * 125 - chamber.smoke).abs() <= 63
+  expect rows[3].contains("damper {["shut", "1/4", "1/2", "3/4", "open"][chamber.damper]} ")
+
+  draft = "draft {fire.kiln.draft(level, fire.sky()) * 100 / 1370}%"
+  exhaust = " exhaust +{one_place(fire.kiln.inflow(level, fire.sky()).heat / 20)}°"
+  expect rows[4] == if level == 0 { draft } else { draft + exhaust }
+
+  for slot, pot in fire.shelves[level] {
+    order = tonight.orders.first_where(wanted => wanted.place == Place { level, slot })
+    title = match order {
+      some(wanted) => "★{wanted.color.name} {pot.form.name}"
+      none => "{pot.glaze.name} {pot.form.name}"
+    }
+
+    needs = "{order.map(wanted => "{wanted.air.name} ") else ""}{pot.glaze.melts}°"
+    expect rows[5 + slot]
+      == "{title} {if is_strained(pot.form, had) { "too fast!" } else { needs }}"
+  }
+}
+
+test "all night, each panel shows its own chamber, and the air that its pots had" {
+  var player = Player.new(each(1, 2)), smokes = List<Int>()
+  for minute in 1..=clock.night_minutes {
+    player.copy_the_potter(until: minute)
+    screen = player.screen()
+    for level in 0..3 {
+      check_panel(panel(screen, level), player.app.night, player.app.fire, level)
+      smokes.push(player.app.fire.kiln.chambers[level].smoke)
+    }
+  }
+
+  // The night came close to the line from both sides.
+  expect smokes.any(smoke => 480 <= smoke < 500) and smokes.any(smoke => 500 <= smoke < 520)
+}
+
+fn drafts(screen: Str) -> List<Int> {
+  [0, 1, 2].map(level => {
+    row = panel(screen, level)[4]
+    row.trim_prefix("draft ").cut('%').0.to_int() else panic("there's no draft in {row}")
+  })
+}
+
+fn exhausts(screen: Str) -> List<F64> {
+  [0, 1, 2].map(level => {
+    row = panel(screen, level)[4]
+    (row.cut('+').1 else "0").trim_suffix("°").to_float() else panic("can't read {row}")
+  })
+}
+
+test "a damper moves the gauges that its notice names, and no others" {
+  (key, notice, draft_moves, above) = each(
+    ("a", "Narrowed: less air for the lower, less heat for the middle.", [-1, 0, 0], 1),
+    (
+      "s",
+      "Narrowed: less air for the middle and the lower, less heat for the upper.",
+      [-1, -1, 0],
+      2,
+    ),
+    ("d", "Narrowed: less air for the upper and the middle.", [0, -1, -1], 0),
+    ("q", "Opened: more air for the lower, more heat for the middle.", [1, 0, 0], 1),
+    ("w", "Opened: more air for the middle and the lower, more heat for the upper.", [1, 1, 0], 2),
+    ("e", "Opened: more air for the upper and the middle.", [0, 1, 1], 0),
+  )
+  var player = Player.new()
+  player.copy_the_potter(until: 300)
+  player.press("aaaassssddddqqwwee")
+  before = player.screen()
+  player.press(key)
+  after = player.screen()
+  expect after.lines()[22].trim() == notice
+  expect [0, 1, 2].map(level => (drafts(after)[level] - drafts(before)[level]).sign())
+    == draft_moves
+  if above > 0 {
+    change = exhausts(after)[above] - exhausts(before)[above]
+    expect if notice.starts_with("Opened") { change > 0.0 } else { change < 0.0 }
+  }
+}
+
+test "each panel counts its own rings" {
+  var player = Player.new()
+  player.press("xccc")
+  screen = player.screen()
+  expect [0, 1, 2].map(level => panel(screen, level)[3].count("○")) == [4, 3, 1]
+}
+
+test "a pot is \"too fast!\" in just the minutes that count toward its crack" {
+  var player = Player.new(), warnings = Set<Int>()
+  level = each(0..3)
+  player.press("qqwwee")
+  for minute in 0..300 {
+    if minute < 200 and minute % 7 == 0 { player.press("{level + 1}") }
+    for _ in 0..clock.ticks_per_minute { player.app.pass_time() }
+    screen = player.screen()
+    for other in 0..3 {
+      check_panel(panel(screen, other), player.app.night, player.app.fire, other)
+    }
+
+    if screen.contains("too fast!") { warnings.add(player.app.fire.reading(level).climb.sign()) }
+  }
+
+  expect warnings == Set.of([-1, 1])  // It was both heated and cooled too fast.
+}
+
+test "the top line gives the weather that the kiln has, and its next change" {
+  var player = Player.new(each(1..=4))
+  spells = player.app.fire.forecast.spells
+  starts = ["20:00", "22:30", "01:00", "03:30"]
+  for spell, sky in spells {
+    next = [1, 2, 3].first_where(later => later > spell and spells[later] != sky)
+    forecast = next.map(later => ", then {spells[later].name} at {starts[later]}") else ""
+    has_turned = spell > 0 and spells[spell - 1] != sky
+    expect player.screen().contains("The weather turns to {sky.name}: {sky.effect}.") == has_turned
+    expect player.screen().starts_with(" {starts[spell]} ")
+
+    // Look at the first tick of the spell, and at its last.
+    for ticks in [749, 1] {
+      expect player.screen().lines()[0].contains("  {sky.name}{forecast}   wood")
+      var expected = copy player.app.fire.kiln
+      player.app.play(Move { action: :stoke, level: 0 })
+      expected.stoke(0)
+      for _ in 0..ticks {
+        player.app.pass_time()
+        expected.step(sky)
+      }
+
+      expect player.app.fire.kiln == expected
+    }
+  }
+}
