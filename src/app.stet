@@ -25,8 +25,17 @@ pub type App {
   pub readonly is_watching: Bool = false,
   notice: Notice? = none,
 }
+  // The player gets the very pots, weather and woodpile for which the orders were checked.
+  claim if @stage == :dusk { @fire == @night.start }
+  claim @fire.shelves == @night.start.shelves and @fire.forecast == @night.start.forecast
+  claim @fire.wood <= @night.start.wood
+
+  // No pot comes out before dawn, and the firing doesn't go on after it.
+  claim @fire.is_over() == (@stage is :dawn | :unloading(_) | :tally)
 
 pub fn App.new(number: NightNumber) -> App {
+  claim result.stage == :dusk and result.night.number == number and not result.is_watching
+
   tonight = Night.new(number)
   App { night: tonight, fire: tonight.start }
 }
@@ -43,6 +52,10 @@ pub fn App.is_running(self) -> Bool { @stage == :firing and @overlay is none }
 
 // Starts, pauses or resumes the firing, and after dawn goes on to the next pot.
 pub fn App.proceed(edit self) {
+  claim identical(self, App { ..old self, stage: @stage })
+  claim (@stage == :paused) == (old @stage == :firing)
+  claim (@stage == :firing) == (old @stage is :dusk | :paused)
+
   @stage = match @stage {
     :firing => :paused
     :dusk | :paused => :firing
@@ -53,6 +66,8 @@ pub fn App.proceed(edit self) {
 }
 
 pub fn App.look_back(edit self) {
+  claim identical(self, App { ..old self, stage: @stage })
+
   match @stage {
     :tally => @stage = :unloading(firing.pot_count - 1)
     :unloading(index) if index > 0 => @stage = :unloading(index - 1)
@@ -60,15 +75,35 @@ pub fn App.look_back(edit self) {
   }
 }
 
+// These two are for claims, which can't make a call that edits.
+fn advanced(fire: Firing) -> Firing {
+  var later = copy fire
+  later.advance()
+  later
+}
+
+fn played(fire: Firing, move: Move) -> Firing {
+  var after = copy fire
+  after.play(move) catch _ {}
+  after
+}
+
 pub fn App.pass_time(edit self) {
   claim if old @stage != :firing or old @overlay is not none { identical(self, old self) }
   claim if (old self).is_running() { @fire.tick == min((old @fire).tick + 1, clock.night_ticks) }
+
+  // Nobody makes a move for the player.
+  claim if old @stage == :firing and old @overlay is none and not old @is_watching {
+    @fire == advanced(old @fire)
+  }
 
   if not @is_running() { return }
   @tick()
 }
 
 fn App.tick(edit self) {
+  proved require @stage is :firing | :paused
+
   is_her_turn = @is_watching and @fire.tick % clock.ticks_per_minute == 0
   if is_her_turn and @night.solution[@fire.minute()] is some(move) { @make(move) }
 
@@ -82,17 +117,27 @@ fn App.tick(edit self) {
 
 // Lets the rest of the night go by at once. The player makes no more moves.
 pub fn App.doze(edit self) {
+  claim if old @stage is :firing | :paused { @stage == :dawn }
+  claim if not old @is_watching { @fire.wood == (old @fire).wood }
+
   @overlay = none
-  while not @fire.is_over() { @tick() }
+  while @stage is :firing | :paused { @tick() }
 }
 
 pub fn App.play(edit self, move: Move) {
   claim if old @stage != :firing or old @overlay is not none { identical(self, old self) }
 
+  // While time runs, the player's move is made just as it was given. Watching, it's ignored.
+  claim if old @stage == :firing and old @overlay is none {
+    @fire == if old @is_watching { old @fire } else { played(old @fire, move) }
+  }
+
   if @is_running() and not @is_watching { @make(move) }
 }
 
 fn App.make(edit self, move: Move) {
+  proved require @stage != :dusk
+
   @fire.play(move) catch refusal { return @say(refusal.message) }
   match move.action {
     :stoke => {}

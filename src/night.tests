@@ -36,6 +36,12 @@ test "every night can be won, and calls for every chamber and both kinds of air"
     expect Set.of(night.orders.map(order => order.air)).size == 2
     expect Set.of(firing.places().map(place => fire.pot_at(place).pot)).size == 9
     expect 10 <= fire.wood <= 25
+
+    // The kiln starts cold, one key a second is enough, and the pile has 15% more than she burned.
+    expect night.start == Firing.new(fire.shelves, fire.forecast, night.start.wood)
+    expect night.solution.size == 600
+    burned = night.solution.count(move => move?.action == :stoke)
+    expect night.start.wood == burned + (burned * 15).ceil_div(100)
   }
 }
 

@@ -15,6 +15,53 @@ test "a minute passes each second, except in a pause" {
   expect player.screen().contains("20:05")
 }
 
+test "dawn comes after exactly ten minutes, however many keys are pressed" {
+  set_time_limit(120s)
+  var player = Player.new()
+  for tenth in 1..=200 {
+    player.session.advance(100ms)
+    player.press(if tenth % 2 == 0 { "q" } else { "a" })
+    expect player.app.fire.tick == tenth / 2
+  }
+
+  player.wait(579)
+  expect player.screen().starts_with(" 05:59 ") and player.app.stage == :firing
+  player.wait(1)
+  expect player.screen().starts_with(" 06:00 ") and player.app.stage == :dawn
+}
+
+test "a long pause leaves no mark on the firing, and no time is made up after it" {
+  var pauser = Player.new(), steady = Player.new()
+  pauser.press("11q")
+  pauser.wait(5)
+  pauser.press(each(" ", "?", "\r", "\x1b"))
+  frozen = pauser.screen()
+  pauser.press("123qwezxc")
+  pauser.wait(60)
+  expect pauser.screen() == frozen
+  pauser.press(" ")
+  pauser.wait(5)
+
+  steady.press("11q")
+  steady.wait(10)
+  expect pauser.app.fire == steady.app.fire
+}
+
+test "each key makes its own move, once" {
+  (row, action) = each(
+    ("123", Action.stoke),
+    ("qwe", :open_damper),
+    ("QWE", :open_damper),
+    ("asd", :close_damper),
+    ("zxc", :pull_ring),
+  )
+  level = each(0..3)
+  var player = Player.new(), expected = copy player.app.fire
+  player.press(row[level..level + 1])
+  expected.play(Move { action, level })
+  expect player.app.fire == expected
+}
+
 test "each key works its own chamber" {
   var player = Player.new()
   player.press("133qdDx")
