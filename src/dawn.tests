@@ -1,4 +1,5 @@
-import ./player { Player, cells }
+import ./player { Player, cells, pixels }
+import ./pots { Air, Crack, Form, Glaze, Melt, Pot, Strain }
 
 // Returns a player at dawn, who followed the old potter until `until`, and then let the fires die.
 fn at_dawn(number: Int, until: Int = clock.night_minutes) -> Player {
@@ -38,31 +39,17 @@ test "each pot's note has the figures of its own chamber" {
   expect peaks.size == 3
 }
 
-// Returns the colors in each column of the chart's picture, from the bottom up.
-fn chart_pixels(frame: Frame) -> List<List<tui.Color>> {
-  var columns = List.filled(72, List<tui.Color>())
-  for runs in reverse frame.runs()[16..22] {
-    row = runs.flat_map(part => part.text.char_list().map(glyph => (glyph, part.style)))
-    for x, (glyph, style) in row[7..79] {
-      columns[x].push(if glyph is '█' | '▄' { style.color } else { style.background })
-      columns[x].push(if glyph is '█' | '▀' { style.color } else { style.background })
-    }
-  }
-
-  columns
-}
-
 test "each pot's chart has the heat and air of its own chamber" {
   var player = at_dawn(each(1, 2))
   for place in firing.places() {
     player.press(" ")
     melts = player.app.fire.shelves[place.level][place.slot].glaze.melts
-    for x, pixels in chart_pixels(player.frame()) {
+    chart = pixels(player.frame())[32..44].map(row => copy row[7..79])
+    for x in 0..72 {
       reading = player.app.fire.logs[place.level][x * 600 / 72]
       air = if reading.is_smoky { ink.smoke } else { ink.clean_air }
       color = if reading.degrees >= melts { air } else { ink.mix(air, ink.paper, 60) }
-      expect pixels.count(pixel => pixel == ink.terminal_color(color))
-        == (reading.degrees * 12).ceil_div(1350)
+      expect chart.count(row => row[x] == color) == (reading.degrees * 12).ceil_div(1350)
     }
   }
 }
@@ -124,4 +111,39 @@ test "the verdicts and the tally count an underfired pot of the right color as a
   expect filled > 0 and near_misses > 0 and screen.contains("{filled} of 5 orders filled")
   expect screen.lines()[13..18].map(line => Text(line.trim())) == lines
   expect screen.contains("{sound} of 9 pots are sound, with {player.app.fire.wood} splits")
+}
+
+// Returns the pixels of a pot on its shelf, as it's drawn in a window of 80 by 24.
+fn portrait(pot: Fired) -> List<ink.Rgb> {
+  var frame = Frame.new((24, 14))
+  draw_shelf(edit frame, 0, 0, 24, 14, [pot])
+  pixels(frame).flat_map(row => copy row)
+}
+
+test "the pot in the picture is the pot in the note" {
+  var player = at_dawn(1, until: 400)
+  for place in firing.places() {
+    player.press(" ")
+    expect pixels(player.frame())[2..30].flat_map(row => copy row[1..25])
+      == portrait(player.app.fire.pot_at(place))
+  }
+}
+
+test "a pot is drawn in the color that it's said to have" {
+  glaze = each(Glaze.all)
+  melt = Melt { work: 4000, minutes: 60, smoky_minutes: each(0, 30, 60) }
+  pot = Fired { pot: Pot { glaze, form: :jar }, melt, crack: none }
+  drawn = portrait(pot)
+  likeliest = Air.all
+    .map(air => glaze.color_in(air))
+    .max_by(color => drawn.count(pixel => ink.distance(pixel, color.rgb) < 25))
+  expect likeliest == pot.color()
+}
+
+test "a crack, and each kind of surface, can be seen on a pot of any form" {
+  pot = Pot { glaze: :shino, form: each(Form.all) }
+  glossy = Fired { pot, melt: Melt { work: 4000, minutes: 60 }, crack: none }
+  flawed = Strain.all.map(cause => Fired { ..glossy, crack: Crack { cause, minute: 9 } })
+    + [100, 20_000].map(work => Fired { ..glossy, melt: Melt { work, minutes: 60 } })
+  expect Set.of(([glossy, Fired { ..glossy, melt: Melt {} }] + flawed).map(portrait)).size == 6
 }

@@ -4,6 +4,7 @@ import extra/term_ui as ui
 import extra/tui { Frame }
 import ./app { App }
 import ./clock
+import ./ink { Rgb }
 import ./keys
 import ./view
 
@@ -61,4 +62,18 @@ pub fn cells(line: Str, from: Int, to: Int) -> Text {
   }
 
   found.trim()
+}
+
+// Returns the screen as rows of pixels, two to each cell.
+pub fn pixels(frame: Frame) -> List<List<Rgb>> {
+  frame.runs().flat_map(runs => ['▀', '▄'].map(half => runs.flat_map(part => {
+    part.text.char_list().map(glyph => {
+      rgb(if glyph == '█' or glyph == half { part.style.color } else { part.style.background })
+    })
+  })))
+}
+
+fn rgb(color: tui.Color) -> Rgb {
+  :rgb(red, green, blue) = color else return ink.paper
+  (Int(red) << 16) | (Int(green) << 8) | Int(blue)
 }
