@@ -50,13 +50,45 @@ fn check_panel(rows: [Text], tonight: Night, fire: Firing, level: Level) {
   }
 }
 
+// Returns what's written in this color in each of a panel's rows.
+fn in_color(frame: Frame, level: Level, color: ink.Rgb) -> List<Text> {
+  lines = frame.runs().map(runs => {
+    runs
+      .map(part => if part.style.color == ink.terminal_color(color) {
+        part.text
+      } else {
+        " ".repeat(part.text.char_count())
+      })
+      .join("")
+  })
+
+  panel(lines.join("\n"), level)
+}
+
+// A molten glaze's melting point glows, and a rate that strains any of the pots is a warning.
+fn check_colors(frame: Frame, fire: Firing, level: Level) {
+  had = fire.logs[level][fire.minute() - 1]
+  expect in_color(frame, level, ink.alarm)[0].ends_with("/min")
+    == fire.shelves[level].any(pot => is_strained(pot.form, had))
+
+  glowing = in_color(frame, level, ink.ember)
+  for slot, pot in fire.shelves[level] {
+    expect (glowing[5 + slot] == "{pot.glaze.melts}°")
+      == (had.degrees >= pot.glaze.melts and not is_strained(pot.form, had))
+  }
+}
+
 test "all night, each panel shows its own chamber, and the air that its pots had" {
+  set_time_limit(120s)
   var player = Player.new(each(1, 2)), smokes = List<Int>()
   for minute in 1..=clock.night_minutes {
     player.copy_the_potter(until: minute)
-    screen = player.screen()
+    frame = player.frame()
+    screen = frame.text()
+    expect screen.lines()[0].count("━") == minute / 25
     for level in 0..3 {
       check_panel(panel(screen, level), player.app.night, player.app.fire, level)
+      check_colors(frame, player.app.fire, level)
       smokes.push(player.app.fire.kiln.chambers[level].smoke)
     }
   }
@@ -122,8 +154,10 @@ test "a pot is \"too fast!\" in just the minutes that count toward its crack" {
   for minute in 0..300 {
     if minute < 200 and minute % 7 == 0 { player.press("{level + 1}") }
     for _ in 0..clock.ticks_per_minute { player.app.pass_time() }
-    screen = player.screen()
+    frame = player.frame()
+    screen = frame.text()
     for other in 0..3 {
+      check_colors(frame, player.app.fire, other)
       check_panel(panel(screen, other), player.app.night, player.app.fire, other)
     }
 

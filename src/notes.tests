@@ -28,6 +28,7 @@ test "a crack comes first, with its time and its cause" {
 
   chilled = told(spell(10, 900, climb: -52))
   expect chilled[1].starts_with("Cooled too fast. It cracked at 20:10, at 900° and falling 5.2°")
+  expect chilled[1].contains("A vase can't bear more than 4.8° for long")
   expect chilled[2].starts_with("The glaze never melted.")
   expect told(spell(10, 1170, climb: -52))[2].ends_with("It was also underfired.")
   expect told(spell(200, 1300, climb: -52))[2].ends_with("It was also overfired.")

@@ -204,8 +204,11 @@ test "the night can be won by keys, and the pots come out one by one, each with 
 
   player.press(" ")
   expect player.screen().contains("5 of 5 orders filled")
+    and player.screen().contains("High praise")
   player.press("\x1b[D")
   expect player.screen().contains("Pot 9 of 9")
+  player.press("\x1b[D")
+  expect player.screen().contains("Pot 8 of 9")
 }
 
 test "a kiln that was never lit gives chalky pots and fills no order" {
@@ -227,7 +230,11 @@ test "dusk lists the orders and the wood, and waits for the player" {
   expect screen.contains("{player.app.fire.wood} splits")
   for order in player.app.night.orders {
     pot = player.app.fire.pot_at(order.place).pot
-    expect screen.contains("{order.color.name} {pot.glaze.name} {pot.form.name}")
+    line = screen.lines()[13 + order.place.level]
+    expect line.starts_with(
+      " {["Lower ", "Middle", "Upper "][order.place.level]} {order.air.name}:"
+    )
+    expect line.contains("{order.color.name} {pot.glaze.name} {pot.form.name}")
   }
 }
 
@@ -280,6 +287,10 @@ test "after the tally comes the same night again, or the next" {
   player.skip_to_tally()
   player.press("n")
   expect player.app == App.new(1)
+  player.press(" ")
+  player.skip_to_tally()
+  player.press("n")
+  expect player.app == App.new(2)
 }
 
 test "the old potter shows that the orders could be filled, whatever keys are pressed" {
