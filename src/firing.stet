@@ -94,9 +94,18 @@ pub fn places() -> List<Place> {
   all_places
 }
 
-pub fn Firing.minute(self) -> Size { @tick / ticks_per_minute }
+// Many claims use these two, so each has its own.
+pub fn Firing.minute(self) -> Size {
+  claim result * 5 <= @tick < result * 5 + 5
 
-pub fn Firing.is_over(self) -> Bool { @tick == night_ticks }
+  @tick / ticks_per_minute
+}
+
+pub fn Firing.is_over(self) -> Bool {
+  claim result == (@minute() >= 600)
+
+  @tick == night_ticks
+}
 
 // Returns the weather now, which is both what the top line shows and what the kiln has.
 pub fn Firing.sky(self) -> Sky {

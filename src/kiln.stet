@@ -205,6 +205,14 @@ pub proof fn closing_a_damper(open: Kiln, closed: Kiln, level: Level, sky: Sky) 
     wanted,
     closed.draft(lowest, sky),
   )
+
+  // Naming the next smoke of each kiln spares the prover a long search.
+  prove open.next(lowest, sky).smoke
+    == next_smoke(open.chambers[lowest].smoke, wanted, open.draft(lowest, sky))
+
+  // The closed kiln differs only in its draft.
+  prove closed.next(lowest, sky).smoke
+    == next_smoke(open.chambers[lowest].smoke, wanted, closed.draft(lowest, sky))
 }
 
 // The heat that a closed damper holds back is really missed by the chamber above. The exception is
