@@ -186,6 +186,7 @@ pub proof fn closing_a_damper(open: Kiln, closed: Kiln, level: Level, sky: Sky) 
 
   prove closed.draft(level, sky) + 100 <= open.draft(level, sky)
 
+  // A notch is worth at least 100 air, which at 100 degrees carries more heat than rounding loses.
   if open.chambers[level].degrees() >= 100 {
     less_air_carries_less(
       open.chambers[level].warmth,
@@ -256,26 +257,14 @@ pub proof fn exhaust_warms_the_chamber_above(cool: Kiln, hot: Kiln, level: Level
   }
 
   prove every other in 0..chamber_count { hot.draft(other, sky) == cool.draft(other, sky) }
-  prove every other in 0..chamber_count {
-    if other != level { hot.exhaust(other, sky) == cool.exhaust(other, sky) }
-  }
-
-  prove every other in 0..chamber_count {
-    if other != level + 1 { hot.inflow(other, sky) == cool.inflow(other, sky) }
-  }
-
-  air = cool.draft(level, sky)
-  prove hot.chambers[level].warmth * air >= cool.chambers[level].warmth * air + 7_000_000
   prove hot.exhaust(level, sky).heat >= cool.exhaust(level, sky).heat + 3
   prove hot.exhaust(level, sky).fumes == cool.exhaust(level, sky).fumes
   prove every other in 0..chamber_count {
     hot.inflow(other, sky).fumes == cool.inflow(other, sky).fumes
   }
 
-  prove every other in 0..chamber_count { hot.fire(other, sky) == cool.fire(other, sky) }
   if level < top {
     above = level + 1
-    prove hot.chambers[above] == cool.chambers[above]
     prove hot.fire(above, sky) == cool.fire(above, sky)
     prove hot.exhaust(above, sky) == cool.exhaust(above, sky)
     prove hot.inflow(above, sky).heat > cool.inflow(above, sky).heat
