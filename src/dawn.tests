@@ -54,6 +54,39 @@ test "each pot's chart has the heat and air of its own chamber" {
   }
 }
 
+// A column of a chart, as a player sees it. `smoke` is how far its color is from the legend's
+// "clean" toward its "smoky", in percent, and means something only if it's bright.
+data Bar { height: Int, is_bright: Bool, smoke: Int }
+
+// Reads the chart that's in these rows of the screen.
+fn bars(frame: Frame, top: Int, rows: Int) -> List<Bar> {
+  chart = copy pixels(frame)[top * 2..(top + rows) * 2]
+  List.filled_by(frame.columns - 8, x => {
+    color = chart[rows * 2 - 1][7 + x]
+    (from_clean, from_smoke) = (ink.distance(color, ink.clean_air), ink.distance(color, ink.smoke))
+    Bar {
+      height: chart.count(row => row[7 + x] == color),
+      is_bright: min(from_clean, from_smoke) < ink.distance(color, ink.paper) / 2,
+      smoke: from_clean * 100 / (from_clean + from_smoke),
+    }
+  })
+}
+
+test "a pot that was smoked by stoking in a steady rhythm isn't charted as clean" {
+  var player = Player.new()
+  player.session.resize((83, 24))
+  for minute in 0..clock.night_minutes {
+    is_due = if minute < 200 { minute % 20 == 0 } else { minute % 8 == 1 }
+    if is_due { player.press("1") }
+    for _ in 0..clock.ticks_per_minute { player.app.pass_time() }
+  }
+
+  player.press("   ")
+  expect story(player.frame()).contains("smoky for 96 of the 128 minutes")
+  molten = bars(player.frame(), 16, 6).filter(bar => bar.is_bright)
+  expect molten.count(bar => bar.smoke > 50) * 2 > molten.size
+}
+
 test "a crack is told and marked at the time that it happened, on that pot alone" {
   var player = Player.new()
   player.press("ee")
