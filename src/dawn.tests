@@ -87,6 +87,45 @@ test "a pot that was smoked by stoking in a steady rhythm isn't charted as clean
   expect molten.count(bar => bar.smoke > 50) * 2 > molten.size
 }
 
+// Up to widths at which a minute has more than one column.
+type Columns = Int where 78 <= it <= 700
+type Minute = Int where 0 <= it < clock.night_minutes
+
+// Returns the chart of a copper vase, whose glaze melts at 1120 degrees.
+fn charted(columns: Columns, log: [Reading]) -> List<Bar> {
+  var frame = Frame.new((columns, 7))
+  draw_chart(edit frame, 0, 6, Pot { glaze: :copper, form: :vase }.fire(log), log)
+  bars(frame, 0, 6)
+}
+
+test "a chart shows as much smoke as the pot had, in any rhythm" (columns: Columns, beat: [Bool]) {
+  if beat.is_empty() { return }
+  log = List.filled_by(600, at => Reading {
+    degrees: 1170,
+    climb: 0,
+    is_smoky: beat[at % beat.size],
+  })
+
+  shown = charted(columns, log)
+
+  // Reading a percentage back from a color loses up to two points.
+  expect (shown.sum(bar => bar.smoke) / shown.size - log.count(had => had.is_smoky) / 6).abs() <= 2
+}
+
+test "a chart misses no minute" (columns: Columns, minute: Minute, is_smoky: Bool) {
+  // The glaze is molten for that minute alone, in air unlike the rest of the night's.
+  var log = List.filled(600, Reading { degrees: 400, climb: 0, is_smoky: not is_smoky })
+  log[minute] = Reading { degrees: 1120, climb: 0, is_smoky }
+  shown = charted(columns, log)
+  for x, bar in shown {
+    is_then = x * 600 < (minute + 1) * shown.size and minute * shown.size < (x + 1) * 600
+    expect bar.is_bright == is_then and bar.height == if is_then { 10 } else { 4 }
+    if is_then {
+      expect bar.smoke == if is_smoky { 100 } else { 0 }
+    }
+  }
+}
+
 test "a crack is told and marked at the time that it happened, on that pot alone" {
   var player = Player.new()
   player.press("ee")
