@@ -26,6 +26,8 @@ The spec leaves these open. Each has the answer that the game gives today.
   "hot!" once a glaze is three quarters of the way to running.
 - Every pot in a chamber has the same heat and air, wherever it stands.
 - A pot's minute is the heat and air at that minute's end. The air gauge also moves in between.
+- A column of a pot's chart stands for several minutes. It has their highest heat, and a color
+  between clean and smoky by their share of smoke. If the glaze was molten, only those minutes count.
 - Minutes of climbing too fast and of falling too fast are counted separately.
 - A shut damper still leaks a little. All three start half open.
 - Pots are judged as they are at 06:00, however hot the kiln still is.

@@ -79,10 +79,10 @@ fn draw_chart(edit frame: Frame, top: Int, rows: Size, pot: Fired, log: [Reading
   melt_y = canvas.height - (melts * canvas.height).ceil_div(scale)
   for x in 0..canvas.width {
     if x % 2 == 0 { canvas.wash(x, melt_y, ink.track) }
-    reading = log[x * log.size / canvas.width]
-    air = if reading.is_smoky { ink.smoke } else { ink.clean_air }
-    color = if reading.degrees >= melts { air } else { ink.mix(air, ink.paper, 60) }
-    for up in 0..(reading.degrees * canvas.height).ceil_div(scale) {
+    (degrees, smoky_percent) = chart_column(log, x, canvas.width, melts)
+    air = ink.mix(ink.clean_air, ink.smoke, smoky_percent)
+    color = if degrees >= melts { air } else { ink.mix(air, ink.paper, 60) }
+    for up in 0..(degrees * canvas.height).ceil_div(scale) {
       canvas.solid(x, canvas.height - 1 - up, color)
     }
   }
@@ -106,6 +106,26 @@ fn draw_chart(edit frame: Frame, top: Int, rows: Size, pot: Fired, log: [Reading
   ink.put_right(edit frame, frame.columns - 1, top + rows, [
     run(clock.wall_time(log.size), ink.faint),
   ])
+}
+
+// Returns the peak heat in one column's stretch of the night, and how much of that stretch was
+// smoky. If the glaze was molten for any of it, only that part's air counts, as it does for the
+// pot.
+fn chart_column(log: [Reading], x: Size, width: Size, melts: Int) -> (Int, Int) {
+  // Time is in units that divide both evenly: a minute is `width` long, and a column `log.size`.
+  (start, end) = (x * log.size, (x + 1) * log.size)
+  (first, past_last) = (start / width, end.ceil_div(width))
+  peak = notes.peak(log[first..past_last])
+
+  var counted = 0, smoky = 0
+  for minute in first..past_last {
+    if log[minute].degrees < melts <= peak { continue }
+    overlap = min((minute + 1) * width, end) - max(minute * width, start)
+    counted += overlap
+    if log[minute].is_smoky { smoky += overlap }
+  }
+
+  (peak, smoky * 100 / counted)
 }
 
 pub fn draw_tally(edit frame: Frame, tonight: Night, fire: Firing) {

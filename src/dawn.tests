@@ -45,11 +45,18 @@ test "each pot's chart has the heat and air of its own chamber" {
     player.press(" ")
     melts = player.app.fire.shelves[place.level][place.slot].glaze.melts
     chart = pixels(player.frame())[32..44].map(row => copy row[7..79])
+
+    // A column is 8 minutes and 20 seconds wide, which is 25 thirds of a minute.
+    thirds = player.app.fire.logs[place.level].flat_map(reading => List.filled(3, reading))
     for x in 0..72 {
-      reading = player.app.fire.logs[place.level][x * 600 / 72]
-      air = if reading.is_smoky { ink.smoke } else { ink.clean_air }
-      color = if reading.degrees >= melts { air } else { ink.mix(air, ink.paper, 60) }
-      expect chart.count(row => row[x] == color) == (reading.degrees * 12).ceil_div(1350)
+      stretch = thirds[x * 25..x * 25 + 25]
+      molten = stretch.filter(reading => reading.degrees >= melts)
+      counted = if molten.is_empty() { stretch } else { molten[..] }
+      smoky = counted.count(reading => reading.is_smoky)
+      air = ink.mix(ink.clean_air, ink.smoke, smoky * 100 / counted.size)
+      color = if molten.is_empty() { ink.mix(air, ink.paper, 60) } else { air }
+      expect chart.count(row => row[x] == color)
+        == stretch.map(reading => (reading.degrees * 12).ceil_div(1350)).max()
     }
   }
 }
