@@ -74,8 +74,9 @@ fn lessons() -> List<(Text, Text)> {
     ),
     (
       "Cracks",
-      "{pots.minutes_to_crack} minutes in all of \"too fast!\" crack a pot. That's climbing "
-        + "too fast below {pots.dry_degrees}°, or falling too fast at any heat.",
+      "A pot cracks after {pots.minutes_to_crack} minutes in all of climbing \"too fast!\" below "
+        + "{pots.dry_degrees}°, or after {pots.minutes_to_crack} in all of falling \"too fast!\" "
+        + "at any heat.",
     ),
   ]
 }
