@@ -122,6 +122,13 @@ test "a ring's findings stay under the pots after its notice has gone" {
   expect player.screen().count("dry") == 3
 }
 
+test "a ring can be read in a pause" {
+  var player = Player.new()
+  player.copy_the_potter(until: 340)
+  player.press("z ")
+  expect player.screen().contains("Paused.") and player.screen().contains("copper red")
+}
+
 // Returns the words under the pots, with their colors, for the chamber that's lowest on the screen
 // of those that have had a ring pulled.
 fn ring_labels(frame: Frame) -> List<(Text, tui.Color)> {
