@@ -47,6 +47,23 @@ test "a long pause leaves no mark on the firing, and no time is made up after it
   expect pauser.app.fire == steady.app.fire
 }
 
+test "stopping the clock hides nothing but the keys" (steps: List<(Move, u8)>, is_hers: Bool) {
+  var player = Player.new()
+  if is_hers { player.app.watch_the_potter() }
+  for (move, ticks) in steps.first_items(10) {
+    for _ in 0..ticks { player.app.pass_time() }
+    player.press("{keys.key_for(move.action, move.level)}")
+    running = player.screen()
+    for stop in [" ", "p", "\r", "\x1b"] {
+      player.press(stop)
+      stopped = player.screen().lines().map(line => Text(line))
+      expect not player.app.is_running()
+      for row, line in running.lines()[..23] { expect stopped[row].contains(line.trim()) }
+      player.press(" ")
+    }
+  }
+}
+
 test "each key makes its own move, once" {
   (row, action) = each(
     ("123", Action.stoke),
