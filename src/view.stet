@@ -94,8 +94,7 @@ fn draw(edit frame: Frame, app: App) {
 
   match app.stage {
     :dusk => draw_dusk(edit frame, app)
-    :firing => draw_kiln(edit frame, app, run(app.news() else idle_hint(app)))
-    :paused => draw_kiln(edit frame, app, strong("Paused."))
+    :firing | :paused => draw_kiln(edit frame, app, run(app.news() else idle_hint(app)))
     :dawn => draw_kiln(edit frame, app, strong("Dawn. The firing is over."))
     :unloading(index) => dawn.draw_pot(edit frame, app.night, app.fire, index)
     :tally => dawn.draw_tally(edit frame, app.night, app.fire)
@@ -145,7 +144,8 @@ fn key_help(app: App) -> List<Run> {
       ("zxc", "ring"),
       ("Space", "pause"),
     ])
-    :paused => ink.key_line([("Space", "carry on"), ("Enter", "doze until dawn")])
+    :paused => [strong("Paused.  ", ink.alarm)]
+      + ink.key_line([("Space", "carry on"), ("Enter", "doze until dawn")])
     :dawn => ink.key_line([("Space", "unload the pots")])
     :unloading(_) => ink.key_line([("Space", "next"), ("←", "back")])
     :tally => ink.key_line([
