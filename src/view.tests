@@ -301,6 +301,19 @@ test "Esc asks before it throws a firing away" {
   expect player.session.has_quit()
 }
 
+test "Esc asks even if the window is too small for the kiln" {
+  var player = Player.new()
+  player.copy_the_potter(until: 500)
+  player.session.resize((70, 24))
+  player.press("\x1b")
+  expect not player.session.has_quit() and player.screen().contains("lose this firing?")
+  player.press("n")
+  expect not player.session.has_quit() and player.screen().contains("The night will wait.")
+  player.press("\x1b")
+  player.press("y")
+  expect player.session.has_quit()
+}
+
 test "after the tally comes the same night again, or the next" {
   var player = Player.new(999)
   player.press("1")
