@@ -314,6 +314,26 @@ test "Esc asks even if the window is too small for the kiln" {
   expect player.session.has_quit()
 }
 
+test "from dusk's end to the tally, no key throws the firing away unless it answers the question" {
+  var player = Player.new()
+  player.press("1")
+  player.wait(1)
+
+  // Firing, paused, at dawn, and at the first and the last pot, with each overlay or none.
+  player.press(each("", " ", "\ry", "\ry ", "\ry" + " ".repeat(9)))
+  player.app.overlay = each(none, Overlay.handbook, Overlay.confirm_doze, Overlay.confirm_quit)
+  player.session.resize(each((80, 24), (77, 24), (80, 21), (1, 1)))
+  _ = player.screen()
+  for event in player.session.active_events() {
+    var pressed = copy player
+    pressed.session.send_event(event)
+    _ = pressed.screen()
+    is_yes = player.app.overlay is :confirm_quit and event is :key(:char('y' | 'Y'), _)
+    expect pressed.session.has_quit() == is_yes
+    expect pressed.app.fire.logs[0].strip_prefix(player.app.fire.logs[0]) is not none
+  }
+}
+
 test "after the tally comes the same night again, or the next" {
   var player = Player.new(999)
   player.press("1")
