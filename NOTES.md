@@ -33,5 +33,6 @@ The spec leaves these open. Each has the answer that the game gives today.
 - Pots are judged as they are at 06:00, however hot the kiln still is.
 - The weather may change at 22:30, 01:00 and 03:30. The top line gives the next change.
 - Time also waits at dusk, while the handbook or a question is up, and while the window is too small.
+- Esc asks before it quits, in a window of any size, except at dusk and at the tally.
 - `p` pauses too, and capital letters work like small ones.
 - Night 1 follows night 999. Nothing is saved between runs.

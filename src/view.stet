@@ -19,10 +19,7 @@ const min_rows = 22
 pub fn show(edit app: App) {
   ui.with_size((columns, rows) => {
     if columns < min_columns or rows < min_rows {
-      ui.text(
-        "The kiln needs a window of {min_columns} by {min_rows}. The night will wait. Esc quits."
-      )
-      if ui.is_pressed(:escape) { ui.quit() }
+      wait_for_room(edit app)
     } else {
       ui.canvas((edit frame) => draw(edit frame, app))
       if ui.every("tick", clock.tick_time) { app.pass_time() }
@@ -33,6 +30,18 @@ pub fn show(edit app: App) {
       }
     }
   })
+}
+
+fn wait_for_room(edit app: App) {
+  if app.overlay is :confirm_quit {
+    ui.styled_text(key_help(app))
+    read_overlay_keys(edit app, :confirm_quit)
+  } else {
+    ui.text(
+      "The kiln needs a window of {min_columns} by {min_rows}. The night will wait. Esc quits."
+    )
+    read_quit_key(edit app)
+  }
 }
 
 // Caps Lock makes no difference.
@@ -72,6 +81,11 @@ fn read_keys(edit app: App) {
     if is_typed('o') { app.watch_the_potter() }
   }
 
+  read_quit_key(edit app)
+}
+
+// Esc asks first, unless there's no firing to lose, or all of its pots have been seen.
+fn read_quit_key(edit app: App) {
   if ui.is_pressed(:escape) {
     if app.stage is :dusk | :tally { ui.quit() } else { app.overlay = :confirm_quit }
   }
