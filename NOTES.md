@@ -3,11 +3,11 @@
 ## Open questions
 The spec leaves these open. Each has the answer that the game gives today.
 - May I work the kiln while it's paused? No. A pause is for reading and thinking.
-- How quick must I be for the orders to count as achievable? One key a second is always enough.
-  The win that's checked has each key at the start of its second. Looser timing can need other moves.
-- Must closing a damper always cool the chamber above? No. Less heat reaches it, but at first so does
-  less smoke, so a starved fire up there may, rarely, end up a few degrees hotter. Within minutes the
-  choked chamber usually sends up more smoke than before.
+- How quick must I be for the orders to count as achievable? One key a second is always enough. The
+  win that's checked has each key at the start of its second. Looser timing can need other moves.
+- Must closing a damper always cool the chamber above? No. Less heat reaches it, but at first so
+  does less smoke, so a starved fire up there may, rarely, end up a few degrees hotter. Within
+  minutes the choked chamber usually sends up more smoke than before.
 - Should a pot count the air in every tick, as the gauge does? No. Its minute is the heat and air at
   that minute's end, so a pot that's near the line between two colors can fall on the other side.
 - Does clay stay dry once it has passed 600°? No. If it cools below that, a fast climb can crack it
@@ -37,12 +37,14 @@ The spec leaves these open. Each has the answer that the game gives today.
   "hot!" once a glaze is three quarters of the way to running.
 - Every pot in a chamber has the same heat and air, wherever it stands.
 - A column of a pot's chart stands for several minutes. It has their highest heat, and a color
-  between clean and smoky by their share of smoke. If the glaze was molten, only those minutes count.
+  between clean and smoky by their share of smoke. If the glaze was molten, only those minutes
+  count.
 - Minutes of climbing too fast and of falling too fast are counted separately.
 - A shut damper still leaks a little. All three start half open.
 - Pots are judged as they are at 06:00, however hot the kiln still is.
 - The weather may change at 22:30, 01:00 and 03:30. The top line gives the next change.
-- Time also waits at dusk, while the handbook or a question is up, and while the window is too small.
+- Time also waits at dusk, while the handbook or a question is up, and while the window is too
+  small.
 - Esc asks before it quits, in a window of any size, except at dusk and at the tally.
 - `p` pauses too, and capital letters work like small ones.
 - Night 1 follows night 999. Nothing is saved between runs.

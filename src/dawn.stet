@@ -109,8 +109,7 @@ fn draw_chart(edit frame: Frame, top: Int, rows: Size, pot: Fired, log: [Reading
 }
 
 // Returns the peak heat in one column's stretch of the night, and how much of that stretch was
-// smoky. If the glaze was molten for any of it, only that part's air counts, as it does for the
-// pot.
+// smoky, in percent. If the glaze was molten for any of it, only that part's air counts.
 fn chart_column(log: [Reading], x: Size, width: Size, melts: Int) -> (Int, Int) {
   // Time is in units that divide both evenly: a minute is `width` long, and a column `log.size`.
   (start, end) = (x * log.size, (x + 1) * log.size)
