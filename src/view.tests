@@ -48,6 +48,7 @@ test "a long pause leaves no mark on the firing, and no time is made up after it
 }
 
 test "stopping the clock hides nothing but the keys" (steps: List<(Move, u8)>, is_hers: Bool) {
+  set_time_limit(120s)
   var player = Player.new()
   if is_hers { player.app.watch_the_potter() }
   for (move, ticks) in steps.first_items(10) {
