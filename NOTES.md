@@ -2,32 +2,27 @@
 
 ## Open questions
 The spec leaves these open. Each has the answer that the game gives today.
-- May I work the kiln while it's paused? No. A pause is for reading and thinking.
-- How quick must I be for the orders to count as achievable? One key a second is always enough. The
-  win that's checked has each key at the start of its second. Looser timing can need other moves.
-- Must closing a damper always cool the chamber above? No. Less heat reaches it, but at first so
-  does less smoke, so a starved fire up there may, rarely, end up a few degrees hotter. Within
-  minutes the choked chamber usually sends up more smoke than before.
-- Should a pot count the air in every tick, as the gauge does? No. Its minute is the heat and air at
-  that minute's end, so a pot that's near the line between two colors can fall on the other side.
 - Does clay stay dry once it has passed 600°? No. If it cools below that, a fast climb can crack it
   again, and its note still says "while damp".
 - After I watch the old potter, whose pots are on the shelf? Hers. Mine can't be brought back, and
   her tally is worded as if it were mine.
-- What if the terminal can't keep up with the drawing? The night slows down, and skips nothing.
 - Must it be playable with no colors? Only mostly. The chart's air shows by color alone, and so does
   a ring's color once its notice has gone.
 
 ## Rules that must always hold
-1. Every order of a night can be filled, all in one firing, with the wood that I'm given.
+1. Every order of a night can be filled, all in one firing, with the wood that I'm given. One key at
+   the start of each second is enough.
 2. A pot's color and cracks come only from the heat and air that its chamber had, and its note
    names what mattered most.
 3. Closing a damper always does the same things: its chamber gets less air, so does the one below,
-   and the one above gets less heat.
+   and the one above gets less heat. At first it gets less smoke too, so a starved fire up there
+   may, rarely, end up a few degrees hotter.
 4. Fresh wood eats oxygen before it gives much heat.
 5. Wood leaves the pile only when I stoke, one split at a time, and I can't burn what I don't have.
 6. A test ring never lies about the glazes in its chamber.
-7. Time runs steadily, for ten minutes from dusk to dawn, and nothing changes while it's paused.
+7. Time runs steadily, for ten minutes from dusk to dawn. A terminal that can't keep up slows the
+   night and skips nothing, so I never lose a pot in minutes that I didn't see.
+8. Nothing changes in a pause, and there are no moves in one.
 
 ## Other rules
 - Every night orders a pot from each chamber, and calls for clean air in at least one and smoke in
@@ -36,6 +31,7 @@ The spec leaves these open. Each has the answer that the game gives today.
 - Each chamber has four test rings. Pulling one costs no heat, and it doesn't show cracks. It says
   "hot!" once a glaze is three quarters of the way to running.
 - Every pot in a chamber has the same heat and air, wherever it stands.
+- A pot counts the air at each minute's end, and not in every tick as the gauge does.
 - A column of a pot's chart stands for several minutes. It has their highest heat, and a color
   between clean and smoky by their share of smoke. If the glaze was molten, only those minutes
   count.

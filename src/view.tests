@@ -30,6 +30,20 @@ test "dawn comes after exactly ten minutes, however many keys are pressed" {
   expect player.screen().starts_with(" 06:00 ") and player.app.stage == :dawn
 }
 
+test "a terminal that can't keep up slows the night, and every tick is still drawn" {
+  var player = Player.new()
+  lag = each(450ms, 3s, 20m)
+  for drawn in 1..=20 {
+    player.session.advance(lag)
+    _ = player.screen()
+    expect player.app.fire.tick == drawn
+  }
+
+  // Once it has recovered, no time is made up.
+  player.wait(2)
+  expect player.app.fire.tick == 30
+}
+
 test "a long pause leaves no mark on the firing, and no time is made up after it" {
   var pauser = Player.new(), steady = Player.new()
   pauser.press("11q")
