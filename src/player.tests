@@ -21,6 +21,13 @@ pub fn Player.new(number: Int = 1) -> Player {
   player
 }
 
+// Returns a player who has just begun night 1, in the smallest window.
+pub fn Player.cramped() -> Player {
+  var player = Player.new()
+  player.session.resize((78, 22))
+  player
+}
+
 pub fn Player.frame(edit self) -> Frame {
   @session.render((edit provider) => with ui.View = edit provider { view.show(edit @app) })
 }
