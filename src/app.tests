@@ -1,4 +1,5 @@
 // These go back and forth between the player's pots and the old potter's, by keys and the screen.
+import extra/tui { Run }
 import ./player { Player }
 
 const left_arrow = "\x1b[D"
@@ -53,4 +54,117 @@ test "I can leave her night and watch it again, and my tally stays until I start
   begun = player.screen()
   player.press("m")
   expect player.screen() == begun and begun.starts_with(" 20:00 ")
+}
+
+fn offers_way_back(screen: Str) -> Bool { screen.lines()[21].contains("m my tally") }
+
+// Returns a player at the tally, whose pots are neither blank nor like hers.
+fn after_a_near_miss() -> Player {
+  var player = Player.cramped()
+  player.press("zx")
+  player.copy_the_potter(until: 400)
+  player.skip_to_tally()
+  player
+}
+
+// Returns the tally and then each pot, with their colors, as they're seen by going back.
+fn shelf_screens(take player: Player) -> List<List<List<Run>>> {
+  var seen = List<List<List<Run>>>()
+  for _ in 0..=9 {
+    seen.push(player.frame().runs())
+    player.press(left_arrow)
+  }
+
+  seen
+}
+
+table Step | typed: Str {
+  watch    | "o"
+  go_back  | "m"
+  next     | " "
+  previous | left_arrow
+  enter    | "\r"
+  yes      | "y"
+  escape   | "\x1b"
+  help     | "?"
+  work     | "1ax"
+  unload   | "\ry          "
+}
+
+test "whatever I press, a screen is either mine as it was, or marked as hers" (
+  steps: List<(Step, u8)>,
+) {
+  set_time_limit(120s)
+  var player = after_a_near_miss(), is_hers = false
+  mine = shelf_screens(player)
+  for (step, ticks) in [(Step.watch, u8(0))] + steps.first_items(30) {
+    before = player.screen()
+    player.press(step.typed)
+    if player.session.has_quit() { return }
+    if step == :watch and before.contains("orders filled") and player.app.overlay is none {
+      is_hers = true
+      expect player.app.fire == player.app.night.start and player.app.is_running()
+    } else if step == :go_back and is_hers and not before.contains("close the handbook") {
+      is_hers = false
+      expect shelf_screens(player) == mine
+    } else if step == :go_back {
+      expect player.screen() == before
+    }
+
+    for _ in 0..ticks { player.app.pass_time() }
+    if player.app.overlay is :handbook { continue }
+    screen = player.screen()
+    expect is_marked_hers(screen) == is_hers and offers_way_back(screen) == is_hers
+    expect is_hers or mine.has(player.frame().runs())
+  }
+}
+
+test "each of her screens says so, in a pause and under a question too, and m leaves it at once" {
+  var player = after_a_near_miss()
+  mine = shelf_screens(player)
+  player.press("o")
+
+  // It stops every 25 minutes until dawn, and then at each pot and at the tally.
+  for stop in 0..=34 {
+    for typed in ["", "p", "\r", "\x1b"] {
+      var watcher = copy player
+      watcher.press(typed)
+      if watcher.session.has_quit() { continue }
+      screen = watcher.screen()
+      expect is_marked_hers(screen) and offers_way_back(screen)
+      expect screen.lines()[21]
+        .contains(if watcher.app.overlay is none { "Esc quit" } else { "n no" })
+      watcher.press("m")
+      expect watcher.frame().runs() == mine[0]
+    }
+
+    if stop >= 24 { player.press(" ") }
+    for _ in 0..125 { player.app.pass_time() }
+  }
+
+  expect player.screen().contains("5 of 5 orders filled")
+}
+
+test "in my own night, m does nothing, and no screen is marked as hers" {
+  var player = Player.at_dusk()
+  player.session.resize((78, 22))
+
+  // It's the first night of a run, or one that was begun from her tally.
+  player.press(each("", " \ry          o\ry          r"))
+  player.press(each("", " ", "  ", " \r", " \ry", " \ry ", " \ry          "))
+  before = copy player.app
+  player.press("m")
+  expect player.app == before
+  expect not is_marked_hers(player.screen()) and not offers_way_back(player.screen())
+}
+
+test "r and n work at her tally as they do at mine" {
+  (typed, number) = each(("r", 1), ("n", 2))
+  var player = Player.cramped()
+  player.skip_to_tally()
+  player.press("o")
+  player.skip_to_tally()
+  expect player.screen().contains("n next night  r retry  o watch")
+  player.press(typed)
+  expect player.app == App.new(number)
 }
