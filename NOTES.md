@@ -4,8 +4,6 @@
 The spec leaves these open. Each has the answer that the game gives today.
 - Does clay stay dry once it has passed 600°? No. If it cools below that, a fast climb can crack it
   again, and its note still says "while damp".
-- After I watch the old potter, whose pots are on the shelf? Hers. Mine can't be brought back, and
-  her tally is worded as if it were mine.
 - Must it be playable with no colors? Only mostly. The chart's air shows by color alone, and so does
   a ring's color once its notice has gone.
 
@@ -23,6 +21,7 @@ The spec leaves these open. Each has the answer that the game gives today.
 7. Time runs steadily, for ten minutes from dusk to dawn. A terminal that can't keep up slows the
    night and skips nothing, so I never lose a pot in minutes that I didn't see.
 8. Nothing changes in a pause, and there are no moves in one.
+9. Watching the old potter never changes or loses my pots, and hers are never shown as mine.
 
 ## Other rules
 - Every night orders a pot from each chamber, and calls for clean air in at least one and smoke in
@@ -41,6 +40,10 @@ The spec leaves these open. Each has the answer that the game gives today.
 - The weather may change at 22:30, 01:00 and 03:30. The top line gives the next change.
 - Time also waits at dusk, while the handbook or a question is up, and while the window is too
   small.
-- Esc asks before it quits, in a window of any size, except at dusk and at the tally.
+- Esc asks before it quits, in a window of any size, except at dusk and at either tally.
+- Every screen of the old potter's firing, pots and tally says that it's hers, and her tally makes
+  no remark. `m` works on all of them without asking, even while a question is up. It does nothing
+  anywhere else, which includes the handbook and a window that's too small.
+- `o`, `r` and `n` work at either tally, and only there. `o` always starts her night at 20:00.
 - `p` pauses too, and capital letters work like small ones.
 - Night 1 follows night 999. Nothing is saved between runs.

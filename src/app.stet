@@ -18,11 +18,12 @@ data Notice { text: Text, tick: Int }
 
 pub type App {
   pub readonly night: Night,
+  // The firing that's on show, which is the old potter's while the player is watching her.
   pub readonly fire: Firing,
   pub readonly stage: Stage = :dusk,
   pub overlay: Overlay? = none,
-  // The old potter is making the moves, and the player is only watching.
-  pub readonly is_watching: Bool = false,
+  // The player's own firing, for as long as the old potter's is on show.
+  set_aside: Firing? = none,
   notice: Notice? = none,
 }
   // The player gets the very pots, weather and woodpile for which the orders were checked.
@@ -33,8 +34,23 @@ pub type App {
   // No pot comes out before dawn, and the firing doesn't go on after it.
   claim @fire.is_over() == (@stage is :dawn | :unloading(_) | :tally)
 
+  claim if @set_aside is some(own) {
+    @stage != :dusk
+      and own.is_over()
+      and own.shelves == @night.start.shelves
+      and own.forecast == @night.start.forecast
+      and own.wood <= @night.start.wood
+  }
+
+  // From dawn until another dusk, nothing changes or loses the player's firing, and whatever is on
+  // show in its place counts as hers. This holds of any method that's added later, too.
+  claim every method {
+    own = old @set_aside else old @fire
+    if own.is_over() and @stage != :dusk { (@set_aside else @fire) == own and @night == old @night }
+  }
+
 pub fn App.new(number: NightNumber) -> App {
-  claim result.stage == :dusk and result.night.number == number and not result.is_watching
+  claim result.stage == :dusk and result.night.number == number and not result.is_watching()
 
   tonight = Night.new(number)
   App { night: tonight, fire: tonight.start }
@@ -44,8 +60,29 @@ pub fn App.try_again(edit self) { self = App.new(@night.number) }
 
 pub fn App.next_night(edit self) { self = App.new(@night.number % night.night_count + 1) }
 
+// Says that the firing, the pots or the tally on show are the old potter's.
+pub fn App.is_watching(self) -> Bool { @set_aside is not none }
+
+// Starts her night from the beginning, at either tally.
 pub fn App.watch_the_potter(edit self) {
-  self = App { night: @night, fire: copy @night.start, stage: :firing, is_watching: true }
+  claim if old @stage == :tally {
+    @is_watching() and @stage == :firing and @fire == @night.start
+  } else {
+    identical(self, old self)
+  }
+
+  if @stage != :tally { return }
+  own = @set_aside else @fire
+  self = App { night: @night, fire: copy @night.start, stage: :firing, set_aside: own }
+}
+
+// Returns to the player's own tally, from anywhere in the old potter's night.
+pub fn App.stop_watching(edit self) {
+  claim not @is_watching() and @fire == (old @set_aside else old @fire)
+  claim if (old self).is_watching() { @stage == :tally } else { identical(self, old self) }
+
+  own = @set_aside else return
+  self = App { night: @night, fire: own, stage: :tally }
 }
 
 pub fn App.is_running(self) -> Bool { @stage == :firing and @overlay is none }
@@ -93,7 +130,7 @@ pub fn App.pass_time(edit self) {
   claim if (old self).is_running() { @fire.tick == min((old @fire).tick + 1, clock.night_ticks) }
 
   // Nobody makes a move for the player.
-  claim if old @stage == :firing and old @overlay is none and not old @is_watching {
+  claim if old @stage == :firing and old @overlay is none and not (old self).is_watching() {
     @fire == advanced(old @fire)
   }
 
@@ -104,7 +141,7 @@ pub fn App.pass_time(edit self) {
 fn App.tick(edit self) {
   proved require @stage is :firing | :paused
 
-  is_her_turn = @is_watching and @fire.tick % clock.ticks_per_minute == 0
+  is_her_turn = @is_watching() and @fire.tick % clock.ticks_per_minute == 0
   if is_her_turn and @night.solution[@fire.minute()] is some(move) { @make(move) }
 
   sky = @fire.sky()
@@ -118,7 +155,7 @@ fn App.tick(edit self) {
 // Lets the rest of the night go by at once. The player makes no more moves.
 pub fn App.doze(edit self) {
   claim if old @stage is :firing | :paused { @stage == :dawn }
-  claim if not old @is_watching { @fire.wood == (old @fire).wood }
+  claim if not (old self).is_watching() { @fire.wood == (old @fire).wood }
 
   @overlay = none
   while @stage is :firing | :paused { @tick() }
@@ -129,10 +166,10 @@ pub fn App.play(edit self, move: Move) {
 
   // While time runs, the player's move is made just as it was given. Watching, it's ignored.
   claim if old @stage == :firing and old @overlay is none {
-    @fire == if old @is_watching { old @fire } else { played(old @fire, move) }
+    @fire == if (old self).is_watching() { old @fire } else { played(old @fire, move) }
   }
 
-  if @is_running() and not @is_watching { @make(move) }
+  if @is_running() and not @is_watching() { @make(move) }
 }
 
 fn App.make(edit self, move: Move) {

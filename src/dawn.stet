@@ -127,7 +127,7 @@ fn chart_column(log: [Reading], x: Size, width: Size, melts: Int) -> (Int, Int) 
   (peak, smoky * 100 / counted)
 }
 
-pub fn draw_tally(edit frame: Frame, tonight: Night, fire: Firing) {
+pub fn draw_tally(edit frame: Frame, tonight: Night, fire: Firing, is_hers: Bool) {
   shelf_rows = frame.rows - 14
   all_pots = firing.places().map(place => fire.pot_at(place))
   filled = tonight.orders.count(order => order.is_filled(fire))
@@ -147,7 +147,9 @@ pub fn draw_tally(edit frame: Frame, tonight: Night, fire: Firing) {
   ink.put_centered(edit frame, top + 6, [
     run("{sound} of {all_pots.size} pots are sound, with {wood} of wood left.", ink.faint),
   ])
-  ink.put_centered(edit frame, top + 7, [run(remark(tonight.orders.size - filled))])
+  if not is_hers {
+    ink.put_centered(edit frame, top + 7, [run(remark(tonight.orders.size - filled))])
+  }
 }
 
 fn order_line(order: Order, fire: Firing) -> List<Run> {

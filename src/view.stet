@@ -1,7 +1,7 @@
 // What the screen shows, and what each key does.
 import extra/term_ui as ui
 import extra/tui { Frame, Run }
-import ./app { App, Overlay }
+import ./app { App, Overlay, Stage }
 import ./clock
 import ./dawn
 import ./firing { Action, Move }
@@ -14,6 +14,8 @@ import ./scene
 
 const min_columns = 78
 const min_rows = 22
+
+const quit_question = "Quit, and lose this firing?"
 
 // This runs again after every key or timer, so change the state only inside a handler.
 pub fn show(edit app: App) {
@@ -28,13 +30,15 @@ pub fn show(edit app: App) {
       } else {
         read_keys(edit app)
       }
+
+      if app.overlay is not :handbook and is_typed('m') { app.stop_watching() }
     }
   })
 }
 
 fn wait_for_room(edit app: App) {
   if app.overlay is :confirm_quit {
-    ui.styled_text(key_help(app))
+    ui.styled_text(question(quit_question))
     read_overlay_keys(edit app, :confirm_quit)
   } else {
     ui.text(
@@ -111,10 +115,22 @@ fn draw(edit frame: Frame, app: App) {
     :firing | :paused => draw_kiln(edit frame, app, run(app.news() else idle_hint(app)))
     :dawn => draw_kiln(edit frame, app, strong("Dawn. The firing is over."))
     :unloading(index) => dawn.draw_pot(edit frame, app.night, app.fire, index)
-    :tally => dawn.draw_tally(edit frame, app.night, app.fire)
+    :tally => dawn.draw_tally(edit frame, app.night, app.fire, app.is_watching())
   }
 
+  if app.is_watching() { mark_as_hers(edit frame, app.stage) }
   frame.put_row(1, frame.rows - 1, key_help(app))
+}
+
+fn mark_as_hers(edit frame: Frame, stage: Stage) {
+  // Over the kiln, the top line is full, so the mark goes in the sky.
+  (row, what) = match stage {
+    :dusk | :firing | :paused | :dawn => (1, "firing")
+    :unloading(_) => (0, "pot")
+    :tally => (0, "tally")
+  }
+
+  ink.put_right(edit frame, frame.columns, row, [strong(" The old potter's {what} ")])
 }
 
 fn draw_dusk(edit frame: Frame, app: App) {
@@ -133,7 +149,7 @@ fn draw_kiln(edit frame: Frame, app: App, status: Run) {
 }
 
 fn idle_hint(app: App) -> Text {
-  if app.is_watching {
+  if app.is_watching() {
     return "The old potter is firing this night, with the wood that you had."
   }
 
@@ -145,12 +161,13 @@ fn question(text: Str) -> List<Run> {
 }
 
 fn key_help(app: App) -> List<Run> {
-  if app.overlay is :confirm_doze { return question("Doze until dawn?") }
-  if app.overlay is :confirm_quit { return question("Quit, and lose this firing?") }
+  way_back = if app.is_watching() { ink.key_line([("m", "my tally")]) } else { [] }
+  if app.overlay is :confirm_doze { return question("Doze until dawn?") + way_back }
+  if app.overlay is :confirm_quit { return question(quit_question) + way_back }
 
   stage_keys = match app.stage {
     :dusk => ink.key_line([("Space", "begin")])
-    :firing if app.is_watching => ink.key_line([("Space", "pause"), ("Enter", "skip to dawn")])
+    :firing if app.is_watching() => ink.key_line([("Space", "pause"), ("Enter", "skip to dawn")])
     :firing => ink.key_line([
       ("123", "stoke"),
       ("qwe", "open"),
@@ -165,10 +182,10 @@ fn key_help(app: App) -> List<Run> {
     :tally => ink.key_line([
       ("n", "next night"),
       ("r", "retry"),
-      ("o", "watch the old potter"),
+      ("o", if app.is_watching() { "watch again" } else { "watch the old potter" }),
       ("←", "back"),
     ])
   }
 
-  stage_keys + ink.key_line([("?", "help"), ("Esc", "quit")])
+  stage_keys + way_back + ink.key_line([("?", "help"), ("Esc", "quit")])
 }

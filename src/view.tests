@@ -64,7 +64,11 @@ test "a long pause leaves no mark on the firing, and no time is made up after it
 test "stopping the clock hides nothing but the keys" (steps: List<(Move, u8)>, is_hers: Bool) {
   set_time_limit(120s)
   var player = Player.new()
-  if is_hers { player.app.watch_the_potter() }
+  if is_hers {
+    player.skip_to_tally()
+    player.press("o")
+  }
+
   for (move, ticks) in steps.first_items(10) {
     for _ in 0..ticks { player.app.pass_time() }
     player.press("{keys.key_for(move.action, move.level)}")
