@@ -226,3 +226,43 @@ test "a crack, and each kind of surface, can be seen on a pot of any form" {
     + [100, 20_000].map(work => Fired { ..glossy, melt: Melt { work, minutes: 60 } })
   expect Set.of(([glossy, Fired { ..glossy, melt: Melt {} }] + flawed).map(portrait)).size == 6
 }
+
+// Stokes the lower chamber at this pace until 23:00, lets it cool, and rushes it at 02:00. Returns
+// the player at dawn, and whether any pot was ever "too fast!".
+fn reheated(pace: Int) -> (Player, Bool) {
+  var player = Player.cramped(), was_warned = false
+  for minute in 0..clock.night_minutes {
+    if minute <= 180 and minute % pace == 0 { player.press("1") }
+    if minute == 360 { player.press("qq1111") }
+    for _ in 0..clock.ticks_per_minute { player.app.pass_time() }
+    if player.screen().contains("too fast!") { was_warned = true }
+  }
+
+  (player, was_warned)
+}
+
+test "pots that have been to 680° don't crack as they're reheated" {
+  var (player, was_warned) = reheated(15)
+  log = copy player.app.fire.logs[0]
+  expect notes.peak(log[..360]) == 680 and log[359].degrees == 410
+  for name in ["shino bowl", "copper jar", "celadon dish"] {
+    player.press(" ")
+    expect player.screen().contains("Chalky {name}") and not player.screen().contains("racked")
+  }
+
+  expect not was_warned
+}
+
+test "pots that have only been to 562° still crack as they're reheated" {
+  var (player, was_warned) = reheated(20)
+  expect notes.peak(player.app.fire.logs[0][..360]) == 562 and was_warned
+  for (name, time) in [
+    ("shino bowl", "02:16"),
+    ("copper jar", "02:14"),
+    ("celadon dish", "02:15"),
+  ] {
+    player.press(" ")
+    expect story(player.frame()).contains("Cracked chalky {name}")
+    expect story(player.frame()).contains("while damp. It cracked at {time}")
+  }
+}
