@@ -178,6 +178,11 @@ pub fn Pot.fire(self, log: [Reading]) -> Fired uses nothing {
       and minutes_of(crack.cause, @form, log[..crack.minute + 1]) == 10
   }
 
+  // Once a pot has reached 600°, no climb can crack it. Only falls can, ten minutes of them.
+  claim if result.crack is some(crack) and log[..crack.minute + 1].any(had => had.degrees >= 600) {
+    crack.cause == :chill and log.count(had => had.climb < -@form.max_fall) >= 10
+  }
+
   // A pot that never met smoke doesn't get a smoky color, and one that met nothing else does.
   claim if log.all(reading => not reading.is_smoky) {
     result.color() == :chalky or result.color() == @glaze.clean
