@@ -2,8 +2,6 @@
 
 ## Open questions
 The spec leaves these open. Each has the answer that the game gives today.
-- Does clay stay dry once it has passed 600°? No. If it cools below that, a fast climb can crack it
-  again, and its note still says "while damp".
 - Must it be playable with no colors? Only mostly. The chart's air shows by color alone, and so does
   a ring's color once its notice has gone.
 
@@ -22,6 +20,8 @@ The spec leaves these open. Each has the answer that the game gives today.
    night and skips nothing, so I never lose a pot in minutes that I didn't see.
 8. Nothing changes in a pause, and there are no moves in one.
 9. Watching the old potter never changes or loses my pots, and hers are never shown as mine.
+10. Once a pot has reached 600°, no climb can crack it. From the first minute that its chamber reads
+    600° or more, no climb counts or shows "too fast!". Earlier cracks stay, and falls still count.
 
 ## Other rules
 - Every night orders a pot from each chamber, and calls for clean air in at least one and smoke in

@@ -62,7 +62,7 @@ pub fn draw_panels(edit frame: Frame, top: Int, tonight: Night, fire: Firing) {
 
 fn heat(fire: Firing, level: Level) -> List<Run> {
   reading = fire.reading(level)
-  is_straining = fire.shelves[level].any(pot => pot.form.strain(reading) is not none)
+  is_straining = fire.shelves[level].any(pot => pot.form.strain(fire.logs[level]) is not none)
   arrow = if reading.climb < 0 { "▼" } else if reading.climb > 0 { "▲" } else { " " }
   [
     strong("{reading.degrees}° ", ink.ember),
@@ -149,9 +149,7 @@ fn pot_name(tonight: Night, place: Place) -> List<Run> {
 
 fn pot_needs(tonight: Night, fire: Firing, place: Place) -> List<Run> {
   pot = fire.shelves[place.level][place.slot]
-  if pot.form.strain(fire.reading(place.level)) is not none {
-    return [strong("too fast!", ink.alarm)]
-  }
+  if pot.form.strain(fire.logs[place.level]) is not none { return [strong("too fast!", ink.alarm)] }
 
   is_molten = fire.reading(place.level).degrees >= pot.glaze.melts
   melts = run("{pot.glaze.melts}°", if is_molten { ink.ember } else { ink.faint })

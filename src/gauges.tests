@@ -13,8 +13,9 @@ fn panel(screen: Str, level: Level) -> List<Text> {
 
 fn one_place(tenths: Int) -> Text { (F64(tenths.abs()) / 10.0).to_fixed(1) }
 
-fn is_strained(form: Form, had: Reading) -> Bool {
-  had.climb < -form.max_fall or (had.degrees < 600 and had.climb > form.max_climb)
+fn is_strained(form: Form, log: [Reading]) -> Bool {
+  climb = log[log.size - 1].climb
+  climb < -form.max_fall or (climb > form.max_climb and not log.any(had => had.degrees >= 600))
 }
 
 fn check_panel(rows: [Text], tonight: Night, fire: Firing, level: Level) {
@@ -46,7 +47,7 @@ fn check_panel(rows: [Text], tonight: Night, fire: Firing, level: Level) {
 
     needs = "{order.map(wanted => "{wanted.air.name} ") else ""}{pot.glaze.melts}°"
     expect rows[5 + slot]
-      == "{title} {if is_strained(pot.form, had) { "too fast!" } else { needs }}"
+      == "{title} {if is_strained(pot.form, fire.logs[level]) { "too fast!" } else { needs }}"
   }
 }
 
@@ -69,12 +70,12 @@ fn in_color(frame: Frame, level: Level, color: ink.Rgb) -> List<Text> {
 fn check_colors(frame: Frame, fire: Firing, level: Level) {
   had = fire.logs[level][fire.minute() - 1]
   expect in_color(frame, level, ink.alarm)[0].ends_with("/min")
-    == fire.shelves[level].any(pot => is_strained(pot.form, had))
+    == fire.shelves[level].any(pot => is_strained(pot.form, fire.logs[level]))
 
   glowing = in_color(frame, level, ink.ember)
   for slot, pot in fire.shelves[level] {
     expect (glowing[5 + slot] == "{pot.glaze.melts}°")
-      == (had.degrees >= pot.glaze.melts and not is_strained(pot.form, had))
+      == (had.degrees >= pot.glaze.melts and not is_strained(pot.form, fire.logs[level]))
   }
 }
 
@@ -165,6 +166,32 @@ test "a pot is \"too fast!\" in just the minutes that count toward its crack" {
   }
 
   expect warnings == Set.of([-1, 1])  // It was both heated and cooled too fast.
+}
+
+test "a dry chamber gives no warning as it's rushed, and a damp one beside it still does" {
+  var player = Player.new(), quiet_minutes = 0, warned_minutes = 0
+  for minute in 0..400 {
+    if minute <= 180 and minute % 15 == 0 { player.press("1") }
+    if minute == 360 { player.press("qq1111ee3333") }
+    for _ in 0..clock.ticks_per_minute { player.app.pass_time() }
+    if minute < 360 { continue }
+
+    frame = player.frame()
+    fire = copy player.app.fire
+    for level in 0..3 {
+      check_colors(frame, fire, level)
+      check_panel(panel(frame.text(), level), player.app.night, fire, level)
+    }
+
+    if fire.reading(0).climb > 65 and fire.reading(0).degrees < 600 {
+      expect not panel(frame.text(), 0).join(" ").contains("too fast!")
+      quiet_minutes += 1
+    }
+
+    if panel(frame.text(), 2).join(" ").contains("too fast!") { warned_minutes += 1 }
+  }
+
+  expect quiet_minutes >= 10 and warned_minutes >= 10
 }
 
 test "the top line gives the weather that the kiln has, and its next change" {

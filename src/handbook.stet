@@ -74,9 +74,9 @@ fn lessons() -> List<(Text, Text)> {
     ),
     (
       "Cracks",
-      "A pot cracks after {pots.minutes_to_crack} minutes in all of climbing \"too fast!\" below "
-        + "{pots.dry_degrees}°, or after {pots.minutes_to_crack} in all of falling \"too fast!\" "
-        + "at any heat.",
+      "{pots.minutes_to_crack} minutes in all of climbing \"too fast!\" crack a damp pot, and "
+        + "{pots.minutes_to_crack} in all of falling \"too fast!\" crack any. "
+        + "{pots.dry_degrees}° dries clay for good.",
     ),
   ]
 }

@@ -38,18 +38,20 @@ fn spell(minutes: Size, degrees: Int, climb: Int = 0, is_smoky: Bool = false) ->
 test "pots crack as the handbook says" (pot: Pot, climbing: Minutes, falling: Minutes) {
   text = handbook_text()
   expect text.contains(
-    `Cracks A pot cracks after 10 minutes in all of climbing "too fast!" below 600°, `
-      + `or after 10 in all of falling "too fast!" at any heat. Glaze`
+    `Cracks 10 minutes in all of climbing "too fast!" crack a damp pot, `
+      + `and 10 in all of falling "too fast!" crack any. 600° dries clay for good. Glaze`
   )
 
   (rise, fall) = (pot.form.max_climb, pot.form.max_fall)
   expect text.contains("{pot.form.name} ▲{rise / 10}.{rise % 10}° ▼{fall / 10}.{fall % 10}°")
-  harmless = spell(10, 599, rise) + spell(10, 600, rise + 1) + spell(10, 599, -fall)
+  harmless = spell(10, 599, rise) + spell(10, 599, -fall)
+  once_dry = spell(1, each(600, 1300), rise + 1) + spell(10, each(20, 599, 600), rise + 1)
   log = spell(climbing / 2, 20, rise + 1)
     + spell(falling / 2, 20, -fall - 1)
     + harmless
     + spell(climbing.ceil_div(2), 599, rise + 1)
-    + spell(falling.ceil_div(2), 1300, -fall - 1)
+    + once_dry
+    + spell(falling.ceil_div(2), each(20, 1300), -fall - 1)
   expect (pot.fire(log).crack is not none) == (climbing >= 10 or falling >= 10)
 }
 

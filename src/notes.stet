@@ -81,8 +81,8 @@ fn crack_note(pot: Fired, crack: Crack, reading: Reading) -> Text {
   moment = "It cracked at {clock.wall_time(crack.minute + 1)}, at {reading.degrees}°"
   match crack.cause {
     :steam => "Heated too fast while damp. {moment} and climbing "
-      + "{tenths(reading.climb)}° a minute. Below {pots.dry_degrees}°, a {form.name} can't bear "
-      + "more than {tenths(form.max_climb)}° for long."
+      + "{tenths(reading.climb)}° a minute. Until it first reaches {pots.dry_degrees}°, "
+      + "a {form.name} can't bear more than {tenths(form.max_climb)}° for long."
     :chill => "Cooled too fast. {moment} and falling {tenths(reading.climb)}° a minute. "
       + "A {form.name} can't bear more than {tenths(form.max_fall)}° for long, "
       + "and a closed damper holds the heat in."

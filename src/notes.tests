@@ -24,7 +24,7 @@ test "a crack comes first, with its time and its cause" {
   rushed = told(spell(60, 100) + spell(10, 400, climb: 71) + spell(60, 1170))
   expect rushed[0] == "cracked green copper vase" and rushed[2].starts_with("Clean air")
   expect rushed[1]
-    == "Heated too fast while damp. It cracked at 21:10, at 400° and climbing 7.1° a minute. Below 600°, a vase can't bear more than 5.5° for long."
+    == "Heated too fast while damp. It cracked at 21:10, at 400° and climbing 7.1° a minute. Until it first reaches 600°, a vase can't bear more than 5.5° for long."
 
   chilled = told(spell(10, 900, climb: -52))
   expect chilled[1].starts_with("Cooled too fast. It cracked at 20:10, at 900° and falling 5.2°")

@@ -39,7 +39,7 @@ pub table Form | max_climb: Degrees | max_fall: Degrees {
   cup          | 75                 | 56
 }
 
-// Below this, the clay still holds water, which a fast climb turns to steam.
+// Until it first reaches this, the clay holds water, which a fast climb turns to steam.
 pub const dry_degrees = 600
 
 // A pot cracks once it has had this many minutes of one strain, in a row or not.
@@ -92,9 +92,22 @@ pub fn Fired.color(self) -> Color { @pot.glaze.color(@melt) }
 
 pub fn Fired.is_sound(self) -> Bool { @crack is none and @melt.surface() == :glossy }
 
-pub fn Form.strain(self, reading: Reading) -> Strain? {
-  if reading.degrees < dry_degrees and reading.climb > @max_climb { return :steam }
-  if reading.climb < -@max_fall { :chill } else { none }
+fn is_damp(log: [Reading]) -> Bool { log.all(reading => reading.degrees < dry_degrees) }
+
+// Returns the strain of a log's last minute.
+pub fn Form.strain(self, log: [Reading]) -> Strain? {
+  // The gauges warn of just the minutes that count toward a crack.
+  claim if log.is_empty() { result is none }
+  claim every cause: Strain {
+    if not log.is_empty() {
+      minutes_of(cause, self, log)
+        == minutes_of(cause, self, log[..log.size - 1]) + if result == cause { 1 } else { 0 }
+    }
+  }
+
+  climb = (try log.last()).climb
+  if climb > @max_climb and is_damp(log) { return :steam }
+  if climb < -@max_fall { :chill } else { none }
 }
 
 pub fn Glaze.melt(self, log: [Reading]) -> Melt {
@@ -113,9 +126,14 @@ pub fn Glaze.melt(self, log: [Reading]) -> Melt {
   melt
 }
 
+// The minutes before the first that read 600° or more.
+spec fn before_drying(log: [Reading]) -> [Reading] {
+  log[..log.find_where(reading => reading.degrees >= 600) else log.size]
+}
+
 spec fn minutes_of(strain: Strain, form: Form, log: [Reading]) -> Int {
   match strain {
-    :steam => log.count(reading => reading.degrees < 600 and reading.climb > form.max_climb)
+    :steam => before_drying(log).count(reading => reading.climb > form.max_climb)
     :chill => log.count(reading => reading.climb + form.max_fall < 0)
   }
 }
@@ -131,11 +149,11 @@ fn Form.first_crack(self, log: [Reading]) -> Crack? {
   }
 
   var steamed = 0, chilled = 0
-  for minute, reading in log {
+  for minute in 0..log.size {
     invariant steamed == minutes_of(:steam, self, log[..minute]) and steamed < minutes_to_crack
     invariant chilled == minutes_of(:chill, self, log[..minute]) and chilled < minutes_to_crack
 
-    cause = @strain(reading) else continue
+    cause = @strain(log[..minute + 1]) else continue
     if cause == :steam { steamed += 1 } else { chilled += 1 }
     if max(steamed, chilled) == minutes_to_crack { return Crack { cause, minute } }
   }

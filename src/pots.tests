@@ -35,6 +35,16 @@ test "ten minutes of fast climb crack damp clay, even with a rest between" {
   expect copper_vase.fire(spell(99, 600, climb: 200)).crack is none
 }
 
+test "drying undoes no crack, and is no help against a fall" {
+  dried = spell(1, 600)
+  expect copper_vase.fire(spell(10, 300, climb: 56) + dried).crack
+    == Crack { cause: :steam, minute: 9 }
+  expect copper_vase.fire(spell(9, 300, climb: 56) + dried + spell(99, 300, climb: 56)).crack
+    is none
+  expect copper_vase.fire(dried + spell(10, 300, climb: -49)).crack
+    == Crack { cause: :chill, minute: 10 }
+}
+
 test "a fall that cracks a dish spares a cup" {
   log = spell(10, 1100, climb: -50)
   expect Pot { glaze: :shino, form: :dish }.fire(log).crack == Crack { cause: :chill, minute: 9 }
