@@ -59,6 +59,14 @@ pub fn Player.copy_the_potter(edit self, until: Int = clock.night_minutes) {
   }
 }
 
+// Skips ahead to that minute, stoking the lower chamber every eight minutes on the way.
+pub fn Player.stoke_steadily(edit self, until: Int = clock.night_minutes) {
+  while @app.fire.minute() < until {
+    if @app.fire.minute() % 8 == 0 { @press("1") }
+    for _ in 0..clock.ticks_per_minute { @app.pass_time() }
+  }
+}
+
 pub fn Player.skip_to_tally(edit self) { @press("\ry" + " ".repeat(10)) }
 
 // Returns what a line of the screen has in these columns, without the blanks around it.

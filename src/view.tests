@@ -165,6 +165,17 @@ test "a ring can be read in a pause" {
   expect player.screen().contains("Paused.") and player.screen().contains("copper red")
 }
 
+test "half an hour later, a ring can still be read in words, without spending another" {
+  var player = Player.cramped()
+  player.stoke_steadily(until: 480)
+  player.press("z")
+  player.stoke_steadily(until: 510)
+  player.press(each("", " "))
+  screen = player.screen()
+  expect screen.starts_with(" 04:30 ") and screen.contains("z ○○○·")
+  expect screen.contains("Lower ring 04:00: shino gray done, copper red done, celadon jade 34%")
+}
+
 // Returns the words under the pots, with their colors, for the chamber that's lowest on the screen
 // of those that have had a ring pulled.
 fn ring_labels(frame: Frame) -> List<(Text, tui.Color)> {
