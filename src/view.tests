@@ -1,4 +1,4 @@
-import ./firing { Place }
+import ./firing { Firing, Place }
 import ./notes
 import ./player { Player }
 import ./pots { Fired }
@@ -174,6 +174,47 @@ test "half an hour later, a ring can still be read in words, without spending an
   screen = player.screen()
   expect screen.starts_with(" 04:30 ") and screen.contains("z ○○○·")
   expect screen.contains("Lower ring 04:00: shino gray done, copper red done, celadon jade 34%")
+}
+
+// Returns what a ring that's pulled now has to say, going by the pots beside it.
+fn ring_in_words(fire: Firing, level: kiln.Level) -> Text {
+  glazes = [0, 1, 2].map(slot => {
+    pot = fire.pot_at(Place { level, slot })
+    "{pot.pot.glaze.name} {pot.color().name} {notes.progress(pot.melt)}"
+  })
+
+  name = ["Lower", "Middle", "Upper"][level]
+  "{name} ring {clock.wall_time(fire.minute())}: {glazes.join(", ")}"
+}
+
+type FewNights = Int where 1 <= it <= 20
+
+test "until dawn, the screen's characters alone give each chamber's latest ring, and no other" (
+  number: FewNights,
+  pulls: List<(kiln.Level, u8)>,
+) {
+  set_time_limit(120s)
+  var player = Player.new(number), latest: [Text?; 3] = [none, none, none]
+  player.session.resize((78, 22))
+  player.copy_the_potter(until: 280)
+  for (level, minutes) in pulls.first_items(16) {
+    if player.app.fire.is_over() { break }
+    if player.app.fire.rings_left(level) > 0 {
+      latest[level] = ring_in_words(player.app.fire, level)
+    }
+
+    player.press(["z", "x", "c"][level])
+    player.copy_the_potter(until: min(player.app.fire.minute() + minutes / 4, 600))
+    for stop in ["", "p"] {
+      var reader = copy player
+      reader.press(stop)
+      screen = reader.screen()
+      for other, name in ["Lower", "Middle", "Upper"] {
+        expect screen.count("{name} ring") == if latest[other] is none { 0 } else { 1 }
+        if latest[other] is some(words) { expect screen.contains(words) }
+      }
+    }
+  }
 }
 
 // Returns the words under the pots, with their colors, for the chamber that's lowest on the screen
