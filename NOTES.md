@@ -29,6 +29,8 @@ The spec leaves these open. Each has the answer that the game gives today.
 - The woodpile is what the old potter burned on that night, and 15% more.
 - Each chamber has four test rings. Pulling one costs no heat, and it doesn't show cracks. It says
   "hot!" once a glaze is three quarters of the way to running.
+- Each chamber's latest ring stays written across the sky until the pots are unloaded, with the
+  chamber, the time, and each glaze's color and progress. One that hasn't melted is "chalky dry".
 - Every pot in a chamber has the same heat and air, wherever it stands.
 - A pot counts the air at each minute's end, and not in every tick as the gauge does.
 - A column of a pot's chart stands for several minutes. It has their highest heat, and a color

@@ -1,7 +1,8 @@
-// The readouts around the kiln: the clock, weather and wood above, and a panel for each chamber.
+// The readouts around the kiln: the clock, weather, wood and rings above, and a panel for each
+// chamber.
 import extra/tui { Frame, Run }
 import ./clock
-import ./firing { Firing, Place }
+import ./firing { Dab, Firing, Place }
 import ./ink { run, strong }
 import ./keys
 import ./kiln { Chamber, Kiln, Level }
@@ -37,6 +38,31 @@ pub fn draw_header(edit frame: Frame, fire: Firing) {
     run("─".repeat(length - done), ink.track),
     run(" dawn", ink.faint),
   ])
+}
+
+// Writes a line for each chamber that has had a ring pulled, with what the latest one showed.
+pub fn draw_rings(edit frame: Frame, top: Int, fire: Firing) {
+  var row = top
+  for level in 0..kiln.chamber_count {
+    minute = fire.rings[level].last() else continue
+    frame.put_row(0, row, ring_line(level, minute, fire.ring(level, minute)))
+    row += 1
+  }
+}
+
+// The longest of these only just fits the smallest window.
+fn ring_line(level: Level, minute: Size, dabs: [Dab]) -> List<Run> {
+  name = ink.capitalized(kiln.chamber_names[level])
+  var runs: List<Run> = [run(" {name} ring {clock.wall_time(minute)}: ")]
+  for slot, dab in dabs {
+    color = dab.glaze.color(dab.melt)
+    runs.extend([
+      run("{dab.glaze.name} {color.name} {notes.progress(dab.melt)}", ink.legible(color.rgb)),
+      run(if slot + 1 < dabs.size { ", " } else { " " }),
+    ])
+  }
+
+  runs
 }
 
 pub fn draw_panels(edit frame: Frame, top: Int, tonight: Night, fire: Firing) {

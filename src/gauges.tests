@@ -1,7 +1,7 @@
 // These read the gauges off the whole screen, as a player does.
 import ./firing { Move }
 import ./player { Player, cells }
-import ./pots { Form, Reading }
+import ./pots { Form, Glaze, Melt, Reading }
 
 // Returns the rows of a chamber's panel, with one space between words.
 fn panel(screen: Str, level: Level) -> List<Text> {
@@ -146,6 +146,18 @@ test "each panel counts its own rings" {
   player.press("xccc")
   screen = player.screen()
   expect [0, 1, 2].map(level => panel(screen, level)[3].count("○")) == [4, 3, 1]
+}
+
+test "a ring's line fits the smallest window, whatever its three glazes show" {
+  melts = [0, 1, 2].map(smoky_minutes => Melt { work: 4000, minutes: 2, smoky_minutes }) + [Melt {}]
+  var widest = Glaze.all.map(glaze => {
+    dabs = melts.map(melt => Dab { glaze, melt })
+    dabs.max_by(dab => ink.width(ring_line(0, 0, [dab]))) else panic("there are no melts")
+  })
+
+  widest.sort_by(dab => ink.width(ring_line(0, 0, [dab])))
+  line = ring_line(each(0..3), 599, widest.last_items(3))
+  expect line.map(part => part.text).join("").trim_end().char_count() <= 78
 }
 
 test "a pot is \"too fast!\" in just the minutes that count toward its crack" {

@@ -144,6 +144,7 @@ fn draw_kiln(edit frame: Frame, app: App, status: Run) {
   panels_top = frame.rows - gauges.panel_rows - 2
   gauges.draw_header(edit frame, app.fire)
   scene.draw(edit frame, 1, panels_top - 1, app.fire)
+  gauges.draw_rings(edit frame, 1, app.fire)
   gauges.draw_panels(edit frame, panels_top, app.night, app.fire)
   frame.put_row(1, frame.rows - 2, [status])
 }

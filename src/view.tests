@@ -153,9 +153,9 @@ test "the night waits while the window is too small" {
 test "a ring's findings stay under the pots after its notice has gone" {
   var player = Player.new()
   player.press("z")
-  expect player.screen().contains("Ring: ") and player.screen().count("dry") == 6
+  expect player.screen().contains("Ring: ") and player.screen().count("dry") == 9
   player.wait(10)
-  expect player.screen().count("dry") == 3
+  expect player.screen().count("dry") == 6 and player.screen().count("chalky dry") == 3
 }
 
 test "a ring can be read in a pause" {
@@ -266,7 +266,7 @@ test "the cutaway fills a window of any shape" {
   player.session.resize((each(78, 81, 133, 400), each(22, 25, 51, 120)))
   player.press("123z")
   player.wait(1)
-  expect player.screen().contains("█") and player.screen().count("dry") == 6
+  expect player.screen().contains("█") and player.screen().count("dry") == 9
 }
 
 test "a whole night can be drawn, in each kind of weather" {
