@@ -94,6 +94,28 @@ test "a pot that was smoked by stoking in a steady rhythm isn't charted as clean
   expect molten.count(bar => bar.smoke > 50) * 2 > molten.size
 }
 
+test "with no colors, a chart still shows that a pot was smoked, and marks no air if nothing melted" {
+  var player = Player.cramped()
+  player.stoke_steadily(until: 480)
+  player.press("z")
+  player.stoke_steadily()
+  player.press("   ")
+  expect story(player.frame()).contains("celadon dish")
+  expect story(player.frame()).contains("smoky for 108 of the 145 minutes")
+  molten = bars(player.frame(), 15, 5).count(bar => bar.is_bright)
+  expect player.screen().lines()[15..20].join("").count("#") * 2 > molten
+
+  player.press("   ")
+  for _ in 0..3 {
+    player.press(" ")
+    screen = player.screen()
+    expect screen.contains("from the upper chamber")
+    expect screen.lines()[20].trim()
+      == "20:00  heat and air, bright while molten:  - clean  + mixed  # smoky    06:00"
+    expect ["-", "+", "#"].all(mark => screen.count(mark) == 1)
+  }
+}
+
 // Up to widths at which a minute has more than one column.
 type Columns = Int where 78 <= it <= 700
 type Minute = Int where 0 <= it < clock.night_minutes
