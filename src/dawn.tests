@@ -111,7 +111,7 @@ test "with no colors, a chart still shows that a pot was smoked, and marks no ai
     screen = player.screen()
     expect screen.contains("from the upper chamber")
     expect screen.lines()[20].trim()
-      == "20:00  heat and air, bright while molten:  - clean  + mixed  # smoky    06:00"
+      == "20:00  heat and air, bright while molten:  - clean  + mixed  # smoky   06:00"
     expect ["-", "+", "#"].all(mark => screen.count(mark) == 1)
   }
 }
@@ -121,11 +121,13 @@ type Columns = Int where 78 <= it <= 700
 type Minute = Int where 0 <= it < clock.night_minutes
 
 // Returns the chart of a copper vase, whose glaze melts at 1120 degrees.
-fn charted(columns: Columns, log: [Reading]) -> List<Bar> {
+fn chart_of(columns: Columns, log: [Reading]) -> Frame {
   var frame = Frame.new((columns, 7))
   draw_chart(edit frame, 0, 6, Pot { glaze: :copper, form: :vase }.fire(log), log)
-  bars(frame, 0, 6)
+  frame
 }
+
+fn charted(columns: Columns, log: [Reading]) -> List<Bar> { bars(chart_of(columns, log), 0, 6) }
 
 test "a chart shows as much smoke as the pot had, in any rhythm" (columns: Columns, beat: [Bool]) {
   if beat.is_empty() { return }
@@ -139,6 +141,59 @@ test "a chart shows as much smoke as the pot had, in any rhythm" (columns: Colum
 
   // Reading a percentage back from a color loses up to two points.
   expect (shown.sum(bar => bar.smoke) / shown.size - log.count(had => had.is_smoky) / 6).abs() <= 2
+}
+
+// Returns the characters in each of a chart's columns, apart from the blocks that draw its bar.
+fn marks(frame: Frame) -> List<Text> {
+  rows = frame.text().lines()[..6].map(line => line.pad_end(frame.columns).char_list())
+  List.filled_by(frame.columns - 8, x => {
+    rows.map(row => "{row[7 + x]}").filter(glyph => not " ▀▄█✗".contains(glyph)).join("")
+  })
+}
+
+test "each molten column has the legend's character for its air, and no other column has one" (
+  columns: Columns,
+  beat: [(Bool, Bool)],
+  is_cracked: Bool,
+) {
+  if beat.is_empty() { return }
+  log = List.filled_by(600, at => {
+    (is_molten, is_smoky) = beat[at % beat.size]
+    Reading {
+      degrees: if is_molten { 1120 } else { 1119 },
+      climb: if is_cracked { -99 } else { 0 },
+      is_smoky,
+    }
+  })
+
+  frame = chart_of(columns, log)
+  legend = Text(frame.text().lines()[6])
+  shown = marks(frame)
+  for x, mark in shown {
+    // The night is cut into slices that fit both the minutes and the columns.
+    slices = List.filled_by(600, slice => log[(x * 600 + slice) / shown.size])
+    molten = slices.count(had => had.degrees == 1120)
+    smoky = slices.count(had => had.degrees == 1120 and had.is_smoky)
+    air = if smoky * 2 <= molten - smoky {
+      "clean"
+    } else if smoky < (molten - smoky) * 2 {
+      "mixed"
+    } else {
+      "smoky"
+    }
+
+    if molten == 0 {
+      expect mark == ""
+    } else {
+      expect legend.contains(" {mark} {air} ") and mark.char_count() == 1
+    }
+  }
+}
+
+test "a column that's just a third smoke is clean, and one that's just two thirds is smoky" {
+  // At this width, a column is six minutes.
+  log = List.filled_by(600, at => Reading { degrees: 1170, climb: 0, is_smoky: at % 6 < at / 6 })
+  expect marks(chart_of(108, log))[..7].join("") == "---+###"
 }
 
 test "a chart misses no minute" (columns: Columns, minute: Minute, is_smoky: Bool) {
