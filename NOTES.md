@@ -1,9 +1,7 @@
 # Notes
 
 ## Open questions
-The spec leaves these open. Each has the answer that the game gives today.
-- Must it be playable with no colors? Only mostly. The chart's air shows by color alone, and so does
-  a ring's color once its notice has gone.
+None.
 
 ## Rules that must always hold
 1. Every order of a night can be filled, all in one firing, with the wood that I'm given. One key at
@@ -35,7 +33,7 @@ The spec leaves these open. Each has the answer that the game gives today.
 - A pot counts the air at each minute's end, and not in every tick as the gauge does.
 - A column of a pot's chart stands for several minutes. It has their highest heat, and a color
   between clean and smoky by their share of smoke. If the glaze was molten, only those minutes
-  count.
+  count, and the column also has a character for its air, by the same thirds as a glaze's color.
 - Minutes of climbing too fast and of falling too fast are counted separately.
 - A shut damper still leaks a little. All three start half open.
 - Pots are judged as they are at 06:00, however hot the kiln still is.

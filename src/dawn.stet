@@ -8,7 +8,7 @@ import ./night { Night, Order }
 import ./notes
 import ./picture { Picture }
 import ./pot_art { Stand }
-import ./pots { Fired, Reading }
+import ./pots { Air, Fired, Reading }
 
 const shelf_color = 0x5c4530
 
@@ -67,8 +67,14 @@ fn draw_shelf(edit frame: Frame, left: Int, top: Int, columns: Size, rows: Size,
   canvas.show(edit frame, left, top)
 }
 
-// Charts the chamber's heat through the night, colored by its air, and bright while the pot's glaze
-// was molten.
+table air_mark(air: Air) -> Str {
+  :clean => "-"
+  :mixed => "+"
+  :smoky => "#"
+}
+
+// Charts the chamber's heat through the night, colored by its air. While the pot's glaze was
+// molten, it's bright, and has a character for the air too.
 fn draw_chart(edit frame: Frame, top: Int, rows: Size, pot: Fired, log: [Reading]) {
   proved require pot == pot.pot.fire(log)
 
@@ -77,17 +83,28 @@ fn draw_chart(edit frame: Frame, top: Int, rows: Size, pot: Fired, log: [Reading
   scale = max(notes.peak(log), chart_degrees)
   melts = pot.pot.glaze.melts
   melt_y = canvas.height - (melts * canvas.height).ceil_div(scale)
-  for x in 0..canvas.width {
+  columns = List.filled_by(canvas.width, x => chart_column(log, x, canvas.width, melts))
+  for x, column in columns {
     if x % 2 == 0 { canvas.wash(x, melt_y, ink.track) }
-    (degrees, smoky_percent) = chart_column(log, x, canvas.width, melts)
-    air = ink.mix(ink.clean_air, ink.smoke, smoky_percent)
-    color = if degrees >= melts { air } else { ink.mix(air, ink.paper, 60) }
-    for up in 0..(degrees * canvas.height).ceil_div(scale) {
+    color = if column.degrees >= melts {
+      column.color
+    } else {
+      ink.mix(column.color, ink.paper, 60)
+    }
+
+    for up in 0..(column.degrees * canvas.height).ceil_div(scale) {
       canvas.solid(x, canvas.height - 1 - up, color)
     }
   }
 
   canvas.show(edit frame, left, top)
+
+  // A molten column's bar always covers this row. The one below it is for a crack's mark.
+  for x, column in columns {
+    if column.degrees < melts { continue }
+    frame.put(left + x, top + rows - 2, air_mark(column.air), ink.style(ink.paper, column.color))
+  }
+
   frame.put_row(1, top + melt_y / 2, [run("{melts}°", ink.ember)])
   if pot.crack is some(crack) {
     frame.put_row(left + crack.minute * canvas.width / log.size, top + rows - 1, [
@@ -96,11 +113,10 @@ fn draw_chart(edit frame: Frame, top: Int, rows: Size, pot: Fired, log: [Reading
   }
 
   ink.put_centered(edit frame, top + rows, [
-    run("its chamber's heat, in ", ink.faint),
-    run("clean", ink.clean_air),
-    run(" and ", ink.faint),
-    run("smoky", ink.smoke),
-    run(" air, bright while molten", ink.faint),
+    run("heat and air, bright while molten:", ink.faint),
+    run("  {air_mark(:clean)} clean", ink.clean_air),
+    run("  {air_mark(:mixed)} mixed", ink.mix(ink.clean_air, ink.smoke, 50)),
+    run("  {air_mark(:smoky)} smoky", ink.smoke),
   ])
   frame.put_row(1, top + rows, [run(clock.wall_time(0), ink.faint)])
   ink.put_right(edit frame, frame.columns - 1, top + rows, [
@@ -108,9 +124,11 @@ fn draw_chart(edit frame: Frame, top: Int, rows: Size, pot: Fired, log: [Reading
   ])
 }
 
-// Returns the peak heat in one column's stretch of the night, and how much of that stretch was
-// smoky, in percent. If the glaze was molten for any of it, only that part's air counts.
-fn chart_column(log: [Reading], x: Size, width: Size, melts: Int) -> (Int, Int) {
+// One column's stretch of the night: its peak heat, its air, and a color for its share of smoke.
+data Column { degrees: Int, air: Air, color: ink.Rgb }
+
+// If the glaze was molten for any of the column, only that part's air counts.
+fn chart_column(log: [Reading], x: Size, width: Size, melts: Int) -> Column {
   // Time is in units that divide both evenly: a minute is `width` long, and a column `log.size`.
   (start, end) = (x * log.size, (x + 1) * log.size)
   (first, past_last) = (start / width, end.ceil_div(width))
@@ -124,7 +142,8 @@ fn chart_column(log: [Reading], x: Size, width: Size, melts: Int) -> (Int, Int) 
     if log[minute].is_smoky { smoky += overlap }
   }
 
-  (peak, smoky * 100 / counted)
+  color = ink.mix(ink.clean_air, ink.smoke, smoky * 100 / counted)
+  Column { degrees: peak, air: pots.air_of(smoky, counted), color }
 }
 
 pub fn draw_tally(edit frame: Frame, tonight: Night, fire: Firing, is_hers: Bool) {

@@ -79,10 +79,13 @@ pub fn Melt.surface(self) -> Surface {
   if @work < work_to_melt { :underfired } else if @work < work_to_run { :glossy } else { :ran }
 }
 
-pub fn Melt.air(self) -> Air {
-  if @smoky_minutes * 3 <= @minutes { return :clean }
-  if @smoky_minutes * 3 < @minutes * 2 { :mixed } else { :smoky }
+// Returns the air of a stretch of time, from how much of it was smoky.
+pub fn air_of(smoky: Int, total: Int) -> Air {
+  if smoky * 3 <= total { return :clean }
+  if smoky * 3 < total * 2 { :mixed } else { :smoky }
 }
+
+pub fn Melt.air(self) -> Air { air_of(@smoky_minutes, @minutes) }
 
 pub fn Glaze.color(self, melt: Melt) -> Color {
   if melt.minutes == 0 { :chalky } else { @color_in(melt.air()) }
