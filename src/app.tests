@@ -61,8 +61,8 @@ fn offers_way_back(screen: Str) -> Bool { screen.lines()[21].contains("m my tall
 // Returns a player at the tally, whose pots are neither blank nor like hers.
 fn after_a_near_miss() -> Player {
   var player = Player.cramped()
+  player.stoke_steadily(until: 440)
   player.press("zx")
-  player.copy_the_potter(until: 400)
   player.skip_to_tally()
   player
 }
@@ -115,8 +115,21 @@ test "whatever I press, a screen is either mine as it was, or marked as hers" (
     if player.app.overlay is :handbook { continue }
     screen = player.screen()
     expect is_marked_hers(screen) == is_hers and offers_way_back(screen) == is_hers
-    expect is_hers or mine.has(player.frame().runs())
+
+    // A question takes the place of the line of keys.
+    (shown, rows) = (player.frame().runs(), if player.app.overlay is none { 22 } else { 21 })
+    expect is_hers or mine.any(own => own[..rows] == shown[..rows])
   }
+}
+
+test "Esc at one of my pots asks first, after I've watched her too" {
+  var player = Player.cramped()
+  player.skip_to_tally()
+  player.press("om" + left_arrow)
+  player.press("\x1b")
+  screen = player.screen()
+  expect screen.contains("Pot 9 of 9") and screen.contains("lose this firing?")
+  expect not is_marked_hers(screen) and not offers_way_back(screen)
 }
 
 test "each of her screens says so, in a pause and under a question too, and m leaves it at once" {
