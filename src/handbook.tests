@@ -1,8 +1,11 @@
 // These read the handbook off the screen, and hold the game to what it says.
+import arrays
 import ./clock
 import ./firing { Place }
+import ./kiln { Chamber, Damper, Kiln, Level }
 import ./player { Player, cells }
 import ./pots { Pot, Reading }
+import ./weather { Sky }
 
 // Returns the handbook's words, with its lines joined up again.
 fn handbook_text() -> Text {
@@ -27,8 +30,8 @@ test "the handbook doesn't write off a pot that had a few minutes of each strain
   expect not handbook_text().contains(`10 minutes in all of "too fast!" crack a pot`)
 }
 
-// Each of the rest quotes a lesson in full, and fires pots by its words. So neither the lesson nor
-// the rule can change alone.
+// Each of the rest quotes a lesson in full, and fires pots or a kiln by its words. So neither the
+// lesson nor the rule can change alone.
 type Minutes = Int where 0 <= it <= 20
 
 fn spell(minutes: Size, degrees: Int, climb: Int = 0, is_smoky: Bool = false) -> List<Reading> {
@@ -59,7 +62,7 @@ test "glazes melt as the handbook says" (pot: Pot) {
   text = handbook_text()
   expect text.contains(
     "Melting 40 minutes at 50° over its melting point finishes a glaze, "
-      + "and eight times as much makes it run."
+      + "and eight times as much makes it run. A test ring shows how far it has got. Color"
   )
   expect text.contains("{pot.glaze.name} {pot.glaze.melts}°")
 
@@ -84,4 +87,109 @@ test "glazes take the colors that the handbook says" (pot: Pot, clean: Minutes, 
     + spell(smoky, melts, climb: -10, is_smoky: true)
     + spell(30, melts - 1, is_smoky: each(false, true))
   expect pot.fire(log).color().name == row.words().get(column)
+}
+
+fn later(take burning: Kiln, minutes: Int, sky: Sky) -> Kiln {
+  for _ in 0..minutes * clock.ticks_per_minute { burning.step(sky) }
+  burning
+}
+
+// Returns one chamber after three hours of a split at this pace, with its damper set like this.
+fn stoked_every(pace: Int, damper: Damper, level: Level, sky: Sky) -> Chamber {
+  var burning = Kiln {}
+  burning.chambers[level].damper = damper
+  for _ in 0..180 / pace {
+    burning.stoke(level)
+    burning = later(burning, pace, sky)
+  }
+
+  burning.chambers[level]
+}
+
+test "wood burns as the handbook says" {
+  expect handbook_text().starts_with(
+    "Wood A fresh split eats air and smokes, and its heat comes later. "
+      + "Stoking a starved fire harder only wastes wood. Dampers"
+  )
+
+  // These embers need most of the air, so the heat drops if a split takes some of it.
+  (level, sky) = (each(0..3), each(Sky.all))
+  var glowing = Kiln {}
+  glowing.chambers[level].embers = glowing.draft(level, sky) * 70
+  var stoked = copy glowing
+  stoked.stoke(level)
+  (left, fed) = (later(glowing, 1, sky).chambers[level], later(stoked, 1, sky).chambers[level])
+  expect fed.warmth < left.warmth and fed.smoke > left.smoke
+
+  var lit = Kiln {}
+  lit.stoke(level)
+  expect later(lit, 3, sky).chambers[level].warmth * 5 < later(lit, 30, sky).chambers[level].warmth
+
+  starved = stoked_every(6, 1, level, sky)
+  expect starved.smoke >= 500 and stoked_every(3, 1, level, sky).warmth <= starved.warmth
+}
+
+test "dampers work as the handbook says" (dampers: [Damper; 3], level: Level, sky: Sky) {
+  expect handbook_text().contains(
+    "Dampers Closing one gives its chamber and the one below less air, and sends less heat to "
+      + "the one above. Smoke drifts uphill with the exhaust. Melting"
+  )
+
+  open = Kiln { chambers: arrays.map(dampers, damper => Chamber { warmth: 1_000_000, damper }) }
+  if dampers[level] > 0 {
+    var closed = copy open
+    closed.chambers[level].damper -= 1
+    for other in 0..3 {
+      expect (closed.draft(other, sky) - open.draft(other, sky)).sign()
+        == if other == level or other == level - 1 { -1 } else { 0 }
+    }
+
+    if level < 2 {
+      expect later(closed, 10, sky).chambers[level + 1].warmth
+        < later(open, 10, sky).chambers[level + 1].warmth
+    }
+  }
+
+  // Each fire is on the edge of smoking, so any smoke that reaches it shows.
+  var clear = copy open
+  for other in 0..3 { clear.chambers[other].embers = open.draft(other, sky) * 60 }
+  var smoking = copy clear
+  smoking.chambers[level].smoke = kiln.thickest_smoke
+  for other in 0..3 {
+    expect (smoking.next(other, sky).smoke > clear.next(other, sky).smoke)
+      == (other == level or other == level + 1)
+  }
+}
+
+test "each kind of weather does what the handbook says" {
+  text = handbook_text()
+  expect text.ends_with(
+    "breeze: a steady draft calm: a lazy draft gale: a fierce draft fog: a weak, smoky draft "
+      + "rain: wet wood that smokes frost: walls that lose heat Space close the handbook"
+  )
+
+  hot = Kiln { chambers: [Chamber { warmth: 1_000_000, damper: 0 }; 3] }
+  expect hot.draft(0, :fog) < hot.draft(0, :calm) < hot.draft(0, :breeze) < hot.draft(0, :gale)
+  expect Sky.all.min_by(sky => later(hot, 60, sky).chambers[0].warmth) == :frost
+
+  usual = stoked_every(10, 2, 0, :breeze).smoke
+  expect stoked_every(10, 2, 0, :fog).smoke > usual and stoked_every(10, 2, 0, :rain).smoke > usual
+}
+
+test "the advice at dusk is sound" {
+  var player = Player.at_dusk()
+  expect player.screen()
+    .words()
+    .list()
+    .join(" ")
+    .contains(
+      "Light the lower chamber first, with a split every 20 seconds to start. "
+        + "Its exhaust warms the next. "
+        + "Hold each chamber some 50° above its glazes' melting points until a test ring says done. "
+        + "An open damper keeps the air clean. For smoke, narrow it and keep stoking. Space begin"
+    )
+
+  // firing.tests has the pace, kiln.stet proves the exhaust, and the lesson on melting is above.
+  (level, sky) = (each(0..3), each(Sky.all))
+  expect stoked_every(10, 4, level, sky).smoke < 500 <= stoked_every(10, 0, level, sky).smoke
 }
