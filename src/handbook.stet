@@ -55,7 +55,7 @@ fn lessons() -> List<(Text, Text)> {
     (
       "Wood",
       "A fresh split eats air and smokes, and its heat comes later. Stoking a starved fire "
-        + "harder only wastes wood.",
+        + "harder mostly wastes wood.",
     ),
     (
       "Dampers",

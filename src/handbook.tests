@@ -109,7 +109,7 @@ fn stoked_every(pace: Int, damper: Damper, level: Level, sky: Sky) -> Chamber {
 test "wood burns as the handbook says" {
   expect handbook_text().starts_with(
     "Wood A fresh split eats air and smokes, and its heat comes later. "
-      + "Stoking a starved fire harder only wastes wood. Dampers"
+      + "Stoking a starved fire harder mostly wastes wood. Dampers"
   )
 
   // These embers need most of the air, so the heat drops if a split takes some of it.
@@ -125,8 +125,10 @@ test "wood burns as the handbook says" {
   lit.stoke(level)
   expect later(lit, 3, sky).chambers[level].warmth * 5 < later(lit, 30, sky).chambers[level].warmth
 
+  // Thirty more splits on a starved fire give less heat than three do on one that has air.
   starved = stoked_every(6, 1, level, sky)
-  expect starved.smoke >= 500 and stoked_every(3, 1, level, sky).warmth <= starved.warmth
+  gained = stoked_every(3, 1, level, sky).warmth - starved.warmth
+  expect starved.smoke >= 500 and gained < stoked_every(60, 4, level, sky).warmth
 }
 
 test "dampers work as the handbook says" (dampers: [Damper; 3], level: Level, sky: Sky) {
