@@ -1,4 +1,5 @@
-// These look at the cutaway on the whole screen, in a window of 120 by 40.
+// These look at the cutaway on the whole screen, in a window of 120 by 40 unless they choose one.
+import arrays
 import ./clock
 import ./player { Player, pixels }
 
@@ -63,5 +64,72 @@ test "each damper's plate slides with its own keys" {
     }
 
     player.press(["q", "w", "e"][level])
+  }
+}
+
+// Returns the cutaway in a window of any size, and where things are in it.
+fn surveyed(edit player: Player) -> (List<List<Rgb>>, Layout) {
+  frame = player.frame()
+  height = (frame.rows - 11) * 2
+  (copy pixels(frame)[2..2 + height], Layout.new(frame.columns, height))
+}
+
+// Counts the pixels of each chamber's firebox that match.
+fn in_fireboxes(edit player: Player, matches: fn(Rgb) -> Bool) -> [Int; 3] {
+  (drawn, plan) = surveyed(edit player)
+  arrays.map([0, 1, 2], level => {
+    (left, floor) = (plan.start(level) + plan.wall, plan.floor(level))
+    drawn[floor - plan.height..floor].sum(row => row[left..left + plan.firebox()].count(matches))
+  })
+}
+
+// Until a chamber is red hot, nothing else in it is as bright as a flame.
+fn flames(edit player: Player) -> [Int; 3] {
+  in_fireboxes(edit player, color => red(color) >= 0xe0)
+}
+
+fn fresh_logs(edit player: Player) -> [Int; 3] {
+  in_fireboxes(edit player, color => color == 0x4a2c16)
+}
+
+test "only the chamber that was stoked has flames, and they die down with its fire" {
+  level = each(0..chamber_count)
+  var player = Player.new()
+  player.session.resize(each((78, 22), (120, 40)))
+  expect flames(edit player) == [0, 0, 0]
+
+  player.press("{level + 1}".repeat(3))
+  player.wait(5)
+  (young, logs) = (flames(edit player), fresh_logs(edit player))
+  for other in 0..chamber_count {
+    expect (young[other] > 0) == (other == level) and (logs[other] > 0) == (other == level)
+  }
+
+  // The logs have charred, and the embers burn on.
+  player.wait(25)
+  expect 0 < flames(edit player)[level] < young[level] and fresh_logs(edit player) == [0, 0, 0]
+
+  for _ in 0..120 * clock.ticks_per_minute { player.app.pass_time() }
+  expect flames(edit player) == [0, 0, 0]
+}
+
+type Splits = Int where 0 <= it <= 4
+
+// Returns the flames and the logs, ten minutes after each chamber had this many splits.
+fn fires_after(splits: [Splits]) -> ([Int; 3], [Int; 3]) {
+  var player = watcher()
+  for level, count in splits { player.press("{level + 1}".repeat(count)) }
+  for _ in 0..10 * clock.ticks_per_minute { player.app.pass_time() }
+  (flames(edit player), fresh_logs(edit player))
+}
+
+test "a chamber's flames and logs are the same whatever burns in the others" (splits: [Splits; 3]) {
+  (together, logs) = fires_after(splits)
+  for level, count in splits {
+    var own: [Splits; 3] = [0; 3]
+    own[level] = count
+    alone = fires_after(own)
+    expect (together[level], logs[level]) == (alone.0[level], alone.1[level])
+    expect (together[level] > 0) == (count > 0)
   }
 }
