@@ -133,3 +133,43 @@ test "a chamber's flames and logs are the same whatever burns in the others" (sp
     expect (together[level] > 0) == (count > 0)
   }
 }
+
+// Counts the pixels downhill of the kiln that are some shade of firewood.
+fn woodpile(edit player: Player) -> Int {
+  (drawn, plan) = surveyed(edit player)
+  shades = List.filled_by(101, percent => ink.mix(0x4a3320, ink.wood, percent))
+  drawn.sum(
+    row => row[..plan.left].count(color => shades.any(shade => ink.distance(color, shade) <= 3))
+  )
+}
+
+test "the woodpile shrinks in step with the wood, and is gone only when the wood is" {
+  set_time_limit(120s)
+  var player = Player.new()
+  player.session.resize(each((78, 22), (80, 24), (120, 40), (78, 50), (200, 22)))
+  full = woodpile(edit player)
+  var sizes: List<Int> = [full]
+  for wood in reverse 0..111 {
+    // Time passes too, under each kind of sky that the night has.
+    player.press("{wood % 3 + 1}")
+    for _ in 0..25 { player.app.pass_time() }
+    size = woodpile(edit player)
+    expect player.app.fire.wood == wood and (size > 0) == (wood > 0) and size <= sizes[0]
+    expect (size * 111 - full * wood).abs() < 111
+    sizes.insert(0, size)
+  }
+
+  expect sizes[50] < sizes[111]
+}
+
+test "a night with more wood has a larger pile, from dusk on" {
+  piles = [1, 2, 3, 4, 5].map(number => {
+    var player = Player.at_dusk(number)
+    player.session.resize((120, 40))
+    (player.app.fire.wood, woodpile(edit player))
+  })
+
+  for (wood, size) in piles {
+    expect (size - piles[0].1).sign() == (wood - piles[0].0).sign()
+  }
+}
