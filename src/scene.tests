@@ -2,6 +2,8 @@
 import arrays
 import ./clock
 import ./player { Player, pixels }
+import ./pots
+import ./weather { Forecast, Sky }
 
 fn watcher() -> Player {
   var player = Player.new()
@@ -172,4 +174,69 @@ test "a night with more wood has a larger pile, from dusk on" {
   for (wood, size) in piles {
     expect (size - piles[0].1).sign() == (wood - piles[0].0).sign()
   }
+}
+
+// Returns which pixels of a stand's place are lighter than a cold chamber's air.
+fn outline(drawn: [List<Rgb>], stand: Stand) -> List<List<Bool>> {
+  drawn[stand.floor - stand.height..stand.floor].map(row => {
+    row[stand.left..stand.left + stand.width].map(color => red(color) > 0x60)
+  })
+}
+
+test "each chamber is drawn with its own pots, in their order" {
+  var player = watcher()
+  drawn = cutaway(edit player)
+  for place in firing.places() {
+    stand = layout.stand(place.level, place.slot)
+    var alone = Picture.new(120, 29), frame = Frame.new((120, 29))
+    pot_art.draw_in_kiln(edit alone, player.app.fire.pot_at(place).pot.form, stand, brick, brick)
+    alone.show(edit frame, 0, 0)
+    expect outline(drawn, stand) == outline(pixels(frame), stand)
+  }
+}
+
+test "smoke rises over the chamber that has it, and the chimney shows only the upper one" {
+  level = each(0..chamber_count)
+  var lit = watcher(), cold = watcher()
+  lit.press("aassdd" + "{level + 1}".repeat(3))
+  cold.press("aassdd")
+  lit.wait(2)
+  cold.wait(2)
+  (smoky, clear) = (cutaway(edit lit), cutaway(edit cold))
+  for other in 0..chamber_count {
+    (x, y) = (layout.start(other) + layout.span / 2, layout.floor(other) - layout.height - 1)
+    expect (smoky[y][x] != clear[y][x]) == (other == level)
+  }
+
+  (x, y) = (layout.start(chamber_count) + layout.chimney_width() / 2, layout.chimney_top() - 1)
+  expect (smoky[y][x] != clear[y][x]) == (level == kiln.top)
+
+  for _ in 0..30 * clock.ticks_per_minute {
+    lit.app.pass_time()
+    cold.app.pass_time()
+  }
+
+  foot = layout.floor(chamber_count) - 1
+  expect (red(cutaway(edit lit)[foot][x]) > red(cutaway(edit cold)[foot][x])) == (level == kiln.top)
+}
+
+// Returns the picture of an unlit kiln at that minute.
+fn unlit(forecast: Forecast, minute: Int) -> List<List<Rgb>> {
+  var fire = Firing.new([[pots.Pot { glaze: :copper, form: :vase }; 3]; 3], forecast, 0)
+  for _ in 0..minute * clock.ticks_per_minute { fire.advance() }
+  var frame = Frame.new((78, 11))
+  draw(edit frame, 0, 11, fire)
+  pixels(frame)
+}
+
+test "the sky shows the weather of the moment, and is darkest in the middle of the night" {
+  spells = [Sky.rain, :frost, :fog, :gale]
+  for index, now in spells {
+    minute = index * 150 + 75
+    shown = unlit(Forecast { spells }, minute)
+    expect Sky.all.filter(sky => unlit(Forecast.steady(sky), minute) == shown) == [now]
+  }
+
+  light = [0, 300, 600].map(minute => unlit(Forecast.steady(:calm), minute)[4].sum(red))
+  expect light[1] < min(light[0], light[2])
 }
