@@ -434,7 +434,7 @@ test "the old potter shows that the orders could be filled, whatever keys are pr
 
 test "no keys and no waiting break the game" (steps: List<(u8, u8)>) {
   var player = Player.at_dusk()
-  presses = "123qweasdzxc  \r\ryynrop?".char_list()
+  presses = "123qweasdzxc  \r\ryynropm?".char_list()
   for (key, ticks) in steps.first_items(30) {
     player.press("{presses[key % presses.size]}")
     for _ in 0..ticks { player.app.pass_time() }

@@ -1,6 +1,7 @@
 // Types into the built program, PROGRAM, on a terminal of its own, and checks what it draws.
 //
-// It begins a night, stokes, dozes until dawn and unloads the pots.
+// It begins a night, stokes, dozes until dawn and unloads the pots. Then it sees the old potter's,
+// and comes back.
 import exec
 import net
 import settings
@@ -37,6 +38,12 @@ fn main() {
   terminal.add(" ".bytes)
   wait_for(terminal, edit screen, "never melted")
   terminal.add("         ".bytes)
+  wait_for(terminal, edit screen, "0 of 5 orders filled")
+  terminal.add("o".bytes)
+  wait_for(terminal, edit screen, "The old potter's firing")
+  terminal.add("\ry          ".bytes)
+  wait_for(terminal, edit screen, "5 of 5 orders filled")
+  terminal.add("m".bytes)
   wait_for(terminal, edit screen, "0 of 5 orders filled")
   terminal.add("\x1b".bytes)
 
