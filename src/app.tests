@@ -113,11 +113,12 @@ test "whatever I press, a screen is either mine as it was, or marked as hers" (
 
     for _ in 0..ticks { player.app.pass_time() }
     if player.app.overlay is :handbook { continue }
-    screen = player.screen()
+    frame = player.frame()
+    screen = frame.text()
     expect is_marked_hers(screen) == is_hers and offers_way_back(screen) == is_hers
 
     // A question takes the place of the line of keys.
-    (shown, rows) = (player.frame().runs(), if player.app.overlay is none { 22 } else { 21 })
+    (shown, rows) = (frame.runs(), if player.app.overlay is none { 22 } else { 21 })
     expect is_hers or mine.any(own => own[..rows] == shown[..rows])
   }
 }

@@ -1,5 +1,4 @@
 // These read the handbook off the screen, and hold the game to what it says.
-import arrays
 import ./clock
 import ./firing { Place }
 import ./kiln { Chamber, Damper, Kiln, Level }
@@ -137,7 +136,8 @@ test "dampers work as the handbook says" (dampers: [Damper; 3], level: Level, sk
       + "the one above. Smoke drifts uphill with the exhaust. Melting"
   )
 
-  open = Kiln { chambers: arrays.map(dampers, damper => Chamber { warmth: 1_000_000, damper }) }
+  var open = Kiln {}
+  for other, damper in dampers { open.chambers[other] = Chamber { warmth: 1_000_000, damper } }
   if dampers[level] > 0 {
     var closed = copy open
     closed.chambers[level].damper -= 1

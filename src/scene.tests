@@ -1,5 +1,4 @@
 // These look at the cutaway on the whole screen, in a window of 120 by 40 unless they choose one.
-import arrays
 import ./clock
 import ./player { Player, pixels }
 import ./pots
@@ -77,20 +76,20 @@ fn surveyed(edit player: Player) -> (List<List<Rgb>>, Layout) {
 }
 
 // Counts the pixels of each chamber's firebox that match.
-fn in_fireboxes(edit player: Player, matches: fn(Rgb) -> Bool) -> [Int; 3] {
+fn in_fireboxes(edit player: Player, matches: fn(Rgb) -> Bool) -> List<Int> {
   (drawn, plan) = surveyed(edit player)
-  arrays.map([0, 1, 2], level => {
+  [0, 1, 2].map(level => {
     (left, floor) = (plan.start(level) + plan.wall, plan.floor(level))
     drawn[floor - plan.height..floor].sum(row => row[left..left + plan.firebox()].count(matches))
   })
 }
 
 // Until a chamber is red hot, nothing else in it is as bright as a flame.
-fn flames(edit player: Player) -> [Int; 3] {
+fn flames(edit player: Player) -> List<Int> {
   in_fireboxes(edit player, color => red(color) >= 0xe0)
 }
 
-fn fresh_logs(edit player: Player) -> [Int; 3] {
+fn fresh_logs(edit player: Player) -> List<Int> {
   in_fireboxes(edit player, color => color == 0x4a2c16)
 }
 
@@ -118,7 +117,7 @@ test "only the chamber that was stoked has flames, and they die down with its fi
 type Splits = Int where 0 <= it <= 4
 
 // Returns the flames and the logs, ten minutes after each chamber had this many splits.
-fn fires_after(splits: [Splits]) -> ([Int; 3], [Int; 3]) {
+fn fires_after(splits: [Splits]) -> (List<Int>, List<Int>) {
   var player = watcher()
   for level, count in splits { player.press("{level + 1}".repeat(count)) }
   for _ in 0..10 * clock.ticks_per_minute { player.app.pass_time() }
