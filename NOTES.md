@@ -5,7 +5,7 @@ None.
 
 ## Rules that must always hold
 1. Every order of a night can be filled, all in one firing, with the wood that I'm given. One key at
-   the start of each second is enough.
+   the start of each second is enough. That holds whatever I glaze, and however earlier nights went.
 2. A pot's color and cracks come only from the heat and air that its chamber had, and its note
    names what mattered most.
 3. Closing a damper always does the same things: its chamber gets less air, so does the one below,
@@ -20,30 +20,51 @@ None.
 9. Watching the old potter never changes or loses my pots, and hers are never shown as mine.
 10. Once a pot has reached 600°, no climb can crack it. From the first minute that its chamber reads
     600° or more, no climb counts or shows "too fast!". Earlier cracks stay, and falls still count.
+11. Each night of a season counts exactly once. Practice, the old potter and reopening never change
+    my score, cabinet or carried wood.
+12. Every pot in the cabinet is one that I fired whole and glossy in that color, and it never leaves.
+13. Being killed while saving leaves the old season or the new. A file that's refused is untouched.
 
 ## Other rules
 - Every night orders a pot from each chamber, and calls for clean air in at least one and smoke in
   at least one. No order calls for a mixed color.
-- The woodpile is what the old potter burned on that night, and 15% more.
+- The woodpile is what the old potter burned on that night, and 15% more. In a season, what I
+  had left at the last dawn that counted joins it, up to 30 splits.
 - Each chamber has four test rings. Pulling one costs no heat, and it doesn't show cracks. It says
   "hot!" once a glaze is three quarters of the way to running.
 - Each chamber's latest ring stays written across the sky until the pots are unloaded, with the
   chamber, the time, and each glaze's color and progress. One that hasn't melted is "chalky dry".
+  A glaze that pots share is named once, and its progress is still written under each of them.
 - Every pot in a chamber has the same heat and air, wherever it stands.
 - A pot counts the air at each minute's end, and not in every tick as the gauge does.
 - A column of a pot's chart stands for several minutes. It has their highest heat, and a color
   between clean and smoky by their share of smoke. If the glaze was molten, only those minutes
   count, and the column also has a character for its air, by the same thirds as a glaze's color.
-- Minutes of climbing too fast and of falling too fast are counted separately.
+- Minutes of climbing too fast and of falling too fast are counted separately. "too fast! 7/10"
+  gives that direction's, and at the tenth the pot reads "cracked" until dawn. Where the warning
+  leaves no room for a pot's whole name, it goes by its form.
 - A shut damper still leaks a little. All three start half open.
 - Pots are judged as they are at 06:00, however hot the kiln still is.
 - The weather may change at 22:30, 01:00 and 03:30. The top line gives the next change.
-- Time also waits at dusk, while the handbook or a question is up, and while the window is too
-  small.
-- Esc asks before it quits, in a window of any size, except at dusk and at either tally.
+- Time also waits at dusk, while the handbook, the cabinet or a question is up, and while the window
+  is too small.
+- Esc asks before it quits, in a window of any size, except at dusk, at either tally and at the
+  season's end. In the handbook, the cabinet or the glazing screen, it just closes that.
 - Every screen of the old potter's firing, pots and tally says that it's hers, and her tally makes
   no remark. `m` works on all of them without asking, even while a question is up. It does nothing
-  anywhere else, which includes the handbook and a window that's too small.
+  anywhere else, which includes the handbook, the cabinet and a window that's too small.
 - `o`, `r` and `n` work at either tally, and only there. `o` always starts her night at 20:00.
 - `p` pauses too, and capital letters work like small ones.
-- Night 1 follows night 999. Nothing is saved between runs.
+- Night 1 follows night 999. Without `--season`, nothing is saved.
+- My glazes last through `r` and the old potter's firing. `n` and reopening give the usual ones.
+- `k` works over the handbook, the glazing screen and a question too, and closing the cabinet goes
+  back to them. It does nothing in a window that's too small.
+- A night counts as its dawn comes, so the cabinet has its pots before I've unloaded them.
+- A firing that I quit before dawn doesn't count, and the next try at that night isn't practice.
+- In practice, the handbook, the cabinet and the old potter's screens say "practice" too.
+- After a save fails, every screen says "not saved" until one works. Any dawn tries again, even in
+  practice or the old potter's, and so does quitting by Esc, Ctrl-C or a signal. If that last try
+  fails, a message names the file, and Esc exits with 1.
+- A save replaces only an earlier state of the same season, or a file that has gone missing. If two
+  games have one season open, the first to finish a night keeps it, and the other's saves fail.
+- A season's file has a checksum, so one that's been edited counts as damaged.
