@@ -119,7 +119,7 @@ fn smoke_gauge(chamber: Chamber, length: Int) -> List<Run> {
   is_smoky = chamber.smoke >= firing.smoky_from
   color = if is_smoky { ink.smoke } else { ink.clean_air }
   [
-    run("    air   ", ink.faint),
+    run("    smoke ", ink.faint),
     run("▓".repeat(cells), color),
     run("·".repeat(length - cells), ink.track),
     run(if is_smoky { " smoky" } else { " clean" }, color),

@@ -30,6 +30,7 @@ fn check_panel(rows: [Text], tonight: Night, fire: Firing, level: Level) {
   expect ((embers + fresh) * 40_000 - min(chamber.fuel(), 40_000) * 14).abs() < 40_000
   expect (fresh * chamber.fuel() - (embers + fresh) * chamber.fresh).abs() <= chamber.fuel()
 
+  expect rows[2].starts_with("smoke ")
   expect rows[2].ends_with(if had.is_smoky { "smoky" } else { "clean" })
   expect (rows[2].count("▓") * 125 - chamber.smoke).abs() <= 63
   expect rows[3].contains("damper {["shut", "1/4", "1/2", "3/4", "open"][chamber.damper]} ")
