@@ -8,6 +8,7 @@ import ./keys
 import ./kiln { Chamber, Kiln, Level }
 import ./night { Night }
 import ./notes
+import ./pots
 import ./weather { Sky }
 
 pub const panel_rows = 5 + firing.pots_per_chamber
@@ -80,8 +81,9 @@ pub fn draw_panels(edit frame: Frame, top: Int, tonight: Night, fire: Firing) {
     frame.put_row(left, top + 4, flows(fire, level))
     for slot in 0..firing.pots_per_chamber {
       place = Place { level, slot }
-      frame.put_row(left, top + 5 + slot, pot_name(tonight, place))
-      ink.put_right(edit frame, left + columns, top + 5 + slot, pot_needs(tonight, fire, place))
+      needs = pot_needs(tonight, fire, place)
+      frame.put_row(left, top + 5 + slot, pot_name(tonight, place, columns - ink.width(needs) - 1))
+      ink.put_right(edit frame, left + columns, top + 5 + slot, needs)
     }
   }
 }
@@ -167,15 +169,26 @@ fn flows(fire: Firing, level: Level) -> List<Run> {
   runs
 }
 
-fn pot_name(tonight: Night, place: Place) -> List<Run> {
+// A pot goes by its form alone if there's no room for more. A chamber has only one of each form.
+fn pot_name(tonight: Night, place: Place, room: Int) -> List<Run> {
   pot = tonight.start.shelves[place.level][place.slot]
-  order = tonight.order_at(place) else return [run(" {pot.glaze.name} {pot.form.name}", ink.faint)]
-  [run("★", ink.gold), run("{order.color.name} {pot.form.name}", ink.legible(order.color.rgb))]
+  (mark, kind, color) = match tonight.order_at(place) {
+    some(order) => (run("★", ink.gold), Text(order.color.name), ink.legible(order.color.rgb))
+    none => (run(" ", ink.faint), Text(pot.glaze.name), ink.faint)
+  }
+
+  in_full: List<Run> = [mark, run("{kind} {pot.form.name}", color)]
+  if ink.width(in_full) <= room { in_full } else { [mark, run(pot.form.name, color)] }
 }
 
 fn pot_needs(tonight: Night, fire: Firing, place: Place) -> List<Run> {
   pot = fire.shelves[place.level][place.slot]
-  if pot.form.strain(fire.logs[place.level]) is not none { return [strong("too fast!", ink.alarm)] }
+  log = fire.logs[place.level]
+  if fire.pot_at(place).crack is not none { return [run("cracked", ink.alarm)] }
+  if pot.form.strain(log) is some(cause) {
+    used = pot.form.minutes_strained(cause, log)
+    return [strong("too fast! {used}/{pots.minutes_to_crack}", ink.alarm)]
+  }
 
   is_molten = fire.reading(place.level).degrees >= pot.glaze.melts
   melts = run("{pot.glaze.melts}°", if is_molten { ink.ember } else { ink.faint })

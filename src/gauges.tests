@@ -5,7 +5,7 @@ import ./pots { Form, Glaze, Melt, Reading }
 
 // Returns the rows of a chamber's panel, with one space between words.
 fn panel(screen: Str, level: Level) -> List<Text> {
-  screen.lines()[14..22].map(line => {
+  screen.lines().last_items(10)[..8].map(line => {
     row = cells(line, level * 26, level * 26 + 26)
     row.words().list().join(" ")
   })
@@ -16,6 +16,16 @@ fn one_place(tenths: Int) -> Text { (F64(tenths.abs()) / 10.0).to_fixed(1) }
 fn is_strained(form: Form, log: [Reading]) -> Bool {
   climb = log[log.size - 1].climb
   climb < -form.max_fall or (climb > form.max_climb and not log.any(had => had.degrees >= 600))
+}
+
+// Returns what a pot's line has to say in place of its melting point, if anything.
+fn warning(form: Form, log: [Reading]) -> Text? {
+  damp = log[..log.find_where(had => had.degrees >= 600) else log.size]
+  climbs = damp.count(had => had.climb > form.max_climb)
+  falls = log.count(had => had.climb < -form.max_fall)
+  if climbs >= 10 or falls >= 10 { return "cracked" }
+  if not is_strained(form, log) { return none }
+  "too fast! {if log[log.size - 1].climb > 0 { climbs } else { falls }}/10"
 }
 
 fn check_panel(rows: [Text], tonight: Night, fire: Firing, level: Level) {
@@ -47,8 +57,11 @@ fn check_panel(rows: [Text], tonight: Night, fire: Firing, level: Level) {
     }
 
     needs = "{order.map(wanted => "{wanted.air.name} ") else ""}{pot.glaze.melts}°"
-    expect rows[5 + slot]
-      == "{title} {if is_strained(pot.form, fire.logs[level]) { "too fast!" } else { needs }}"
+    state = warning(pot.form, fire.logs[level]) else needs
+    short = "{if order is none { "" } else { "★" }}{pot.form.name} {state}"
+    in_full = "{title} {state}"
+    room = if order is none { 23 } else { 24 }  // A spare pot has a blank in place of the star.
+    expect rows[5 + slot] == if in_full.char_count() <= room { in_full } else { short }
   }
 }
 
@@ -76,7 +89,7 @@ fn check_colors(frame: Frame, fire: Firing, level: Level) {
   glowing = in_color(frame, level, ink.ember)
   for slot, pot in fire.shelves[level] {
     expect (glowing[5 + slot] == "{pot.glaze.melts}°")
-      == (had.degrees >= pot.glaze.melts and not is_strained(pot.form, fire.logs[level]))
+      == (had.degrees >= pot.glaze.melts and warning(pot.form, fire.logs[level]) is none)
   }
 }
 
@@ -165,8 +178,10 @@ test "a pot is \"too fast!\" in just the minutes that count toward its crack" {
   var player = Player.new(), warnings = Set<Int>()
   level = each(0..3)
   player.press("qqwwee")
-  for minute in 0..300 {
-    if minute < 200 and minute % 7 == 0 { player.press("{level + 1}") }
+  gentle_minutes = each(0, 200)
+  for minute in 0..gentle_minutes + 300 {
+    pace = if minute < gentle_minutes { 20 } else { 7 }
+    if minute < gentle_minutes + 200 and minute % pace == 0 { player.press("{level + 1}") }
     for _ in 0..clock.ticks_per_minute { player.app.pass_time() }
     frame = player.frame()
     screen = frame.text()
@@ -178,7 +193,8 @@ test "a pot is \"too fast!\" in just the minutes that count toward its crack" {
     if screen.contains("too fast!") { warnings.add(player.app.fire.reading(level).climb.sign()) }
   }
 
-  expect warnings == Set.of([-1, 1])  // It was both heated and cooled too fast.
+  // Rushed from the start, the pots crack as they climb. Dried first, they last until they fall.
+  expect warnings.has(if gentle_minutes == 0 { 1 } else { -1 })
 }
 
 test "a dry chamber gives no warning as it's rushed, and a damp one beside it still does" {
@@ -232,4 +248,40 @@ test "the top line gives the weather that the kiln has, and its next change" {
       expect player.app.fire.kiln == expected
     }
   }
+}
+
+test "a rushed pot counts up its ten minutes, and then reads \"cracked\" until dawn" {
+  var player = Player.cramped()
+  for minute in 0..clock.night_minutes {
+    if minute <= 180 and minute % 20 == 0 { player.press("1") }
+    if minute == 360 { player.press("qq1111") }
+    for _ in 0..clock.ticks_per_minute { player.app.pass_time() }
+    if minute < 360 { continue }
+
+    screen = player.screen()
+    lines = copy panel(screen, 0)[5..]
+    if minute + 1 == 373 {
+      expect screen.starts_with(" 02:13 ")
+      expect lines == ["bowl too fast! 7/10", "★red jar too fast! 9/10", "★dish too fast! 8/10"]
+    }
+
+    for slot, cracks_at in [376, 374, 375] {
+      expect lines[slot].ends_with(" cracked") == (minute + 1 >= cracks_at)
+    }
+  }
+}
+
+test "a pot that has climbed too fast counts its falls from one" {
+  var player = Player.new(), counts = List<Text>()
+  player.press("qqww11")
+  for minute in 0..clock.night_minutes {
+    pace = if minute < 160 { 20 } else { 10 }
+    if minute < 430 and minute % pace == 0 { player.press("1") }
+    if minute == 464 { player.press("aaaa") }
+    for _ in 0..clock.ticks_per_minute { player.app.pass_time() }
+    line = panel(player.screen(), 0)[5]
+    if line.cut_text("too fast! ").1 is some(used) { counts.push(used.trim_suffix("/10")) }
+  }
+
+  expect counts.join(" ") == "1 2 3 4 5 6 7 8 9 1 2 3 4 5 6 7 8"
 }

@@ -113,6 +113,20 @@ pub fn Form.strain(self, log: [Reading]) -> Strain? {
   if climb < -@max_fall { :chill } else { none }
 }
 
+// Returns how many of a log's minutes count toward a crack from this cause.
+pub fn Form.minutes_strained(self, cause: Strain, log: [Reading]) -> Int {
+  claim result == minutes_of(cause, self, log)
+
+  var minutes = 0
+  for minute in 0..log.size {
+    invariant minutes == minutes_of(cause, self, log[..minute])
+
+    if @strain(log[..minute + 1]) == cause { minutes += 1 }
+  }
+
+  minutes
+}
+
 pub fn Glaze.melt(self, log: [Reading]) -> Melt {
   claim result.minutes == log.count(reading => reading.degrees >= @melts)
   claim result.smoky_minutes == log.count(reading => reading.degrees >= @melts and reading.is_smoky)
