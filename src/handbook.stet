@@ -15,6 +15,8 @@ pub const briefing_rows = 10
 const first_advice = "Light the lower chamber first, with a split every 20 seconds to start. "
   + "Its exhaust warms the next. "
   + "Hold each chamber some 50° above its glazes' melting points until a test ring says done. "
+  + "Then narrow its damper to 1/4, or its pots may cool too fast and crack. "
+  + "Air still counts as they cool. "
   + "An open damper keeps the air clean. For smoke, narrow it and keep stoking."
 
 pub fn draw_briefing(edit frame: Frame, top: Int, tonight: Night) {
@@ -29,7 +31,7 @@ pub fn draw_briefing(edit frame: Frame, top: Int, tonight: Night) {
     frame.put_row(left, top + 1 + level, chamber_orders(tonight, level))
   }
 
-  _ = ink.put_wrapped(edit frame, left, top + 5, columns, [run(first_advice, ink.faint)])
+  _ = ink.put_wrapped(edit frame, left, top + 4, columns, [run(first_advice, ink.faint)])
 }
 
 fn chamber_orders(tonight: Night, level: kiln.Level) -> List<Run> {

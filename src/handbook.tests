@@ -1,6 +1,6 @@
 // These read the handbook off the screen, and hold the game to what it says.
 import ./clock
-import ./firing { Place }
+import ./firing { Move, Place }
 import ./kiln { Chamber, Damper, Kiln, Level }
 import ./player { Player, cells }
 import ./pots { Pot, Reading }
@@ -188,10 +188,43 @@ test "the advice at dusk is sound" {
       "Light the lower chamber first, with a split every 20 seconds to start. "
         + "Its exhaust warms the next. "
         + "Hold each chamber some 50° above its glazes' melting points until a test ring says done. "
+        + "Then narrow its damper to 1/4, or its pots may cool too fast and crack. "
+        + "Air still counts as they cool. "
         + "An open damper keeps the air clean. For smoke, narrow it and keep stoking. Space begin"
     )
 
   // firing.tests has the pace, kiln.stet proves the exhaust, and the lesson on melting is above.
   (level, sky) = (each(0..3), each(Sky.all))
   expect stoked_every(10, 4, level, sky).smoke < 500 <= stoked_every(10, 0, level, sky).smoke
+}
+
+// Follows the old potter, but leaves one chamber alone once its ring says done, with its damper no
+// wider than this. Returns how many of its pots cracked.
+fn cracks_after_done(tonight: Night, level: Level, damper: Damper) -> Int {
+  var fire = copy tonight.start, is_done = false
+  for move in tonight.solution {
+    is_done =
+      is_done or fire.ring(level, fire.minute()).all(dab => dab.melt.work >= pots.work_to_melt)
+    if move is some(hers) and not (is_done and hers.level == level) { fire.play(hers) }
+    while is_done and fire.kiln.chambers[level].damper > damper {
+      fire.play(Move { action: :close_damper, level })
+    }
+
+    for _ in 0..clock.ticks_per_minute { fire.advance() }
+  }
+
+  [0, 1, 2].count(slot => fire.pot_at(Place { level, slot }).crack is not none)
+}
+
+test "after \"done\", a damper at 1/4 saves the pots that one left open would crack" {
+  var left_open = 0
+  for number in 1..=8 {
+    tonight = Night.new(number)
+    for level in 0..3 {
+      expect cracks_after_done(tonight, level, 1) == 0
+      left_open += cracks_after_done(tonight, level, 4)
+    }
+  }
+
+  expect left_open > 0
 }
