@@ -1,9 +1,10 @@
 // The state of the game, and what the player can do to it. It knows nothing about the screen.
 import ./clock
-import ./firing { Firing, Move }
+import ./firing { Firing, Move, Place }
 import ./kiln { Level, chamber_names }
 import ./night { Night, NightNumber }
 import ./notes
+import ./pots { Glaze }
 
 // How long a notice stays up.
 const notice_ticks = 10 * clock.ticks_per_minute
@@ -11,8 +12,9 @@ const notice_ticks = 10 * clock.ticks_per_minute
 // `unloading` holds the position in `firing.places()` of the pot that's on show.
 pub type Stage = dusk | firing | paused | dawn | unloading(Size) | tally
 
-// Something that the player has called up over the game. Time waits for it.
-pub type Overlay = handbook | confirm_doze | confirm_quit
+// Something that the player has called up over the game. Time waits for it. `glazing` holds the
+// position in `Night.spare_places` of the pot that's being glazed.
+pub type Overlay = handbook | glazing(Size) | confirm_doze | confirm_quit
 
 data Notice { text: Text, tick: Int }
 
@@ -56,7 +58,21 @@ pub fn App.new(number: NightNumber) -> App {
   App { night: tonight, fire: tonight.start }
 }
 
-pub fn App.try_again(edit self) { self = App.new(@night.number) }
+// Gives an unordered pot another glaze, at dusk.
+pub fn App.glaze(edit self, place: Place, glaze: Glaze) {
+  claim if old @stage != :dusk { identical(self, old self) }
+
+  if @stage != :dusk { return }
+  @night.glaze(place, glaze)
+  @fire = @night.start
+}
+
+// Returns to this night's dusk, with the glazes that the player chose.
+pub fn App.try_again(edit self) {
+  claim @night == old @night
+
+  self = App { night: @night, fire: copy @night.start }
+}
 
 pub fn App.next_night(edit self) { self = App.new(@night.number % night.night_count + 1) }
 
@@ -199,6 +215,7 @@ fn damper_note(level: Level, verb: Str, amount: Str) -> Text {
 }
 
 fn App.ring_note(self, level: Level) -> Text {
-  samples = @fire.ring(level, @fire.minute()).map(dab => notes.ring_note(dab.glaze, dab.melt))
+  samples =
+    @fire.ring_by_glaze(level, @fire.minute()).map(dab => notes.ring_note(dab.glaze, dab.melt))
   "Ring: {samples.join(" · ")}"
 }

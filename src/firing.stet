@@ -267,6 +267,19 @@ pub fn Firing.ring(self, level: Level, minute: Size) -> List<Dab> {
   @shelves[level].map(pot => Dab { glaze: pot.glaze, melt: pot.glaze.melt(log) })
 }
 
+// Returns the same ring, with just one dab of a glaze that pots share.
+pub fn Firing.ring_by_glaze(self, level: Level, minute: Size) -> List<Dab> {
+  claim every dab in @ring(level, minute) { result.has(dab) }
+  claim every dab in result { @ring(level, minute).has(dab) }
+  claim every later in 0..result.size {
+    every earlier in 0..later { result[earlier].glaze != result[later].glaze }
+  }
+
+  var dabs = List<Dab>()
+  for dab in @ring(level, minute) { dabs.push_unique(dab) }
+  dabs
+}
+
 // Returns a pot as it would be if it were taken out now.
 pub fn Firing.pot_at(self, place: Place) -> Fired {
   // It's the pot that was loaded there, and only its own chamber's log counts.

@@ -46,7 +46,7 @@ pub fn draw_rings(edit frame: Frame, top: Int, fire: Firing) {
   var row = top
   for level in 0..kiln.chamber_count {
     minute = fire.rings[level].last() else continue
-    frame.put_row(0, row, ring_line(level, minute, fire.ring(level, minute)))
+    frame.put_row(0, row, ring_line(level, minute, fire.ring_by_glaze(level, minute)))
     row += 1
   }
 }

@@ -101,7 +101,7 @@ pub fn draw(edit frame: Frame) {
   }
 }
 
-fn draw_glazes(edit frame: Frame, left: Int, top: Int) {
+pub fn draw_glazes(edit frame: Frame, left: Int, top: Int) {
   frame.put_row(left, top, [strong("Glaze   melts  clean   mixed   smoky")])
   for index, glaze in Glaze.all {
     colors = Air.all.map(air => {

@@ -79,6 +79,37 @@ pub fn Night.order_at(self, place: Place) -> Order? {
   @orders.first_where(order => order.place == place)
 }
 
+// Returns the places of the pots that nobody ordered, from the bottom of the hill to the top.
+pub fn Night.spare_places(self) -> List<Place> {
+  firing.places().filter(place => @order_at(place) is none)
+}
+
+// Gives a pot another glaze, unless it's ordered.
+pub fn Night.glaze(edit self, place: Place, glaze: Glaze) {
+  claim identical(self, Night { ..old self, start: @start })
+  claim @start.wood == (old @start).wood and @start.forecast == (old @start).forecast
+  claim every level in 0..chamber_count {
+    every slot in 0..pots_per_chamber {
+      was = (old @start).shelves[level][slot]
+      is_chosen = place == Place { level, slot } and @orders.all(order => order.place != place)
+      @start.shelves[level][slot] == if is_chosen { Pot { glaze, form: was.form } } else { was }
+    }
+  }
+
+  if @order_at(place) is not none { return }
+  var shelves = copy @start.shelves
+  shelves[place.level][place.slot].glaze = glaze
+  @reload(shelves, @start.wood)
+}
+
+// Glazes have no effect on the fires, and nor has wood that stays on the pile, so her moves still
+// fill the orders. That's checked all the same.
+fn Night.reload(edit self, shelves: Shelves, wood: Size) {
+  start = Firing.new(shelves, @start.forecast, wood)
+  if not fills_every_order(start, @solution, @orders) { panic("her moves still fill the orders") }
+  @start = start
+}
+
 // A night that hasn't been checked yet.
 data Draft { start: Firing, orders: List<Order>, solution: List<Move?> }
 

@@ -120,3 +120,24 @@ test "stoking in turn at any steady pace, with the dampers left alone, never win
     }
   }
 }
+
+test "whatever I glaze, her moves make the same ordered pots, with the same wood" (
+  number: NightNumber,
+  choices: List<(Place, Glaze)>,
+) {
+  usual = Night.new(number)
+  var mine = copy usual
+  for (place, glaze) in choices.first_items(12) {
+    mine.glaze(place, glaze)
+    pot = usual.start.shelves[place.level][place.slot]
+    expect mine.start.shelves[place.level][place.slot]
+      == if usual.order_at(place) is none { Pot { ..pot, glaze } } else { pot }
+  }
+
+  (hers, fire) = (
+    fired_by(usual, now => usual.solution[now.minute()]),
+    fired_by(mine, now => mine.solution[now.minute()]),
+  )
+  expect mine.orders == usual.orders and filled(mine, fire) == 5 and fire.wood == hers.wood
+  expect mine.orders.all(order => fire.pot_at(order.place) == hers.pot_at(order.place))
+}

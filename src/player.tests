@@ -6,6 +6,7 @@ import ./app { App }
 import ./clock
 import ./ink { Rgb }
 import ./keys
+import ./pots { Glaze }
 import ./view
 
 pub data Player { app: App, session: ui.Session }
@@ -65,6 +66,16 @@ pub fn Player.stoke_steadily(edit self, until: Int = clock.night_minutes) {
     if @app.fire.minute() % 8 == 0 { @press("1") }
     for _ in 0..clock.ticks_per_minute { @app.pass_time() }
   }
+}
+
+// At dusk, gives a glaze to one of the spare pots, counting from the lowest.
+pub fn Player.glaze(edit self, spare: Size, glaze: Glaze) {
+  @press("g" + "\x1b[B".repeat(spare))
+  for _ in Glaze.all {
+    if not @screen().contains("> {glaze.name}") { @press("\x1b[C") }
+  }
+
+  @press(" ")
 }
 
 pub fn Player.skip_to_tally(edit self) { @press("\ry" + " ".repeat(10)) }

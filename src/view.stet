@@ -6,10 +6,12 @@ import ./clock
 import ./dawn
 import ./firing { Action, Move }
 import ./gauges
+import ./glazing
 import ./handbook
 import ./ink { run, strong }
 import ./keys
 import ./kiln
+import ./pots { Glaze }
 import ./scene
 
 const min_columns = 78
@@ -56,6 +58,7 @@ fn is_typed(key: Char) -> Bool {
 fn read_overlay_keys(edit app: App, overlay: Overlay) {
   match overlay {
     :handbook => if is_typed('?') { app.overlay = none }
+    :glazing(index) => choose_glazes(edit app, index)
     :confirm_doze => if is_typed('y') { app.doze() }
     :confirm_quit => if is_typed('y') { ui.quit() }
   }
@@ -63,11 +66,29 @@ fn read_overlay_keys(edit app: App, overlay: Overlay) {
   if is_typed('n') or is_typed(' ') or ui.is_pressed(:escape) { app.overlay = none }
 }
 
+fn choose_glazes(edit app: App, index: Size) {
+  spares = app.night.spare_places()
+  if ui.is_pressed(:up) { app.overlay = :glazing((index - 1).floor_mod(spares.size)) }
+  if ui.is_pressed(:down) { app.overlay = :glazing((index + 1) % spares.size) }
+
+  place = spares[index]
+  current = Int(app.fire.shelves[place.level][place.slot].glaze)
+  if ui.is_pressed(:left) {
+    app.glaze(place, Glaze.all[(current - 1).floor_mod(Glaze.all.size)])
+  }
+
+  if ui.is_pressed(:right) { app.glaze(place, Glaze.all[(current + 1) % Glaze.all.size]) }
+  if is_typed('g') or ui.is_pressed(:enter) { app.overlay = none }
+}
+
 fn read_keys(edit app: App) {
   if is_typed('?') { app.overlay = :handbook }
   if is_typed(' ') { app.proceed() }
   match app.stage {
-    :dusk => if ui.is_pressed(:enter) { app.proceed() }
+    :dusk => {
+      if ui.is_pressed(:enter) { app.proceed() }
+      if is_typed('g') { app.overlay = :glazing(0) }
+    }
     :firing | :paused => {
       if is_typed('p') { app.proceed() }
       if ui.is_pressed(:enter) { app.overlay = :confirm_doze }
@@ -108,6 +129,15 @@ fn draw(edit frame: Frame, app: App) {
   if app.overlay is :handbook {
     handbook.draw(edit frame)
     return frame.put_row(1, frame.rows - 1, ink.key_line([("Space", "close the handbook")]))
+  }
+
+  if app.overlay is :glazing(index) {
+    glazing.draw(edit frame, app.night, app.night.spare_places()[index])
+    return frame.put_row(1, frame.rows - 1, ink.key_line([
+      ("↑↓", "pot"),
+      ("←→", "glaze"),
+      ("Space", "done"),
+    ]))
   }
 
   match app.stage {
@@ -167,7 +197,7 @@ fn key_help(app: App) -> List<Run> {
   if app.overlay is :confirm_quit { return question(quit_question) + way_back }
 
   stage_keys = match app.stage {
-    :dusk => ink.key_line([("Space", "begin")])
+    :dusk => ink.key_line([("Space", "begin"), ("g", "glaze the spare pots")])
     :firing if app.is_watching() => ink.key_line([("Space", "pause"), ("Enter", "skip to dawn")])
     :firing => ink.key_line([
       ("123", "stoke"),
