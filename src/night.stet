@@ -12,7 +12,7 @@ import ./weather { Forecast }
 pub const night_count = 999
 pub type NightNumber = Int where 1 <= it <= night_count
 
-const order_count = 5
+pub const order_count = 5
 const spare_wood_percent = 15
 
 // She can't stoke more than once a minute.
@@ -100,6 +100,14 @@ pub fn Night.glaze(edit self, place: Place, glaze: Glaze) {
   var shelves = copy @start.shelves
   shelves[place.level][place.slot].glaze = glaze
   @reload(shelves, @start.wood)
+}
+
+pub fn Night.add_wood(edit self, splits: Size) {
+  claim identical(self, Night { ..old self, start: @start })
+  claim @start.wood == (old @start).wood + splits
+  claim @start.shelves == (old @start).shelves and @start.forecast == (old @start).forecast
+
+  @reload(@start.shelves, @start.wood + splits)
 }
 
 // Glazes have no effect on the fires, and nor has wood that stays on the pile, so her moves still

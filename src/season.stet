@@ -1,0 +1,88 @@
+// A season of five nights: how each one went, and the cabinet of pots that they have filled.
+import ./firing { Firing, Place }
+import ./night { Night, NightNumber, night_count, order_count }
+import ./pots { Air, Color, Fired, Glaze }
+
+pub const round_count = 5
+pub const max_carried = 30
+pub const color_count = Glaze.all.size * Air.all.size
+
+// Which of a season's nights one is. The first is 0.
+pub type Round = Int where 0 <= it < round_count
+
+pub type OrderCount = Int where 0 <= it <= order_count
+
+// How a night that counted went.
+pub data Outcome { filled: OrderCount, wood_left: Size }
+
+// A pot in the cabinet, with when and where it was fired.
+pub data Exhibit { round: Round, place: Place, pot: Fired }
+
+pub type Season {
+  pub readonly first: NightNumber,
+  pub readonly outcomes: List<Outcome> = [],
+  pub readonly cabinet: List<Exhibit> = [],
+}
+  claim @outcomes.size <= round_count
+  claim every exhibit in @cabinet { exhibit.pot.is_sound() }
+
+  // No night is counted over again, and no pot leaves. This holds of any method that's added later.
+  claim every method {
+    @first == old @first
+      and (old @outcomes).is_prefix_of(@outcomes)
+      and (old @cabinet).is_prefix_of(@cabinet)
+  }
+
+pub fn Season.new(first: NightNumber) -> Season { Season { first } }
+
+// Returns the first round that hasn't counted, or none if the season is over.
+pub fn Season.next_round(self) -> Round? { Round.of(@outcomes.size) }
+
+pub fn Season.night_number(self, round: Round) -> NightNumber {
+  claim result == if @first + round <= 999 { @first + round } else { @first + round - 999 }
+
+  (@first - 1 + round) % night_count + 1
+}
+
+// Returns the splits that join this round's usual pile. The round before it must have counted.
+pub fn Season.carried_into(self, round: Round) -> Size {
+  claim result == if round == 0 { 0 } else { min(@outcomes[round - 1].wood_left, 30) }
+
+  if round == 0 { return 0 }
+  min(@outcomes[round - 1].wood_left, max_carried)
+}
+
+// Returns a round's night as it stands at dusk, with its usual glazes.
+pub fn Season.night(self, round: Round) -> Night {
+  claim result.number == @night_number(round)
+
+  var tonight = Night.new(@night_number(round))
+  tonight.add_wood(@carried_into(round))
+  tonight
+}
+
+pub fn Season.orders_filled(self) -> Int { @outcomes.sum(outcome => Int(outcome.filled)) }
+
+// Returns the cabinet's pot of this color.
+pub fn Season.pot_in(self, color: Color) -> Fired? {
+  claim (result is none) == @cabinet.all(exhibit => exhibit.pot.color() != color)
+
+  @cabinet.first_where(exhibit => exhibit.pot.color() == color)?.pot
+}
+
+// Counts a finished firing as the next round's.
+pub fn Season.count(edit self, tonight: Night, fire: Firing) {
+  proved require fire.is_over(), @outcomes.size < round_count
+
+  round = @outcomes.size
+  for place in firing.places() {
+    if tonight.order_at(place) is some(order) and order.is_filled(fire) { continue }
+    pot = fire.pot_at(place)
+    if pot.is_sound() and @pot_in(pot.color()) is none {
+      @cabinet.push(Exhibit { round, place, pot })
+    }
+  }
+
+  filled = tonight.orders.count(order => order.is_filled(fire))
+  @outcomes.push(Outcome { filled, wood_left: fire.wood })
+}
