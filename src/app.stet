@@ -5,12 +5,13 @@ import ./kiln { Level, chamber_names }
 import ./night { Night, NightNumber }
 import ./notes
 import ./pots { Glaze }
+import ./season { Round, Season, round_count }
 
 // How long a notice stays up.
 const notice_ticks = 10 * clock.ticks_per_minute
 
 // `unloading` holds the position in `firing.places()` of the pot that's on show.
-pub type Stage = dusk | firing | paused | dawn | unloading(Size) | tally
+pub type Stage = dusk | firing | paused | dawn | unloading(Size) | tally | season_end
 
 // Something that the player has called up over the game. Time waits for it. `glazing` holds the
 // position in `Night.spare_places` of the pot that's being glazed.
@@ -27,6 +28,10 @@ pub type App {
   // The player's own firing, for as long as the old potter's is on show.
   set_aside: Firing? = none,
   notice: Notice? = none,
+  pub readonly season: Season? = none,
+  // In a season, which of its nights this is, and whether that had counted before this dusk.
+  pub readonly round: Round = 0,
+  pub readonly is_practice: Bool = false,
 }
   // The player gets the very pots, weather and woodpile for which the orders were checked.
   claim if @stage == :dusk { @fire == @night.start }
@@ -37,18 +42,35 @@ pub type App {
   claim @fire.is_over() == (@stage is :dawn | :unloading(_) | :tally)
 
   claim if @set_aside is some(own) {
-    @stage != :dusk
+    @stage is not :dusk | :season_end
       and own.is_over()
       and own.shelves == @night.start.shelves
       and own.forecast == @night.start.forecast
       and own.wood <= @night.start.wood
   }
 
-  // From dawn until another dusk, nothing changes or loses the player's firing, and whatever is on
-  // show in its place counts as hers. This holds of any method that's added later, too.
+  // Each of a season's earlier nights has counted once, and so has this one if the player has seen
+  // its dawn.
+  claim if @season is some(so_far) {
+    if @stage == :season_end {
+      so_far.outcomes.size == round_count
+    } else {
+      has_seen_dawn = @is_practice or @set_aside is not none or @fire.is_over()
+      @night.number == so_far.night_number(@round)
+        and so_far.outcomes.size == @round + if has_seen_dawn { 1 } else { 0 }
+    }
+  } else {
+    @stage != :season_end and not @is_practice
+  }
+
+  // From dawn until another dusk or the season's end, nothing changes or loses the player's firing,
+  // and whatever is on show in its place counts as hers. This holds of any method that's added
+  // later, too.
   claim every method {
     own = old @set_aside else old @fire
-    if own.is_over() and @stage != :dusk { (@set_aside else @fire) == own and @night == old @night }
+    if own.is_over() and @stage is not :dusk | :season_end {
+      (@set_aside else @fire) == own and @night == old @night
+    }
   }
 
 pub fn App.new(number: NightNumber) -> App {
@@ -56,6 +78,20 @@ pub fn App.new(number: NightNumber) -> App {
 
   tonight = Night.new(number)
   App { night: tonight, fire: tonight.start }
+}
+
+// Returns the dusk of a season's first uncounted night, or its end.
+pub fn App.in_season(take so_far: Season) -> App {
+  claim result.season == so_far and not result.is_practice and not result.is_watching()
+  claim result.stage == if so_far.outcomes.size < 5 { :dusk } else { :season_end }
+
+  (round, stage) = match so_far.next_round() {
+    some(next) => (next, Stage.dusk)
+    none => (round_count - 1, Stage.season_end)
+  }
+
+  tonight = so_far.night(round)
+  App { night: tonight, fire: tonight.start, stage, season: so_far, round }
 }
 
 // Gives an unordered pot another glaze, at dusk.
@@ -67,14 +103,23 @@ pub fn App.glaze(edit self, place: Place, glaze: Glaze) {
   @fire = @night.start
 }
 
-// Returns to this night's dusk, with the glazes that the player chose.
+// Returns from either tally to this night's dusk, with the glazes that the player chose.
 pub fn App.try_again(edit self) {
   claim @night == old @night
 
-  self = App { night: @night, fire: copy @night.start }
+  if @stage != :tally { return }
+  (@fire, @stage, @set_aside, @overlay, @notice) = (@night.start, :dusk, none, none, none)
+  @is_practice = @season is not none
 }
 
-pub fn App.next_night(edit self) { self = App.new(@night.number % night.night_count + 1) }
+// Goes on from either tally.
+pub fn App.next_night(edit self) {
+  if @stage != :tally { return }
+  self = match @season {
+    some(so_far) => App.in_season(so_far)
+    none => App.new(@night.number % night.night_count + 1)
+  }
+}
 
 // Says that the firing, the pots or the tally on show are the old potter's.
 pub fn App.is_watching(self) -> Bool { @set_aside is not none }
@@ -89,7 +134,7 @@ pub fn App.watch_the_potter(edit self) {
 
   if @stage != :tally { return }
   own = @set_aside else @fire
-  self = App { night: @night, fire: copy @night.start, stage: :firing, set_aside: own }
+  (@fire, @stage, @set_aside, @overlay, @notice) = (@night.start, :firing, own, none, none)
 }
 
 // Returns to the player's own tally, from anywhere in the old potter's night.
@@ -98,7 +143,18 @@ pub fn App.stop_watching(edit self) {
   claim if (old self).is_watching() { @stage == :tally } else { identical(self, old self) }
 
   own = @set_aside else return
-  self = App { night: @night, fire: own, stage: :tally }
+  (@fire, @stage, @set_aside, @overlay, @notice) = (own, :tally, none, none, none)
+}
+
+// Says that the player's firing, whether it's on show or set aside, is one that a season counted.
+pub fn App.has_counted(self) -> Bool {
+  not @is_practice and @season is some(so_far) and so_far.next_round() != @round
+}
+
+// Says that the cabinet took this pot of the firing that's on show.
+pub fn App.is_kept(self, place: Place) -> Bool {
+  so_far = @season else return false
+  @has_counted() and not @is_watching() and so_far.has_taken(@round, place)
 }
 
 pub fn App.is_running(self) -> Bool { @stage == :firing and @overlay is none }
@@ -115,6 +171,7 @@ pub fn App.proceed(edit self) {
     :dawn => :unloading(0)
     :unloading(index) if index + 1 < firing.pot_count => :unloading(index + 1)
     :unloading(_) | :tally => :tally
+    :season_end => :season_end
   }
 }
 
@@ -162,7 +219,13 @@ fn App.tick(edit self) {
 
   sky = @fire.sky()
   @fire.advance()
-  if @fire.is_over() { @stage = :dawn }
+  if @fire.is_over() {
+    @stage = :dawn
+    if edit @season is some(so_far) and so_far.next_round() == @round {
+      so_far.count(@night, @fire)
+    }
+  }
+
   if @fire.sky() != sky {
     @say("The weather turns to {@fire.sky().name}: {@fire.sky().effect}.")
   }

@@ -15,7 +15,7 @@ const shelf_color = 0x5c4530
 // The chart's top, unless the chamber got hotter than this.
 const chart_degrees = 1350
 
-pub fn draw_pot(edit frame: Frame, tonight: Night, fire: Firing, index: Size) {
+pub fn draw_pot(edit frame: Frame, tonight: Night, fire: Firing, index: Size, is_kept: Bool) {
   place = firing.places()[index]
   pot = fire.pot_at(place)
   log = fire.logs[place.level]
@@ -36,6 +36,10 @@ pub fn draw_pot(edit frame: Frame, tonight: Night, fire: Firing, index: Size) {
     strong(ink.capitalized(notes.title(pot)), ink.legible(pot.color().rgb)),
   ])
   frame.put_row(left, row + 1, [verdict(tonight, fire, place)])
+  if is_kept {
+    frame.put_row(left, row + 2, [run("◆ The cabinet took it.", ink.gold)])
+  }
+
   row += 3
   for number, note in notes.explain(pot, log) {
     color = if number == 0 { ink.plain } else { ink.faint }
@@ -52,7 +56,14 @@ fn verdict(tonight: Night, fire: Firing, place: Place) -> Run {
 }
 
 // Draws pots side by side on a plank.
-fn draw_shelf(edit frame: Frame, left: Int, top: Int, columns: Size, rows: Size, shown: [Fired]) {
+pub fn draw_shelf(
+  edit frame: Frame,
+  left: Int,
+  top: Int,
+  columns: Size,
+  rows: Size,
+  shown: [Fired],
+) {
   var canvas = Picture.new(columns, rows)
   pitch = columns / shown.size
   width = min(pitch * 9 / 10, (canvas.height - 2) * 8 / 10)
@@ -146,12 +157,12 @@ fn chart_column(log: [Reading], x: Size, width: Size, melts: Int) -> Column {
   Column { degrees: peak, air: pots.air_of(smoky, counted), color }
 }
 
-pub fn draw_tally(edit frame: Frame, tonight: Night, fire: Firing, is_hers: Bool) {
+pub fn draw_tally(edit frame: Frame, title: Str, tonight: Night, fire: Firing, is_hers: Bool) {
   shelf_rows = frame.rows - 14
   all_pots = firing.places().map(place => fire.pot_at(place))
   filled = tonight.orders.count(order => order.is_filled(fire))
   ink.put_centered(edit frame, 1, [
-    strong("Night {tonight.number}: {filled} of {tonight.orders.size} orders filled"),
+    strong("{title}: {filled} of {tonight.orders.size} orders filled"),
   ])
   margin = frame.columns % firing.pot_count
   draw_shelf(edit frame, margin / 2, 2, frame.columns - margin, shelf_rows, all_pots)

@@ -21,7 +21,8 @@ const full_fire = 4 * kiln.split_fuel
 // The draft that counts as 100%, which is about a wide-open kiln's in a breeze.
 const full_draft = 1370
 
-pub fn draw_header(edit frame: Frame, fire: Firing) {
+// Any `tags` go after the night's progress bar, which shrinks to make room.
+pub fn draw_header(edit frame: Frame, fire: Firing, tags: [Run]) {
   var right: List<Run> = [run(fire.sky().name)]
   if fire.forecast.next_change(fire.minute()) is some(change) {
     right.push(run(", then {change.sky.name} at {clock.wall_time(change.minute)}", ink.faint))
@@ -31,7 +32,7 @@ pub fn draw_header(edit frame: Frame, fire: Firing) {
   right.push(strong("{fire.wood}".pad_start(3), if fire.wood <= 10 { ink.alarm } else { ink.wood }))
   ink.put_right(edit frame, frame.columns - 1, 0, right)
 
-  length = frame.columns - 56
+  length = frame.columns - 56 - ink.width(tags)
   done = length * fire.tick / clock.night_ticks
   frame.put_row(1, 0, [
     strong(clock.wall_time(fire.minute()) + " "),
@@ -39,6 +40,7 @@ pub fn draw_header(edit frame: Frame, fire: Firing) {
     run("─".repeat(length - done), ink.track),
     run(" dawn", ink.faint),
   ])
+  frame.put_row(length + 14, 0, tags)
 }
 
 // Writes a line for each chamber that has had a ring pulled, with what the latest one showed.

@@ -10,7 +10,8 @@ import ./weather { Sky }
 // Everything here fits the smallest window.
 const columns = 76
 
-pub const briefing_rows = 10
+// The rows below the briefing's heading, down to the foot of the screen.
+pub const briefing_rows = 9
 
 const first_advice = "Light the lower chamber first, with a split every 20 seconds to start. "
   + "Its exhaust warms the next. "
@@ -19,19 +20,16 @@ const first_advice = "Light the lower chamber first, with a split every 20 secon
   + "Air still counts as they cool. "
   + "An open damper keeps the air clean. For smoke, narrow it and keep stoking."
 
-pub fn draw_briefing(edit frame: Frame, top: Int, tonight: Night) {
+pub fn draw_briefing(edit frame: Frame, top: Int, heading: [List<Run>], tonight: Night) {
   left = (frame.columns - columns) / 2
-  frame.put_row(left, top, [
-    strong("Night at the Kiln"),
-    run(
-      "  Night {tonight.number}. You have {tonight.start.wood} splits of wood, and these orders:"
-    ),
-  ])
+  for index, line in heading { frame.put_row(left, top + index, line) }
   for level in 0..kiln.chamber_count {
-    frame.put_row(left, top + 1 + level, chamber_orders(tonight, level))
+    frame.put_row(left, top + heading.size + level, chamber_orders(tonight, level))
   }
 
-  _ = ink.put_wrapped(edit frame, left, top + 4, columns, [run(first_advice, ink.faint)])
+  _ = ink.put_wrapped(edit frame, left, top + heading.size + 3, columns, [
+    run(first_advice, ink.faint),
+  ])
 }
 
 fn chamber_orders(tonight: Night, level: kiln.Level) -> List<Run> {

@@ -7,6 +7,7 @@ import ./clock
 import ./ink { Rgb }
 import ./keys
 import ./pots { Glaze }
+import ./season { Season }
 import ./view
 
 pub data Player { app: App, session: ui.Session }
@@ -26,6 +27,19 @@ pub fn Player.new(number: Int = 1) -> Player {
 pub fn Player.cramped() -> Player {
   var player = Player.new()
   player.session.resize((78, 22))
+  player
+}
+
+// Returns a player who has just opened this season, in the smallest window.
+pub fn Player.in_season(so_far: Season) -> Player {
+  Player { app: App.in_season(so_far), session: ui.Session.new((78, 22)) }
+}
+
+// Returns a player at the first dawn of a season, who has fired a black bowl and a blush jar.
+pub fn Player.with_two_colors() -> Player {
+  var player = Player.in_season(Season.new(1))
+  player.glaze(0, :tenmoku)
+  player.fire_slowly()
   player
 }
 
@@ -66,6 +80,13 @@ pub fn Player.stoke_steadily(edit self, until: Int = clock.night_minutes) {
     if @app.fire.minute() % 8 == 0 { @press("1") }
     for _ in 0..clock.ticks_per_minute { @app.pass_time() }
   }
+}
+
+// Goes from dusk to dawn, with the last of the steady stokes at 04:00.
+pub fn Player.fire_slowly(edit self) {
+  @press(" ")
+  @stoke_steadily(until: 481)
+  while @app.is_running() { @app.pass_time() }
 }
 
 // At dusk, gives a glaze to one of the spare pots, counting from the lowest.

@@ -70,6 +70,11 @@ pub fn Season.pot_in(self, color: Color) -> Fired? {
   @cabinet.first_where(exhibit => exhibit.pot.color() == color)?.pot
 }
 
+// Says whether the cabinet took the pot that was fired then and there.
+pub fn Season.has_taken(self, round: Round, place: Place) -> Bool {
+  @cabinet.any(exhibit => exhibit.round == round and exhibit.place == place)
+}
+
 // Counts a finished firing as the next round's.
 pub fn Season.count(edit self, tonight: Night, fire: Firing) {
   proved require fire.is_over(), @outcomes.size < round_count

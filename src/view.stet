@@ -13,11 +13,10 @@ import ./keys
 import ./kiln
 import ./pots { Glaze }
 import ./scene
+import ./standing
 
 const min_columns = 78
 const min_rows = 22
-
-const quit_question = "Quit, and lose this firing?"
 
 // This runs again after every key or timer, so change the state only inside a handler.
 pub fn show(edit app: App) {
@@ -40,7 +39,7 @@ pub fn show(edit app: App) {
 
 fn wait_for_room(edit app: App) {
   if app.overlay is :confirm_quit {
-    ui.styled_text(question(quit_question))
+    ui.styled_text(quit_question(app))
     read_overlay_keys(edit app, :confirm_quit)
   } else {
     ui.text(
@@ -48,6 +47,8 @@ fn wait_for_room(edit app: App) {
     )
     read_quit_key(edit app)
   }
+
+  if not tags(app).is_empty() { ui.styled_text(tags(app)) }
 }
 
 // Caps Lock makes no difference.
@@ -98,6 +99,7 @@ fn read_keys(edit app: App) {
       if ui.is_pressed(:right) or ui.is_pressed(:enter) { app.proceed() }
       if ui.is_pressed(:left) { app.look_back() }
     }
+    :season_end => {}
   }
 
   if app.stage == :tally {
@@ -112,7 +114,7 @@ fn read_keys(edit app: App) {
 // Esc asks first, unless there's no firing to lose, or all of its pots have been seen.
 fn read_quit_key(edit app: App) {
   if ui.is_pressed(:escape) {
-    if app.stage is :dusk | :tally { ui.quit() } else { app.overlay = :confirm_quit }
+    if app.stage is :dusk | :tally | :season_end { ui.quit() } else { app.overlay = :confirm_quit }
   }
 }
 
@@ -126,53 +128,91 @@ fn work_kiln(edit app: App) {
 
 fn draw(edit frame: Frame, app: App) {
   ink.clear(edit frame)
-  if app.overlay is :handbook {
-    handbook.draw(edit frame)
-    return frame.put_row(1, frame.rows - 1, ink.key_line([("Space", "close the handbook")]))
+  match app.overlay {
+    :handbook => {
+      handbook.draw(edit frame)
+      draw_page_keys(edit frame, app, [("Space", "close the handbook")])
+    }
+    :glazing(index) => {
+      glazing.draw(edit frame, app.night, app.night.spare_places()[index])
+      draw_page_keys(edit frame, app, [("↑↓", "pot"), ("←→", "glaze"), ("Space", "done")])
+    }
+    :confirm_doze | :confirm_quit | none => draw_stage(edit frame, app)
   }
+}
 
-  if app.overlay is :glazing(index) {
-    glazing.draw(edit frame, app.night, app.night.spare_places()[index])
-    return frame.put_row(1, frame.rows - 1, ink.key_line([
-      ("↑↓", "pot"),
-      ("←→", "glaze"),
-      ("Space", "done"),
-    ]))
-  }
+// Draws the last line of a page that covers the game.
+fn draw_page_keys(edit frame: Frame, app: App, page_keys: [(Str, Str)]) {
+  frame.put_row(1, frame.rows - 1, ink.key_line(page_keys))
+  ink.put_right(edit frame, frame.columns, frame.rows - 1, tags(app))
+}
 
+// Returns what every screen has to say just now.
+fn tags(app: App) -> List<Run> {
+  if app.is_practice { [strong("practice ", ink.clean_air)] } else { [] }
+}
+
+fn draw_stage(edit frame: Frame, app: App) {
   match app.stage {
     :dusk => draw_dusk(edit frame, app)
     :firing | :paused => draw_kiln(edit frame, app, run(app.news() else idle_hint(app)))
     :dawn => draw_kiln(edit frame, app, strong("Dawn. The firing is over."))
-    :unloading(index) => dawn.draw_pot(edit frame, app.night, app.fire, index)
-    :tally => dawn.draw_tally(edit frame, app.night, app.fire, app.is_watching())
+    :unloading(index) =>
+      dawn.draw_pot(edit frame, app.night, app.fire, index, app.is_kept(firing.places()[index]))
+    :tally => draw_tally(edit frame, app)
+    :season_end => standing.draw_end(edit frame, app.season else panic("only a season ends"))
   }
 
-  if app.is_watching() { mark_as_hers(edit frame, app.stage) }
+  // Over the kiln, the top line has the tags and is full, so her mark goes in the sky.
+  (row, marks) = match app.stage {
+    :dusk | :firing | :paused | :dawn => (1, her_mark(app, "firing"))
+    :unloading(_) => (0, tags(app) + her_mark(app, "pot"))
+    :tally | :season_end => (0, tags(app) + her_mark(app, "tally"))
+  }
+
+  ink.put_right(edit frame, frame.columns, row, marks)
   frame.put_row(1, frame.rows - 1, key_help(app))
 }
 
-fn mark_as_hers(edit frame: Frame, stage: Stage) {
-  // Over the kiln, the top line is full, so the mark goes in the sky.
-  (row, what) = match stage {
-    :dusk | :firing | :paused | :dawn => (1, "firing")
-    :unloading(_) => (0, "pot")
-    :tally => (0, "tally")
-  }
+fn her_mark(app: App, what: Str) -> List<Run> {
+  if app.is_watching() { [strong(" The old potter's {what} ")] } else { [] }
+}
 
-  ink.put_right(edit frame, frame.columns, row, [strong(" The old potter's {what} ")])
+fn night_title(app: App) -> Text {
+  if app.season is none { return "Night {app.night.number}" }
+  "Night {app.night.number}, {standing.round_name(app.round)}"
 }
 
 fn draw_dusk(edit frame: Frame, app: App) {
-  briefing_top = frame.rows - handbook.briefing_rows
-  gauges.draw_header(edit frame, app.fire)
+  title: List<Run> = [strong("Night at the Kiln"), run("  {night_title(app)}. ")]
+  wood = "You have {app.night.start.wood} splits of wood"
+  heading: List<List<Run>> = match app.season {
+    some(so_far) => [
+      title + [run("Cabinet: {standing.colors(so_far)}.")],
+      [run("{wood}, {so_far.carried_into(app.round)} of them carried, and these orders:")],
+    ]
+    none => [title + [run("{wood}, and these orders:")]]
+  }
+
+  briefing_top = frame.rows - handbook.briefing_rows - heading.size
+  gauges.draw_header(edit frame, app.fire, tags(app))
   scene.draw(edit frame, 1, briefing_top - 1, app.fire)
-  handbook.draw_briefing(edit frame, briefing_top, app.night)
+  handbook.draw_briefing(edit frame, briefing_top, heading, app.night)
+}
+
+fn draw_tally(edit frame: Frame, app: App) {
+  dawn.draw_tally(edit frame, night_title(app), app.night, app.fire, app.is_watching())
+  if app.season is some(so_far) and not app.is_watching() {
+    orders = so_far.orders_filled().with_noun("order", "orders")
+    ink.put_centered(edit frame, frame.rows - 3, [
+      run("This season: {orders} filled, and {standing.colors(so_far)}.", ink.faint),
+    ])
+  }
 }
 
 fn draw_kiln(edit frame: Frame, app: App, status: Run) {
   panels_top = frame.rows - gauges.panel_rows - 2
-  gauges.draw_header(edit frame, app.fire)
+  gauges.draw_header(edit frame, app.fire, tags(app))
   scene.draw(edit frame, 1, panels_top - 1, app.fire)
   gauges.draw_rings(edit frame, 1, app.fire)
   gauges.draw_panels(edit frame, panels_top, app.night, app.fire)
@@ -191,10 +231,16 @@ fn question(text: Str) -> List<Run> {
   [strong("{text}  ", ink.alarm)] + ink.key_line([("y", "yes"), ("n", "no")])
 }
 
+fn quit_question(app: App) -> List<Run> {
+  question(
+    if app.has_counted() { "Quit? This night has counted." } else { "Quit, and lose this firing?" }
+  )
+}
+
 fn key_help(app: App) -> List<Run> {
   way_back = if app.is_watching() { ink.key_line([("m", "my tally")]) } else { [] }
   if app.overlay is :confirm_doze { return question("Doze until dawn?") + way_back }
-  if app.overlay is :confirm_quit { return question(quit_question) + way_back }
+  if app.overlay is :confirm_quit { return quit_question(app) + way_back }
 
   stage_keys = match app.stage {
     :dusk => ink.key_line([("Space", "begin"), ("g", "glaze the spare pots")])
@@ -216,6 +262,7 @@ fn key_help(app: App) -> List<Run> {
       ("o", if app.is_watching() { "watch again" } else { "watch the old potter" }),
       ("←", "back"),
     ])
+    :season_end => []
   }
 
   stage_keys + way_back + ink.key_line([("?", "help"), ("Esc", "quit")])

@@ -1,0 +1,47 @@
+// What the game says about how a season stands, and the screen at its end.
+import extra/tui { Frame }
+import ./dawn
+import ./ink { run, strong }
+import ./night { order_count }
+import ./season { Round, Season, color_count, round_count }
+
+const ordinals: [Str; round_count] = ["first", "second", "third", "fourth", "fifth"]
+
+pub fn round_name(round: Round) -> Text { "the {ordinals[round]} of five" }
+
+pub fn colors(so_far: Season) -> Text { "{so_far.cabinet.size} of {color_count} colors" }
+
+pub fn draw_end(edit frame: Frame, whole: Season) {
+  shelf_rows = frame.rows - 14
+  ink.put_centered(edit frame, 1, [strong("The season's end")])
+  if whole.cabinet.is_empty() {
+    ink.put_centered(edit frame, 2 + shelf_rows / 2, [run("The cabinet is bare.", ink.faint)])
+  } else {
+    kept = whole.cabinet.map(exhibit => exhibit.pot)
+    margin = frame.columns % kept.size
+    dawn.draw_shelf(edit frame, margin / 2, 2, frame.columns - margin, shelf_rows, kept)
+  }
+
+  top = shelf_rows + 3
+  for round, outcome in whole.outcomes {
+    name = "Night {whole.night_number(round)}:".pad_end(11)
+    ink.put_centered(edit frame, top + round, [
+      run("{name}{outcome.filled} of {order_count} orders filled"),
+    ])
+  }
+
+  filled = whole.orders_filled()
+  ink.put_centered(edit frame, top + 6, [
+    strong("{filled} of {round_count * order_count} orders, and {colors(whole)}"),
+  ])
+  ink.put_centered(edit frame, top + 7, [run(remark(filled, whole.cabinet.size))])
+}
+
+table remark(orders: Int, colors: Int) -> Str {
+  25      | 15      => "The old potter hands you her tongs. \"It's your kiln now.\""
+  18..=25 | 10..=15 => "\"Come back in the spring,\" says the old potter. \"I may have questions.\""
+  18..=25 | _       => "\"The village is happy,\" says the old potter. \"Now make some for yourself.\""
+  _       | 10..=15 => "\"A fine cabinet,\" says the old potter. \"The village is still waiting.\""
+  0       | 0       => "\"Well,\" says the old potter, \"the kiln is still standing.\""
+  _       | _       => "\"My first season went much the same,\" says the old potter."
+}
