@@ -14,8 +14,9 @@ const notice_ticks = 10 * clock.ticks_per_minute
 pub type Stage = dusk | firing | paused | dawn | unloading(Size) | tally | season_end
 
 // Something that the player has called up over the game. Time waits for it. `glazing` holds the
-// position in `Night.spare_places` of the pot that's being glazed.
-pub type Overlay = handbook | glazing(Size) | confirm_doze | confirm_quit
+// position in `Night.spare_places` of the pot that's being glazed, and `cabinet` whatever it was
+// opened over.
+pub type Overlay = handbook | glazing(Size) | cabinet(Overlay?) | confirm_doze | confirm_quit
 
 data Notice { text: Text, tick: Int }
 
@@ -155,6 +156,14 @@ pub fn App.has_counted(self) -> Bool {
 pub fn App.is_kept(self, place: Place) -> Bool {
   so_far = @season else return false
   @has_counted() and not @is_watching() and so_far.has_taken(@round, place)
+}
+
+// Opens or closes the cabinet, in a season.
+pub fn App.toggle_cabinet(edit self) {
+  claim identical(self, App { ..old self, overlay: @overlay })
+
+  if @season is none { return }
+  @overlay = if @overlay is :cabinet(under) { under } else { :cabinet(@overlay) }
 }
 
 pub fn App.is_running(self) -> Bool { @stage == :firing and @overlay is none }

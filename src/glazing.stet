@@ -5,11 +5,12 @@ import ./handbook
 import ./ink { run, strong }
 import ./kiln
 import ./night { Night }
+import ./season { Season }
 
 const columns = 60
 const rows = 21
 
-pub fn draw(edit frame: Frame, tonight: Night, chosen: Place) {
+pub fn draw(edit frame: Frame, tonight: Night, chosen: Place, so_far: Season?) {
   (left, top) = ((frame.columns - columns) / 2, (frame.rows - rows) / 2)
   frame.put_row(left, top, [strong("Glaze the spare pots")])
   for place in firing.places() {
@@ -21,7 +22,15 @@ pub fn draw(edit frame: Frame, tonight: Night, chosen: Place) {
     frame.put_row(left + 8, row, pot_line(tonight, place, place == chosen))
   }
 
-  handbook.draw_glazes(edit frame, left, top + 14)
+  handbook.draw_glazes(
+    edit frame,
+    left,
+    top + 14,
+    color => so_far is some(mine) and mine.pot_in(color) is none,
+  )
+  if so_far is not none {
+    frame.put_row(left + 41, top + 19, [run("* not in your cabinet", ink.faint)])
+  }
 }
 
 fn pot_line(tonight: Night, place: Place, is_chosen: Bool) -> List<Run> {

@@ -81,3 +81,12 @@ test "a ring names a shared glaze once, and my glazes last through her firing an
   player.press("r")
   expect player.app.stage == :dusk and player.app.fire.shelves == chosen
 }
+
+test "in a season, just the colors that I lack are marked" {
+  var player = Player.with_two_colors()
+  player.press(" ".repeat(10) + "ng")
+  screen = words(player.screen())
+  expect screen.contains("copper 1120° green* blush red*")
+  expect screen.contains("tenmoku 1180° black bronze* rust* * not in your cabinet")
+  expect screen.count("*") == 13 + 1
+}

@@ -4,7 +4,7 @@ import ./ink { run, strong }
 import ./kiln
 import ./night { Night }
 import ./notes
-import ./pots { Air, Form, Glaze }
+import ./pots { Air, Color, Form, Glaze }
 import ./weather { Sky }
 
 // Everything here fits the smallest window.
@@ -89,7 +89,7 @@ pub fn draw(edit frame: Frame) {
     row = ink.put_wrapped(edit frame, left + 8, row, columns - 8, [run(lesson)])
   }
 
-  draw_glazes(edit frame, left, row + 1)
+  draw_glazes(edit frame, left, row + 1, _ => false)
   draw_forms(edit frame, left + 44, row + 1)
   for index, sky in Sky.all {
     frame.put_row(left + index % 2 * 44, row + 8 + index / 2, [
@@ -99,12 +99,14 @@ pub fn draw(edit frame: Frame) {
   }
 }
 
-pub fn draw_glazes(edit frame: Frame, left: Int, top: Int) {
+// Puts an asterisk after each color that `is_marked`.
+pub fn draw_glazes(edit frame: Frame, left: Int, top: Int, is_marked: fn(Color) -> Bool) {
   frame.put_row(left, top, [strong("Glaze   melts  clean   mixed   smoky")])
   for index, glaze in Glaze.all {
     colors = Air.all.map(air => {
       color = glaze.color_in(air)
-      run(color.name.pad_end(8), ink.legible(color.rgb))
+      mark = if is_marked(color) { "*" } else { "" }
+      run("{color.name}{mark}".pad_end(8), ink.legible(color.rgb))
     })
 
     frame.put_row(left, top + 1 + index, [run("{glaze.name.pad_end(8)}{glaze.melts}°  ")] + colors)

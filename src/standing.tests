@@ -87,7 +87,8 @@ test "every screen of a retry says practice, in a season alone" {
   var player = if is_in_season { Player.in_season(Season.new(1)) } else { Player.at_dusk() }
   player.press(" \ry          r")
   tour = [
-    "", "g", " ?", "  ", "zxc", "p", "\r", "y", " ", "\x1b", "n         ", "o", "\ry ", "         ",
+    "", "g", " ?", "  ", "zxc", "k", "k", "p", "\r", "y", " ", "\x1b", "n         ", "o", "\ry ",
+    "         ",
   ]
   for typed in tour {
     player.press(typed)

@@ -2,6 +2,7 @@
 import extra/term_ui as ui
 import extra/tui { Frame, Run }
 import ./app { App, Overlay, Stage }
+import ./cabinet
 import ./clock
 import ./dawn
 import ./firing { Action, Move }
@@ -32,7 +33,8 @@ pub fn show(edit app: App) {
         read_keys(edit app)
       }
 
-      if app.overlay is not :handbook and is_typed('m') { app.stop_watching() }
+      if app.overlay is not :handbook | :cabinet(_) and is_typed('m') { app.stop_watching() }
+      if is_typed('k') { app.toggle_cabinet() }
     }
   })
 }
@@ -60,11 +62,14 @@ fn read_overlay_keys(edit app: App, overlay: Overlay) {
   match overlay {
     :handbook => if is_typed('?') { app.overlay = none }
     :glazing(index) => choose_glazes(edit app, index)
+    :cabinet(_) => {}
     :confirm_doze => if is_typed('y') { app.doze() }
     :confirm_quit => if is_typed('y') { ui.quit() }
   }
 
-  if is_typed('n') or is_typed(' ') or ui.is_pressed(:escape) { app.overlay = none }
+  if is_typed('n') or is_typed(' ') or ui.is_pressed(:escape) {
+    if overlay is :cabinet(_) { app.toggle_cabinet() } else { app.overlay = none }
+  }
 }
 
 fn choose_glazes(edit app: App, index: Size) {
@@ -134,8 +139,12 @@ fn draw(edit frame: Frame, app: App) {
       draw_page_keys(edit frame, app, [("Space", "close the handbook")])
     }
     :glazing(index) => {
-      glazing.draw(edit frame, app.night, app.night.spare_places()[index])
+      glazing.draw(edit frame, app.night, app.night.spare_places()[index], app.season)
       draw_page_keys(edit frame, app, [("↑↓", "pot"), ("←→", "glaze"), ("Space", "done")])
+    }
+    :cabinet(_) => {
+      cabinet.draw(edit frame, app.season else panic("only a season has a cabinet"))
+      draw_page_keys(edit frame, app, [("k", "close the cabinet")])
     }
     :confirm_doze | :confirm_quit | none => draw_stage(edit frame, app)
   }
@@ -171,7 +180,7 @@ fn draw_stage(edit frame: Frame, app: App) {
   }
 
   ink.put_right(edit frame, frame.columns, row, marks)
-  frame.put_row(1, frame.rows - 1, key_help(app))
+  frame.put_row(1, frame.rows - 1, key_help(app, frame.columns))
 }
 
 fn her_mark(app: App, what: Str) -> List<Run> {
@@ -205,7 +214,9 @@ fn draw_tally(edit frame: Frame, app: App) {
   if app.season is some(so_far) and not app.is_watching() {
     orders = so_far.orders_filled().with_noun("order", "orders")
     ink.put_centered(edit frame, frame.rows - 3, [
-      run("This season: {orders} filled, and {standing.colors(so_far)}.", ink.faint),
+      run("This season: {orders} filled, and {standing.colors(so_far)}. ", ink.faint),
+      strong("k"),
+      run(" opens the cabinet.", ink.faint),
     ])
   }
 }
@@ -237,7 +248,7 @@ fn quit_question(app: App) -> List<Run> {
   )
 }
 
-fn key_help(app: App) -> List<Run> {
+fn key_help(app: App, columns: Int) -> List<Run> {
   way_back = if app.is_watching() { ink.key_line([("m", "my tally")]) } else { [] }
   if app.overlay is :confirm_doze { return question("Doze until dawn?") + way_back }
   if app.overlay is :confirm_quit { return quit_question(app) + way_back }
@@ -265,5 +276,12 @@ fn key_help(app: App) -> List<Run> {
     :season_end => []
   }
 
-  stage_keys + way_back + ink.key_line([("?", "help"), ("Esc", "quit")])
+  // The cabinet's key is the one to go if the line is full.
+  (first, last) = (stage_keys + way_back, ink.key_line([("?", "help"), ("Esc", "quit")]))
+  with_cabinet = first + ink.key_line([("k", "cabinet")]) + last
+  if app.season is not none and ink.width(with_cabinet) <= columns {
+    with_cabinet
+  } else {
+    first + last
+  }
 }
