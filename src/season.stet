@@ -1,4 +1,6 @@
 // A season of five nights: how each one went, and the cabinet of pots that they have filled.
+import json { Json }
+import ./clock
 import ./firing { Firing, Place }
 import ./night { Night, NightNumber, night_count, order_count }
 import ./pots { Air, Color, Fired, Glaze }
@@ -17,6 +19,7 @@ pub data Outcome { filled: OrderCount, wood_left: Size }
 
 // A pot in the cabinet, with when and where it was fired.
 pub data Exhibit { round: Round, place: Place, pot: Fired }
+  where 0 <= pot.melt.smoky_minutes <= pot.melt.minutes <= clock.night_minutes
 
 pub type Season {
   pub readonly first: NightNumber,
@@ -24,7 +27,13 @@ pub type Season {
   pub readonly cabinet: List<Exhibit> = [],
 }
   claim @outcomes.size <= round_count
-  claim every exhibit in @cabinet { exhibit.pot.is_sound() }
+
+  // Each pot is whole and glossy, comes from a night that counted, and has its color to itself.
+  claim every exhibit in @cabinet { exhibit.pot.is_sound() and exhibit.round < @outcomes.size }
+  // allow(slow-guard): reading a file stops at the first repeat, and there are only 15 colors.
+  claim every later in 0..@cabinet.size {
+    every earlier in 0..later { @cabinet[earlier].pot.color() != @cabinet[later].pot.color() }
+  }
 
   // No night is counted over again, and no pot leaves. This holds of any method that's added later.
   claim every method {
@@ -32,6 +41,8 @@ pub type Season {
       and (old @outcomes).is_prefix_of(@outcomes)
       and (old @cabinet).is_prefix_of(@cabinet)
   }
+
+pub Season is Json { is_saved = true }
 
 pub fn Season.new(first: NightNumber) -> Season { Season { first } }
 
@@ -75,11 +86,25 @@ pub fn Season.has_taken(self, round: Round, place: Place) -> Bool {
   @cabinet.any(exhibit => exhibit.round == round and exhibit.place == place)
 }
 
+// Says that this is the same season as that one, with no fewer nights counted.
+pub fn Season.follows_from(self, earlier: Season) -> Bool {
+  claim result
+    == (earlier.first == @first
+      and earlier.outcomes.is_prefix_of(@outcomes)
+      and earlier.cabinet.is_prefix_of(@cabinet))
+
+  @first == earlier.first
+    and @outcomes.strip_prefix(earlier.outcomes) is not none
+    and @cabinet.strip_prefix(earlier.cabinet) is not none
+}
+
 // Counts a finished firing as the next round's.
 pub fn Season.count(edit self, tonight: Night, fire: Firing) {
   proved require fire.is_over(), @outcomes.size < round_count
 
   round = @outcomes.size
+  filled = tonight.orders.count(order => order.is_filled(fire))
+  @outcomes.push(Outcome { filled, wood_left: fire.wood })
   for place in firing.places() {
     if tonight.order_at(place) is some(order) and order.is_filled(fire) { continue }
     pot = fire.pot_at(place)
@@ -87,7 +112,4 @@ pub fn Season.count(edit self, tonight: Night, fire: Firing) {
       @cabinet.push(Exhibit { round, place, pot })
     }
   }
-
-  filled = tonight.orders.count(order => order.is_filled(fire))
-  @outcomes.push(Outcome { filled, wood_left: fire.wood })
 }

@@ -1,0 +1,51 @@
+// The file that keeps a season. Its first line is a heading and a checksum, and the rest is JSON.
+import crc
+import io
+import json
+import ./season { Season }
+
+const heading = "Night at the Kiln season "
+
+// A whole season with a full cabinet is under 3,000 bytes.
+const max_bytes = 65_536
+
+pub table Problem | message: Str {
+  not_a_season    | "it isn't a season"
+  damaged         | "it's damaged"
+  overtaken       | "another game has changed it"
+}
+
+fn first_line(body: [u8]) -> Text { "{heading}{crc.crc32(0, body)}" }
+
+fn encode(so_far: Season) -> List<u8> {
+  body = "{json.encode(so_far)}\n"
+  "{first_line(body)}\n{body}".into_bytes()
+}
+
+fn decode(contents: [u8]) -> Season {
+  if not contents.starts_with(heading) { fail Problem.not_a_season }
+  (line, some(body)) = contents.cut('\n') else fail Problem.damaged
+  if line != first_line(body).bytes { fail Problem.damaged }
+  json.decode_saved<Season>(body) catch _ { fail Problem.damaged }
+}
+
+// Returns none if there's no such file.
+pub fn load(path: Path) -> Season? {
+  contents = io.read(path, max_bytes) catch io.Error { reason: :missing, .. } { return none }
+  decode(contents)
+}
+
+// Fails if the file exists.
+pub fn create(path: Path, fresh: Season) { io.save_new(path, encode(fresh), wait: 1s) }
+
+// Replaces nothing but an earlier state of this season, so a second game on the same file can't
+// take away a night or a pot.
+pub fn save(path: Path, so_far: Season) {
+  io.update(path, max_bytes, wait: 1s, had => {
+    if had is some(contents) and not so_far.follows_from(decode(contents)) {
+      fail Problem.overtaken
+    }
+
+    encode(so_far)
+  })
+}
