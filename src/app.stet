@@ -18,6 +18,9 @@ pub type Stage = dusk | firing | paused | dawn | unloading(Size) | tally | seaso
 // opened over.
 pub type Overlay = handbook | glazing(Size) | cabinet(Overlay?) | confirm_doze | confirm_quit
 
+// Whether a season's file is up to date. `failed` holds the reason why the last try didn't work.
+pub type Saving = done | due | failed(Text)
+
 data Notice { text: Text, tick: Int }
 
 pub type App {
@@ -33,6 +36,7 @@ pub type App {
   // In a season, which of its nights this is, and whether that had counted before this dusk.
   pub readonly round: Round = 0,
   pub readonly is_practice: Bool = false,
+  pub saving: Saving = :done,
 }
   // The player gets the very pots, weather and woodpile for which the orders were checked.
   claim if @stage == :dusk { @fire == @night.start }
@@ -232,7 +236,10 @@ fn App.tick(edit self) {
     @stage = :dawn
     if edit @season is some(so_far) and so_far.next_round() == @round {
       so_far.count(@night, @fire)
+      @saving = :due
     }
+
+    if @saving is :failed(_) { @saving = :due }
   }
 
   if @fire.sky() != sky {

@@ -4,30 +4,35 @@
 import cli
 import io
 import screen_io { ScreenIo }
+import system { unquoted_line }
 import terminal
 import extra/term_ui as ui
 import ./app { App }
 import ./night { NightNumber, night_count }
+import ./season { Season }
+import ./season_file { Problem }
 import ./view
 
 // Night at the Kiln: stoke a hillside wood kiln until dawn, and see what it did to your pots.
 data Options {
   night: NightNumber?,  // play this night, and not one at random
+  season: cli.File?,    // carry on the season in this file, or start one there
 }
 
-Options is cli.Cli { night as "-n --night N" }
+Options is cli.Cli { night as "-n --night N", season as "--season FILE" }
 
 // How long the program has to finish after a signal such as SIGTERM.
 const time_to_stop = 5s
 
 // Takes over the terminal, runs the view until it ends, and then puts the terminal back.
-fn run_on_screen(edit app: App) -> ui.Ending {
+fn run_on_screen(edit app: App, season_path: Path?) -> ui.Ending {
   (ending, received) = terminal.full_screen(time_to_stop, screen => with ScreenIo = screen.io() {
-    ui.run(
-      edit app,
-      ui.Options { uses_mouse: false },
-      (edit draft, edit provider) => with ui.View = edit provider { view.show(edit draft) },
-    )
+    ui.run(edit app, ui.Options { uses_mouse: false }, (edit draft, edit provider) => {
+      with ui.View = edit provider { view.show(edit draft) }
+
+      // A frame is painted only after its last pass, so a dawn is saved before it's seen.
+      if draft.saving is :due and season_path is some(path) { save_season(edit draft, path) }
+    })
   })
 
   // If a signal stopped the program, it exits by that signal once main has returned.
@@ -35,10 +40,36 @@ fn run_on_screen(edit app: App) -> ui.Ending {
   ending
 }
 
-fn main() -> u8 {
-  options = cli.read<Options>("kiln") catch e { return cli.report(e) }
-  var app = App.new(options.night else (1 + Random.below(night_count)))
-  ending = run_on_screen(edit app) catch e {
+fn chosen_night(options: Options) -> NightNumber {
+  options.night else (1 + Random.below(night_count))
+}
+
+// Carries on the season in this file, or starts one there.
+fn open_season(path: Path, options: Options) -> Season {
+  if season_file.load(path) is some(so_far) {
+    if options.night is not none { fail Problem.already_begun }
+    return so_far
+  }
+
+  fresh = Season.new(chosen_night(options))
+  season_file.create(path, fresh)
+  fresh
+}
+
+fn save_season(edit app: App, path: Path) {
+  so_far = app.season else return
+  app.saving = :done
+  season_file.save(path, so_far) catch e {
+    app.saving = :failed(match e {
+      Problem(problem) => Text(problem.message)
+      io.Error(failure) => "{failure.reason}"
+    })
+  }
+}
+
+// Returns the exit status.
+fn play(edit app: App, season_path: Path?) -> u8 {
+  ending = run_on_screen(edit app, season_path) catch e {
     return io.report(1, "kiln: can't use the terminal: {e}")
   }
 
@@ -46,4 +77,25 @@ fn main() -> u8 {
     :quit => 0
     :interrupted => 130  // as a shell reports Ctrl-C
   }
+}
+
+pub fn main() -> u8 {
+  options = cli.read<Options>("kiln") catch e { return cli.report(e) }
+  file = options.season else {
+    var app = App.new(chosen_night(options))
+    return play(edit app, none)
+  }
+
+  so_far = open_season(file.path(), options) catch e {
+    return match e {
+      Problem(problem) => io.report(1, "kiln: {file}: {unquoted_line(problem.message)}")
+      io.Error(failure) => io.report(1, "kiln: {file}: {failure.reason}")
+    }
+  }
+
+  var app = App.in_season(so_far)
+  status = play(edit app, file.path())
+  if app.saving is not :done { save_season(edit app, file.path()) }
+  :failed(reason) = app.saving else return status
+  io.report(max(status, 1), "kiln: {file}: the season wasn't saved: {unquoted_line(reason)}")
 }

@@ -12,6 +12,7 @@ const max_bytes = 65_536
 pub table Problem | message: Str {
   not_a_season    | "it isn't a season"
   damaged         | "it's damaged"
+  already_begun   | "that season has begun, so --night can't choose its night"
   overtaken       | "another game has changed it"
 }
 

@@ -158,14 +158,17 @@ fn draw_page_keys(edit frame: Frame, app: App, page_keys: [(Str, Str)]) {
 
 // Returns what every screen has to say just now.
 fn tags(app: App) -> List<Run> {
-  if app.is_practice { [strong("practice ", ink.clean_air)] } else { [] }
+  var runs = List<Run>()
+  if app.is_practice { runs.push(strong("practice ", ink.clean_air)) }
+  if app.saving is :failed(_) { runs.push(strong("not saved ", ink.alarm)) }
+  runs
 }
 
 fn draw_stage(edit frame: Frame, app: App) {
   match app.stage {
     :dusk => draw_dusk(edit frame, app)
-    :firing | :paused => draw_kiln(edit frame, app, run(app.news() else idle_hint(app)))
-    :dawn => draw_kiln(edit frame, app, strong("Dawn. The firing is over."))
+    :firing | :paused => draw_kiln(edit frame, app, [run(app.news() else idle_hint(app))])
+    :dawn => draw_kiln(edit frame, app, dawn_status(app))
     :unloading(index) =>
       dawn.draw_pot(edit frame, app.night, app.fire, index, app.is_kept(firing.places()[index]))
     :tally => draw_tally(edit frame, app)
@@ -180,7 +183,21 @@ fn draw_stage(edit frame: Frame, app: App) {
   }
 
   ink.put_right(edit frame, frame.columns, row, marks)
+  if app.stage is :tally | :season_end {
+    ink.put_centered(edit frame, frame.rows - 2, save_failure(app))
+  }
+
   frame.put_row(1, frame.rows - 1, key_help(app, frame.columns))
+}
+
+fn save_failure(app: App) -> List<Run> {
+  :failed(reason) = app.saving else return []
+  [strong("Couldn't save the season's file: {reason}.", ink.alarm)]
+}
+
+fn dawn_status(app: App) -> List<Run> {
+  if app.saving is :failed(_) { return [strong("Dawn. ")] + save_failure(app) }
+  [strong("Dawn. The firing is over.")]
 }
 
 fn her_mark(app: App, what: Str) -> List<Run> {
@@ -221,13 +238,13 @@ fn draw_tally(edit frame: Frame, app: App) {
   }
 }
 
-fn draw_kiln(edit frame: Frame, app: App, status: Run) {
+fn draw_kiln(edit frame: Frame, app: App, status: [Run]) {
   panels_top = frame.rows - gauges.panel_rows - 2
   gauges.draw_header(edit frame, app.fire, tags(app))
   scene.draw(edit frame, 1, panels_top - 1, app.fire)
   gauges.draw_rings(edit frame, 1, app.fire)
   gauges.draw_panels(edit frame, panels_top, app.night, app.fire)
-  frame.put_row(1, frame.rows - 2, [status])
+  frame.put_row(1, frame.rows - 2, status)
 }
 
 fn idle_hint(app: App) -> Text {

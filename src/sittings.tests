@@ -1,0 +1,166 @@
+// These play seasons in the real main, over several sittings on a simulated machine.
+import extra/tui
+import server/scenarios {
+  HostProcess, becomes_true, main_host, read_file, run_command, start_command, write_file,
+}
+import ./main as program
+
+fn with_machine(scene: fn()) { scenarios.run(program.main, autostart: false, scene) }
+
+fn screen(game: HostProcess) -> Text {
+  var pane = tui.Pane.new(80, 24, 0)
+  _ = pane.push(game.terminal_output().bytes)
+  pane.frame(0).text()
+}
+
+// Types the keys, and waits for the screen to show the text.
+fn press(game: HostProcess, typed: Str, expected: Str) {
+  game.type_text(typed)
+  _ = becomes_true(1s, () => screen(game).contains(expected))
+  expect screen(game).contains(expected)
+}
+
+fn open(arguments: Str, expected: Str) -> HostProcess {
+  game = start_command(arguments, has_terminal: true)
+  press(game, "", expected)
+  game
+}
+
+fn set_free_bytes(count: Int) { main_host().edit_disk(disk => disk.free_bytes = count) }
+
+fn files() -> Map<Text, List<u8>> { main_host().edit_disk(disk => copy disk.files) }
+
+const doze = " \ry"
+const unload = "          "
+
+test "a season is saved at once and at each dawn, and reopens at the next dusk or its end"
+    with scenarios {
+  with_machine(() => {
+    open("--season s --night 998", "Night 998,").signal(:kill)
+    for number in [998, 999, 1, 2, 3] {
+      game = open("--season s", "Night {number},")
+      press(game, doze, "Dawn.")
+      game.signal(:kill)
+    }
+
+    _ = open("--season s", "0 of 25 orders, and 0 of 15 colors")
+  })
+}
+
+test "a firing that I quit before dawn leaves no mark, and nor do its glazes" with scenarios {
+  with_machine(() => {
+    game = open("--season s --night 1", "111 splits")
+    press(game, doze + unload + "n", "137 splits")
+    (dusk, saved) = (screen(game), read_file("s"))
+    press(game, "g", "Glaze the spare pots")
+    glazes = screen(game)
+    press(game, "\x1b[C  1111111111", "wood 127")
+    press(game, "\x1b", "lose this firing?")
+    game.type_text("y")
+    expect game.wait_for_exit(1s) == 0 and read_file("s") == saved
+
+    again = open("--season s", dusk)
+    press(again, "g", glazes)
+  })
+}
+
+test "a bad file is refused by name before the screen is taken, and nothing changes"
+    with scenarios {
+  with_machine(() => {
+    game = open("--season good --night 1", "Night 1,")
+    press(game, doze, "Dawn.")
+    game.signal(:kill)
+    good = read_file("good") else panic("it wasn't saved")
+    for (name, contents) in [
+      ("empty", ""),
+      ("hello", "hello"),
+      ("half", good[..good.size / 2]),
+      ("secret", good[..]),
+    ] {
+      write_file(name, contents)
+    }
+
+    main_host().edit_disk(disk => disk.denied = ["secret"])
+    before = files()
+    for (name, more, reason) in [
+      ("empty", "", "it isn't a season"),
+      ("hello", "", "it isn't a season"),
+      ("half", "", "it's damaged"),
+      ("secret", "", "access is denied"),
+      ("nowhere/new", "", "no such file or folder"),
+      ("good", "--night 7", "that season has begun, so --night can't choose its night"),
+    ] {
+      result = run_command("--season {name} {more}")
+      expect result.exit_code == 1 and result.stdout == ""
+      expect result.stderr == "kiln: {name}: {reason}\n"
+      expect files() == before
+    }
+  })
+}
+
+test "with no season, no file is written" with scenarios {
+  with_machine(() => {
+    before = files()
+    game = open("--night 1", "Night 1.")
+    press(game, doze + unload + "n", "Night 2.")
+    game.type_text("\x1b")
+    expect game.wait_for_exit(1s) == 0 and files() == before
+  })
+}
+
+// Returns a game at the tally of a first night that couldn't be saved, on a disk that's still full.
+fn unsaved_game() -> HostProcess {
+  game = open("--season s --night 1", "Night 1,")
+  fresh = read_file("s")
+  set_free_bytes(0)
+  press(game, doze, "Dawn. Couldn't save the season's file: ")
+  press(game, " ", "Pot 1 of 9")
+  expect screen(game).contains("not saved")
+  press(game, unload, "0 of 5 orders")
+  expect screen(game).contains("Couldn't save") and read_file("s") == fresh
+  game
+}
+
+test "a save that failed is tried again at the next dawn, whoever's it is" with scenarios {
+  (typed, next) = each(("n \ry", "Night 3,"), ("r \ry", "Night 2,"), ("o\ry", "Night 2,"))
+  with_machine(() => {
+    game = unsaved_game()
+    set_free_bytes(1_000_000)
+    press(game, typed, "Dawn. The firing is over.")
+    expect not screen(game).contains("not saved")
+    game.signal(:kill)
+    _ = open("--season s", next)
+  })
+}
+
+test "it's tried again on quitting too, by Esc, Ctrl-C or a signal" with scenarios {
+  (typed, status) = each(("\x1b", 0), ("\x03", 130), ("", 143))
+  with_machine(() => {
+    game = unsaved_game()
+    set_free_bytes(1_000_000)
+    if typed == "" { game.signal(:term) } else { game.type_text(typed) }
+    expect game.wait_for_exit(1s) == status
+    _ = open("--season s", "Night 2,")
+  })
+}
+
+test "if the last try fails, the program says so and fails" with scenarios {
+  with_machine(() => {
+    game = unsaved_game()
+    game.type_text("\x1b")
+    expect game.wait_for_exit(1s) == 1
+    expect game.terminal_output().contains(`kiln: s: the season wasn't saved: `)
+  })
+}
+
+test "of two games that finish one night at once, just one counts it" with scenarios {
+  with_machine(() => {
+    games = [open("--season s --night 1", "Night 1,"), open("--season s", "Night 1,")]
+    for index, game in games { game.type_text(" {"1".repeat(82 + index)}\ry") }
+    for game in games { press(game, "", "Dawn.") }
+    expect games.count(game => screen(game).contains("another game has changed it")) == 1
+    winner =
+      games.find_where(game => not screen(game).contains("not saved")) else panic("neither saved")
+    _ = open("--season s", "{29 - winner} of them carried")
+  })
+}
