@@ -13,10 +13,12 @@ const notice_ticks = 10 * clock.ticks_per_minute
 // `unloading` holds the position in `firing.places()` of the pot that's on show.
 pub type Stage = dusk | firing | paused | dawn | unloading(Size) | tally | season_end
 
+pub type Page = the_kiln | seasons
+
 // Something that the player has called up over the game. Time waits for it. `glazing` holds the
 // position in `Night.spare_places` of the pot that's being glazed, and `cabinet` whatever it was
 // opened over.
-pub type Overlay = handbook | glazing(Size) | cabinet(Overlay?) | confirm_doze | confirm_quit
+pub type Overlay = handbook(Page) | glazing(Size) | cabinet(Overlay?) | confirm_doze | confirm_quit
 
 // Whether a season's file is up to date. `failed` holds the reason why the last try didn't work.
 pub type Saving = done | due | failed(Text)

@@ -112,7 +112,7 @@ test "whatever I press, a screen is either mine as it was, or marked as hers" (
     }
 
     for _ in 0..ticks { player.app.pass_time() }
-    if player.app.overlay is :handbook { continue }
+    if player.app.overlay is :handbook(_) { continue }
     frame = player.frame()
     screen = frame.text()
     expect is_marked_hers(screen) == is_hers and offers_way_back(screen) == is_hers

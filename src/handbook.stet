@@ -5,6 +5,7 @@ import ./kiln
 import ./night { Night }
 import ./notes
 import ./pots { Air, Color, Form, Glaze }
+import ./season
 import ./weather { Sky }
 
 // Everything here fits the smallest window.
@@ -81,14 +82,56 @@ fn lessons() -> List<(Text, Text)> {
   ]
 }
 
-pub fn draw(edit frame: Frame) {
+fn season_lessons() -> List<(Text, Text)> {
+  [
+    (
+      "Glazing",
+      "At any dusk, g lets you give each pot that nobody ordered any glaze. It gets its "
+        + "chamber's heat and air, so choose one that suits the orders beside it. "
+        + "A retry and the old potter both use your glazes.",
+    ),
+    (
+      "Seasons",
+      "Start the game with --season FILE to play five nights in a row, over as many sittings "
+        + "as you like. Each is saved there as its dawn comes. Quit before that, and you start "
+        + "the night afresh.",
+    ),
+    (
+      "Wood",
+      "In a season, up to {season.max_carried} splits that are left at dawn join the next "
+        + "night's pile.",
+    ),
+    (
+      "Cabinet",
+      "In a season, k opens your cabinet, which has a place for each of the "
+        + "{season.color_count} colors. A whole, glossy pot that fills no order takes its color's "
+        + "place for good if that's empty, even an ordered pot in the wrong color.",
+    ),
+    (
+      "Retries",
+      "Only a night's first firing to reach dawn counts, even if you doze. A retry after that "
+        + "is practice, with the same wood. Neither it nor the old potter changes your season.",
+    ),
+  ]
+}
+
+// Writes from the top of a page, and returns the row after the last lesson.
+fn draw_lessons(edit frame: Frame, page: [(Text, Text)], gap: Int) -> Int {
   left = (frame.columns - columns) / 2
   var row = (frame.rows - 21) / 2
-  for (topic, lesson) in lessons() {
-    frame.put_row(left, row, [strong(topic)])
-    row = ink.put_wrapped(edit frame, left + 8, row, columns - 8, [run(lesson)])
+  for (topic, lesson) in page {
+    frame.put_row(left, row + gap, [strong(topic)])
+    row = ink.put_wrapped(edit frame, left + 8, row + gap, columns - 8, [run(lesson)])
   }
 
+  row
+}
+
+pub fn draw_seasons(edit frame: Frame) { _ = draw_lessons(edit frame, season_lessons(), gap: 1) }
+
+pub fn draw(edit frame: Frame) {
+  left = (frame.columns - columns) / 2
+  row = draw_lessons(edit frame, lessons(), gap: 0)
   draw_glazes(edit frame, left, row + 1, _ => false)
   draw_forms(edit frame, left + 44, row + 1)
   for index, sky in Sky.all {

@@ -167,7 +167,8 @@ test "each kind of weather does what the handbook says" {
   text = handbook_text()
   expect text.ends_with(
     "breeze: a steady draft calm: a lazy draft gale: a fierce draft fog: a weak, smoky draft "
-      + "rain: wet wood that smokes frost: walls that lose heat Space close the handbook"
+      + "rain: wet wood that smokes frost: walls that lose heat Space close the handbook "
+      + "→ glazing and seasons"
   )
 
   hot = Kiln { chambers: [Chamber { warmth: 1_000_000, damper: 0 }; 3] }
@@ -227,4 +228,18 @@ test "after \"done\", a damper at 1/4 saves the pots that one left open would cr
   }
 
   expect left_open > 0
+}
+
+test "the second page explains glazing and seasons, and fits the smallest window" {
+  var player = Player.cramped()
+  player.press("?\x1b[C")
+  text = player.screen().words().list().join(" ")
+  expect text.starts_with("Glazing At any dusk, g lets you")
+  for phrase in ["--season FILE", "five nights", "up to 30 splits", "k opens", "the 15 colors"] {
+    expect text.contains(phrase)
+  }
+
+  expect text.ends_with("changes your season. Space close the handbook ← the kiln")
+  player.press("\x1b[D")
+  expect player.screen().words().list().join(" ") == handbook_text()
 }

@@ -33,7 +33,7 @@ pub fn show(edit app: App) {
         read_keys(edit app)
       }
 
-      if app.overlay is not :handbook | :cabinet(_) and is_typed('m') { app.stop_watching() }
+      if app.overlay is not :handbook(_) | :cabinet(_) and is_typed('m') { app.stop_watching() }
       if is_typed('k') { app.toggle_cabinet() }
     }
   })
@@ -60,7 +60,11 @@ fn is_typed(key: Char) -> Bool {
 
 fn read_overlay_keys(edit app: App, overlay: Overlay) {
   match overlay {
-    :handbook => if is_typed('?') { app.overlay = none }
+    :handbook(_) => {
+      if ui.is_pressed(:left) { app.overlay = :handbook(:the_kiln) }
+      if ui.is_pressed(:right) { app.overlay = :handbook(:seasons) }
+      if is_typed('?') { app.overlay = none }
+    }
     :glazing(index) => choose_glazes(edit app, index)
     :cabinet(_) => {}
     :confirm_doze => if is_typed('y') { app.doze() }
@@ -88,7 +92,7 @@ fn choose_glazes(edit app: App, index: Size) {
 }
 
 fn read_keys(edit app: App) {
-  if is_typed('?') { app.overlay = :handbook }
+  if is_typed('?') { app.overlay = :handbook(:the_kiln) }
   if is_typed(' ') { app.proceed() }
   match app.stage {
     :dusk => {
@@ -134,9 +138,16 @@ fn work_kiln(edit app: App) {
 fn draw(edit frame: Frame, app: App) {
   ink.clear(edit frame)
   match app.overlay {
-    :handbook => {
+    :handbook(:the_kiln) => {
       handbook.draw(edit frame)
-      draw_page_keys(edit frame, app, [("Space", "close the handbook")])
+      draw_page_keys(edit frame, app, [
+        ("Space", "close the handbook"),
+        ("→", "glazing and seasons"),
+      ])
+    }
+    :handbook(:seasons) => {
+      handbook.draw_seasons(edit frame)
+      draw_page_keys(edit frame, app, [("Space", "close the handbook"), ("←", "the kiln")])
     }
     :glazing(index) => {
       glazing.draw(edit frame, app.night, app.night.spare_places()[index], app.season)

@@ -392,7 +392,13 @@ test "from dusk's end to the tally, no key throws the firing away unless it answ
 
   // Firing, paused, at dawn, and at the first and the last pot, with each overlay or none.
   player.press(each("", " ", "\ry", "\ry ", "\ry" + " ".repeat(9)))
-  player.app.overlay = each(none, Overlay.handbook, Overlay.confirm_doze, Overlay.confirm_quit)
+  player.app.overlay = each(
+    none,
+    Overlay.handbook(:the_kiln),
+    Overlay.handbook(:seasons),
+    Overlay.confirm_doze,
+    Overlay.confirm_quit,
+  )
   player.session.resize(each((80, 24), (77, 24), (80, 21), (1, 1)))
   _ = player.screen()
   for event in player.session.active_events() {
