@@ -38,7 +38,7 @@ pub type App {
   // In a season, which of its nights this is, and whether that had counted before this dusk.
   pub readonly round: Round = 0,
   pub readonly is_practice: Bool = false,
-  pub saving: Saving = :done,
+  pub readonly saving: Saving = :done,
 }
   // The player gets the very pots, weather and woodpile for which the orders were checked.
   claim if @stage == :dusk { @fire == @night.start }
@@ -78,6 +78,11 @@ pub type App {
     if own.is_over() and @stage is not :dusk | :season_end {
       (@set_aside else @fire) == own and @night == old @night
     }
+  }
+
+  // A night that counts is due to be saved, and only a save that works settles that.
+  claim every method except [note_save] {
+    if @saving is :done { old @saving is :done and @season == old @season }
   }
 
 pub fn App.new(number: NightNumber) -> App {
@@ -123,7 +128,7 @@ pub fn App.try_again(edit self) {
 pub fn App.next_night(edit self) {
   if @stage != :tally { return }
   self = match @season {
-    some(so_far) => App.in_season(so_far)
+    some(so_far) => App { ..App.in_season(so_far), saving: @saving }
     none => App.new(@night.number % night.night_count + 1)
   }
 }
@@ -162,6 +167,11 @@ pub fn App.has_counted(self) -> Bool {
 pub fn App.is_kept(self, place: Place) -> Bool {
   so_far = @season else return false
   @has_counted() and not @is_watching() and so_far.has_taken(@round, place)
+}
+
+// Records how a try at saving the season went.
+pub fn App.note_save(edit self, take failure: Text?) {
+  @saving = if failure is some(reason) { :failed(reason) } else { :done }
 }
 
 // Opens or closes the cabinet, in a season.

@@ -58,13 +58,14 @@ fn open_season(path: Path, options: Options) -> Season {
 
 fn save_season(edit app: App, path: Path) {
   so_far = app.season else return
-  app.saving = :done
   season_file.save(path, so_far) catch e {
-    app.saving = :failed(match e {
+    return app.note_save(match e {
       Problem(problem) => Text(problem.message)
       io.Error(failure) => "{failure.reason}"
     })
   }
+
+  app.note_save(none)
 }
 
 // Returns the exit status.

@@ -144,6 +144,19 @@ test "it's tried again on quitting too, by Esc, Ctrl-C or a signal" with scenari
   })
 }
 
+test "a failed save isn't forgotten at the next dusk, or at the season's end" with scenarios {
+  (nights, expected) = each((0, "Night 2,"), (4, "The season's end"))
+  with_machine(() => {
+    game = unsaved_game()
+    press(game, "n{doze}{unload}".repeat(nights) + "n", expected)
+    expect screen(game).contains("not saved")
+    set_free_bytes(1_000_000)
+    game.type_text("\x1b")
+    expect game.wait_for_exit(1s) == 0
+    _ = open("--season s", expected)
+  })
+}
+
 test "if the last try fails, the program says so and fails" with scenarios {
   with_machine(() => {
     game = unsaved_game()
