@@ -67,7 +67,7 @@ pub type App {
         and so_far.outcomes.size == @round + if has_seen_dawn { 1 } else { 0 }
     }
   } else {
-    @stage != :season_end and not @is_practice
+    @stage != :season_end and not @is_practice and @saving is :done
   }
 
   // From dawn until another dusk or the season's end, nothing changes or loses the player's firing,
@@ -80,6 +80,21 @@ pub type App {
     }
   }
 
+  // A season changes only as the player's first firing of a night reaches dawn, and then counts
+  // that very firing. Once it has ended, nothing more is fired.
+  claim every method {
+    is_first_try = not old @is_practice and old @set_aside is none and not (old @fire).is_over()
+    if is_first_try and @fire.is_over() and old @season is some(before) {
+      @season is some(after) and season.has_gained(before, after, @night, @fire)
+    } else {
+      @season == old @season
+    }
+  }
+
+  claim every method {
+    if old @stage == :season_end { @stage == :season_end }
+  }
+
   // A night that counts is due to be saved, and only a save that works settles that.
   claim every method except [note_save] {
     if @saving is :done { old @saving is :done and @season == old @season }
@@ -87,6 +102,7 @@ pub type App {
 
 pub fn App.new(number: NightNumber) -> App {
   claim result.stage == :dusk and result.night.number == number and not result.is_watching()
+  claim result.season is none and result.saving is :done
 
   tonight = Night.new(number)
   App { night: tonight, fire: tonight.start }
@@ -95,6 +111,7 @@ pub fn App.new(number: NightNumber) -> App {
 // Returns the dusk of a season's first uncounted night, or its end.
 pub fn App.in_season(take so_far: Season) -> App {
   claim result.season == so_far and not result.is_practice and not result.is_watching()
+  claim result.night == so_far.night(result.round)
   claim result.stage == if so_far.outcomes.size < 5 { :dusk } else { :season_end }
 
   (round, stage) = match so_far.next_round() {
@@ -118,6 +135,7 @@ pub fn App.glaze(edit self, place: Place, glaze: Glaze) {
 // Returns from either tally to this night's dusk, with the glazes that the player chose.
 pub fn App.try_again(edit self) {
   claim @night == old @night
+  claim if old @stage == :tally { @stage == :dusk and @is_practice == (@season is not none) }
 
   if @stage != :tally { return }
   (@fire, @stage, @set_aside, @overlay, @notice) = (@night.start, :dusk, none, none, none)
@@ -171,6 +189,8 @@ pub fn App.is_kept(self, place: Place) -> Bool {
 
 // Records how a try at saving the season went.
 pub fn App.note_save(edit self, take failure: Text?) {
+  require @season is not none
+
   @saving = if failure is some(reason) { :failed(reason) } else { :done }
 }
 

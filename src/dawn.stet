@@ -160,7 +160,7 @@ fn chart_column(log: [Reading], x: Size, width: Size, melts: Int) -> Column {
 pub fn draw_tally(edit frame: Frame, title: Str, tonight: Night, fire: Firing, is_hers: Bool) {
   shelf_rows = frame.rows - 14
   all_pots = firing.places().map(place => fire.pot_at(place))
-  filled = tonight.orders.count(order => order.is_filled(fire))
+  filled = tonight.filled_by(fire)
   ink.put_centered(edit frame, 1, [
     strong("{title}: {filled} of {tonight.orders.size} orders filled"),
   ])

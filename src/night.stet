@@ -79,6 +79,8 @@ pub fn Night.order_at(self, place: Place) -> Order? {
   @orders.first_where(order => order.place == place)
 }
 
+pub fn Night.filled_by(self, fire: Firing) -> Int { @orders.count(order => order.is_filled(fire)) }
+
 // Returns the places of the pots that nobody ordered, from the bottom of the hill to the top.
 pub fn Night.spare_places(self) -> List<Place> {
   firing.places().filter(place => @order_at(place) is none)

@@ -65,7 +65,11 @@ pub fn Season.carried_into(self, round: Round) -> Size {
 
 // Returns a round's night as it stands at dusk, with its usual glazes.
 pub fn Season.night(self, round: Round) -> Night {
-  claim result.number == @night_number(round)
+  spec usual = Night.new(@night_number(round))
+  claim result.number == @night_number(round) and result.orders == usual.orders
+  claim result.start.shelves == usual.start.shelves
+    and result.start.forecast == usual.start.forecast
+  claim result.start.wood == usual.start.wood + @carried_into(round)
 
   var tonight = Night.new(@night_number(round))
   tonight.add_wood(@carried_into(round))
@@ -98,13 +102,40 @@ pub fn Season.follows_from(self, earlier: Season) -> Bool {
     and @cabinet.strip_prefix(earlier.cabinet) is not none
 }
 
+spec fn fills_an_order(tonight: Night, fire: Firing, place: Place) -> Bool {
+  tonight.order_at(place) is some(order) and order.is_filled(fire)
+}
+
+// Says that a season has one more night than it had, with this firing's orders and wood, and that
+// any new pots are this firing's and fill no order.
+pub spec fn has_gained(before: Season, after: Season, tonight: Night, fire: Firing) -> Bool {
+  round = before.outcomes.size
+  after.follows_from(before)
+    and after.outcomes.size == round + 1
+    and after.outcomes[round].filled == tonight.filled_by(fire)
+    and after.outcomes[round].wood_left == fire.wood
+    and every exhibit in after.cabinet[before.cabinet.size..] {
+      exhibit.round == round
+        and exhibit.pot == fire.pot_at(exhibit.place)
+        and not fills_an_order(tonight, fire, exhibit.place)
+    }
+}
+
 // Counts a finished firing as the next round's.
 pub fn Season.count(edit self, tonight: Night, fire: Firing) {
   proved require fire.is_over(), @outcomes.size < round_count
 
+  claim has_gained(old self, self, tonight, fire)
+
+  // No color that the firing earned is left out.
+  claim every place in firing.places() {
+    if fire.pot_at(place).is_sound() and not fills_an_order(tonight, fire, place) {
+      @pot_in(fire.pot_at(place).color()) is not none
+    }
+  }
+
   round = @outcomes.size
-  filled = tonight.orders.count(order => order.is_filled(fire))
-  @outcomes.push(Outcome { filled, wood_left: fire.wood })
+  @outcomes.push(Outcome { filled: tonight.filled_by(fire), wood_left: fire.wood })
   for place in firing.places() {
     if tonight.order_at(place) is some(order) and order.is_filled(fire) { continue }
     pot = fire.pot_at(place)
