@@ -32,8 +32,9 @@ fn decode(contents: [u8]) -> Season {
 
 // Returns none if there's no such file.
 pub fn load(path: Path) -> Season? {
-  contents = io.read(path, max_bytes) catch io.Error { reason: :missing, .. } { return none }
-  decode(contents)
+  found = try io.stat(path)
+  if found.kind is not :file { fail Problem.not_a_season }  // Reading a pipe might never end.
+  decode(io.read(path, max_bytes))
 }
 
 // Fails if the file exists.

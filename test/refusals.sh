@@ -1,0 +1,20 @@
+#!/bin/sh
+# Gives the built program, PROGRAM, things on a real disk that can't be a season's file.
+set -eu
+folder=$(mktemp -d)
+trap 'rm -rf "$folder"' EXIT
+mkdir "$folder/folder"
+mkfifo "$folder/pipe"
+ln -s nowhere/new "$folder/dangling"
+head -c 10000000 /dev/zero > "$folder/large"
+
+for name in folder pipe dangling large nowhere/new large/new; do
+  status=0
+  said=$(timeout 10 "$PROGRAM" --season "$folder/$name" 2>&1) || status=$?
+  case "$status $said" in
+    "1 kiln: "*"$folder/$name"*) ;;
+    *) echo "$name wasn't refused: $status $said"; exit 1 ;;
+  esac
+done
+
+test "$(ls -A "$folder" | wc -l)" -eq 4
