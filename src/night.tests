@@ -141,3 +141,15 @@ test "whatever I glaze, her moves make the same ordered pots, with the same wood
   expect mine.orders == usual.orders and filled(mine, fire) == 5 and fire.wood == hers.wood
   expect mine.orders.all(order => fire.pot_at(order.place) == hers.pot_at(order.place))
 }
+
+test "every night can still be won with other glazes on all its spare pots, and carried wood" {
+  set_time_limit(120s)
+  var rng = random.new(1)
+  for number in 1..=night_count {
+    var mine = Night.new(number)
+    mine.add_wood(rng.below(31))
+    expect mine.spare_places().size == 4
+    for place in mine.spare_places() { mine.glaze(place, Glaze.all[rng.below(5)]) }
+    expect filled(mine, fired_by(mine, now => mine.solution[now.minute()])) == 5
+  }
+}

@@ -1,4 +1,5 @@
 // These play seasons in the real main, over several sittings on a simulated machine.
+import tasks
 import extra/tui
 import server/scenarios {
   HostProcess, becomes_true, main_host, read_file, run_command, start_command, write_file,
@@ -44,6 +45,34 @@ test "a season is saved at once and at each dawn, and reopens at the next dusk o
     }
 
     _ = open("--season s", "0 of 25 orders, and 0 of 15 colors")
+  })
+}
+
+test "pots that I fired in real time are in the cabinet after a kill at dawn, and after quitting"
+    with scenarios {
+  set_time_limit(120s)
+  with_machine(() => {
+    game = open("--season s --night 1", "111 splits")
+    expect tasks.sleep(100ms) is :woke  // Every key then comes between two ticks.
+    game.type_text("g\x1b[D  ")
+    for _ in 0..=60 {
+      game.type_text("1")
+      expect tasks.sleep(8s) is :woke
+    }
+
+    press(game, "\ry", "Dawn.")
+    game.signal(:kill)
+    for _ in 0..2 {
+      again = open("--season s", "137 splits of wood, 30 of them carried")
+      press(again, "k", "Your cabinet: 2 of 15 colors")
+      expect screen(again).contains("✓ black") and screen(again).contains("✓ blush")
+      press(again, "k 1111111111", "wood 127")
+      expect tasks.sleep(60s) is :woke
+      press(again, "\x1b", "lose this firing?")
+      expect screen(again).starts_with(" 21:00 ")
+      again.type_text("y")
+      expect again.wait_for_exit(1s) == 0
+    }
   })
 }
 
