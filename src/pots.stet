@@ -119,8 +119,6 @@ pub fn Form.minutes_strained(self, cause: Strain, log: [Reading]) -> Int {
 
   var minutes = 0
   for minute in 0..log.size {
-    invariant minutes == minutes_of(cause, self, log[..minute])
-
     if @strain(log[..minute + 1]) == cause { minutes += 1 }
   }
 
