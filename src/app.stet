@@ -125,7 +125,11 @@ pub fn App.in_season(take so_far: Season) -> App {
 
 // Gives an unordered pot another glaze, at dusk.
 pub fn App.glaze(edit self, place: Place, glaze: Glaze) {
-  claim if old @stage != :dusk { identical(self, old self) }
+  claim if old @stage == :dusk {
+    @night == glazed(old @night, place, glaze)
+  } else {
+    identical(self, old self)
+  }
 
   if @stage != :dusk { return }
   @night.glaze(place, glaze)
@@ -144,6 +148,10 @@ pub fn App.try_again(edit self) {
 
 // Goes on from either tally.
 pub fn App.next_night(edit self) {
+  claim if old @stage == :tally and old @season is some(so_far) {
+    @night == so_far.night(@round) and not @is_practice
+  }
+
   if @stage != :tally { return }
   self = match @season {
     some(so_far) => App { ..App.in_season(so_far), saving: @saving }
@@ -230,7 +238,13 @@ pub fn App.look_back(edit self) {
   }
 }
 
-// These two are for claims, which can't make a call that edits.
+// These three are for claims, which can't make a call that edits.
+fn glazed(tonight: Night, place: Place, glaze: Glaze) -> Night {
+  var chosen = copy tonight
+  chosen.glaze(place, glaze)
+  chosen
+}
+
 fn advanced(fire: Firing) -> Firing {
   var later = copy fire
   later.advance()
