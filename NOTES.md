@@ -1,11 +1,15 @@
 # Notes
 
 ## Open questions
-None.
+- Should a swap be allowed even if it makes the orders impossible? The ticket lets any two pots in
+  different chambers swap, but rule 1 and SPEC.md say that the orders can always be filled. On night
+  1, no firing can turn the copper jar red and the copper dish green in one chamber. Rule 1 is kept,
+  so such a swap is refused, and a line says why.
 
 ## Rules that must always hold
 1. Every order of a night can be filled, all in one firing, with the wood that I'm given. One key at
-   the start of each second is enough. That holds whatever I glaze, and however earlier nights went.
+   the start of each second is enough. That holds whatever I glaze or swap, and however earlier
+   nights went.
 2. A pot's color and cracks come only from the heat and air that its chamber had, and its note
    names what mattered most.
 3. Closing a damper always does the same things: its chamber gets less air, so does the one below,
@@ -24,10 +28,12 @@ None.
     my score, cabinet or carried wood.
 12. Every pot in the cabinet is one that I fired whole and glossy in that color, and it never leaves.
 13. Being killed while saving leaves the old season or the new. A file that's refused is untouched.
+14. A swap never adds, loses or alters a pot or an order.
+15. A pot that I moved is judged only by the chamber that it was fired in.
 
 ## Other rules
-- Every night orders a pot from each chamber, and calls for clean air in at least one and smoke in
-  at least one. No order calls for a mixed color.
+- Every night's usual load has an order in each chamber, and calls for clean air in at least one
+  and smoke in at least one. No order calls for a mixed color.
 - The woodpile is what the old potter burned on that night, and 15% more. In a season, what I
   had left at the last dawn that counted joins it, up to 30 splits.
 - Each chamber has four test rings. Pulling one costs no heat, and it doesn't show cracks. It says
@@ -56,7 +62,8 @@ None.
 - `o`, `r` and `n` work at either tally, and only there. `o` always starts her night at 20:00.
 - `p` pauses too, and capital letters work like small ones.
 - Night 1 follows night 999. Without `--season`, nothing is saved.
-- My glazes last through `r` and the old potter's firing. `n` and reopening give the usual ones.
+- My glazes and swaps last through `r` and the old potter's firing. `n` and reopening give the usual
+  load.
 - `k` works over the handbook, the glazing screen and a question too, and closing the cabinet goes
   back to them. It does nothing in a window that's too small.
 - A night counts as its dawn comes, so the cabinet has its pots before I've unloaded them.
