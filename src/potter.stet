@@ -18,7 +18,7 @@ const enough_work = 3200
 type Stage = warming | soaking | cooling
 
 // What she wants of one chamber just now.
-data Wish { damper: Damper, wants_wood: Bool }
+pub data Wish { damper: Damper, wants_wood: Bool }
 
 fn stage(fire: Firing, level: Level) -> Stage {
   shelf = fire.shelves[level]
@@ -30,14 +30,17 @@ fn is_any_molten(fire: Firing, level: Level, margin: Int) -> Bool {
   fire.shelves[level].any(pot => fire.reading(level).degrees + margin >= pot.glaze.melts)
 }
 
-// Returns how far short of her schedule a chamber is, counting the heat still to come from its
-// fuel.
+// Returns how far short of her schedule a chamber is.
 fn shortfall(fire: Firing, level: Level) -> Int {
   var peak = 0
   for pot in fire.shelves[level] { peak = max(peak, pot.glaze.melts + overshoot) }
-  minutes_left = max(peak_minutes[level] - fire.minute() - 15, 0)
-  chamber = fire.kiln.chambers[level]
-  peak - minutes_left * tenths_per_minute / 10 - chamber.degrees() - (chamber.fuel() - 15_000) / 250
+  lag(fire.kiln.chambers[level], peak, peak_minutes[level] - fire.minute(), tenths_per_minute)
+}
+
+// Returns how far a chamber is behind a steady climb to this peak, counting the heat still to come
+// from its fuel. `pace` is in tenths of a degree a minute.
+pub fn lag(chamber: Chamber, peak: Int, minutes_left: Int, pace: Int) -> Int {
+  peak - max(minutes_left - 15, 0) * pace / 10 - chamber.degrees() - (chamber.fuel() - 15_000) / 250
 }
 
 // Another split would choke a fire that has this much on it already.
@@ -46,21 +49,35 @@ fn has_room(chamber: Chamber) -> Bool { chamber.fresh < 5500 and chamber.embers 
 // The more heat a smoky chamber still needs, the more air she has to let it have.
 fn smoking_damper(short: Int) -> Damper { [-20, -5, 10, 25].count(degrees => short > degrees) }
 
-fn wish(fire: Firing, level: Level, aim: Aim) -> Wish {
-  chamber = fire.kiln.chambers[level]
-  short = shortfall(fire, level)
-  is_hungry = short > 0 and has_room(chamber)
-  is_working_below = level > 0 and stage(fire, level - 1) != :cooling
-  match (stage(fire, level), aim) {
-    (:warming, _) => Wish {
-      damper: if chamber.degrees() > 800 and short > 40 { 4 } else { 3 },
-      wants_wood: is_hungry and (chamber.degrees() > 600 or chamber.fuel() < 11_000),
+pub fn warming_wish(chamber: Chamber, short: Int) -> Wish {
+  Wish {
+    damper: if chamber.degrees() > 800 and short > 40 { 4 } else { 3 },
+    wants_wood: short > 0
+      and has_room(chamber)
+      and (chamber.degrees() > 600 or chamber.fuel() < 11_000),
+  }
+}
+
+pub fn soaking_wish(chamber: Chamber, short: Int, aim: Aim) -> Wish {
+  match aim {
+    :clean => Wish {
+      damper: 4,
+      wants_wood: short > 0 and has_room(chamber) and chamber.smoke < 200,
     }
-    (:soaking, :clean) => Wish { damper: 4, wants_wood: is_hungry and chamber.smoke < 200 }
-    (:soaking, :smoky) => Wish {
+    :smoky => Wish {
       damper: smoking_damper(short),
       wants_wood: chamber.smoke < 650 and chamber.fresh < 8000,
     }
+  }
+}
+
+fn wish(fire: Firing, level: Level, aim: Aim) -> Wish {
+  chamber = fire.kiln.chambers[level]
+  short = shortfall(fire, level)
+  is_working_below = level > 0 and stage(fire, level - 1) != :cooling
+  match (stage(fire, level), aim) {
+    (:warming, _) => warming_wish(chamber, short)
+    (:soaking, _) => soaking_wish(chamber, short, aim)
     (:cooling, :clean) => Wish {
       damper: if chamber.fuel() > 6000 or is_working_below { 3 } else { 1 },
       wants_wood: false,
@@ -76,20 +93,23 @@ fn wish(fire: Firing, level: Level, aim: Aim) -> Wish {
   }
 }
 
-fn action(fire: Firing, level: Level, aim: Aim) -> Action? {
-  wanted = wish(fire, level, aim)
+fn action(fire: Firing, level: Level, wanted: Wish) -> Action? {
   damper = fire.kiln.chambers[level].damper
   if wanted.wants_wood { return :stoke }
   if damper < wanted.damper { return :open_damper }
   if damper > wanted.damper { :close_damper } else { none }
 }
 
-// Returns what she'd do now. She starts from a different chamber each minute, so that none is
-// neglected.
+// Returns what she'd do now.
 pub fn next_move(fire: Firing, aims: Aims) -> Move? {
+  next_move_by(fire, (now, level) => wish(now, level, aims[level]))
+}
+
+// She starts from a different chamber each minute, so that none is neglected.
+fn next_move_by(fire: Firing, wish_for: fn(Firing, Level) -> Wish) -> Move? {
   for turn in 0..chamber_count {
     level = (fire.minute() + turn) % chamber_count
-    move = Move { action: action(fire, level, aims[level]) else continue, level }
+    move = Move { action: action(fire, level, wish_for(fire, level)) else continue, level }
     if fire.refusal(move) is none { return move }
   }
 
@@ -98,9 +118,14 @@ pub fn next_move(fire: Firing, aims: Aims) -> Move? {
 
 // Fires the kiln until dawn, and returns what she did at the start of each minute.
 pub fn work(edit fire: Firing, aims: Aims) -> List<Move?> {
+  work_by(edit fire, (now, level) => wish(now, level, aims[level]))
+}
+
+// Does the same by other rules than her own.
+pub fn work_by(edit fire: Firing, wish_for: fn(Firing, Level) -> Wish) -> List<Move?> {
   var moves = List<Move?>()
   while not fire.is_over() {
-    move = next_move(fire, aims)
+    move = next_move_by(fire, wish_for)
     if move is some(chosen) {
       fire.play(chosen) catch _ { panic("she only picks allowed moves") }
     }

@@ -1,0 +1,154 @@
+// Looks for a way to fill a night's orders once its pots have been moved. A chamber may then have
+// orders for both airs, which the old potter's rules of thumb can't fill. It can often be done by
+// holding the chamber where only its softer glaze is molten, so this tries out timetables.
+import random { Rng }
+import ./clock
+import ./firing { Action, Firing, Move }
+import ./kiln { Damper, Level, chamber_count, wide_open }
+import ./night { Order }
+import ./potter { Aim, Wish }
+import ./pots
+
+// This many firings take about a second, for which the player is kept waiting.
+const max_trials = 4000
+
+// A spell at one heat and air, with the damper no wider than this.
+data Hold { aim: Aim, degrees: Int, minutes: Size, damper: Damper = wide_open }
+
+// A chamber climbs until `ready_at`, has each of its holds in turn, and is then left to cool.
+data Timetable {
+  tenths_per_minute: Int = 42,
+  ready_at: Int,
+  holds: List<Hold>,
+  cooling_damper: Damper = 1,
+}
+
+// Returns a move or none for each minute. It may miss a way that exists, and what it finds is for
+// the caller to check. The spare pots make no difference to it.
+pub fn search(start: Firing, orders: [Order]) -> List<Move?>? {
+  var plan = List.filled_by(chamber_count, level => first_guess(start, orders, level))
+  var kept = copy plan, kept_miss = Int.max_value(), failing = List<Level>(), rng = random.new(1)
+  for _ in 0..max_trials {
+    var trial = copy start
+    moves = follow(edit trial, plan)
+    missed_by = orders.sum(order => miss(order, trial))
+    if missed_by == 0 { return moves }
+
+    // Keeping a plan that's a little worse lets the search out of a dead end.
+    if missed_by - rng.below(40) <= kept_miss {
+      (kept, kept_miss) = (plan, missed_by)
+      failing = orders.filter(order => miss(order, trial) > 0).map(order => order.place.level)
+    }
+
+    plan = kept
+    for _ in 0..=rng.below(4) {
+      level = if rng.below(3) == 0 {
+        rng.below(chamber_count)
+      } else {
+        failing[rng.below(failing.size)]
+      }
+
+      plan[level].vary(edit rng)
+    }
+  }
+
+  none
+}
+
+// Where a softer glaze wants the other air, it gets a long spell of that before the next one melts.
+fn first_guess(start: Firing, orders: [Order], level: Level) -> Timetable {
+  wanted = orders
+    .filter(order => order.place.level == level)
+    .map(order => (Int(start.shelves[level][order.place.slot].glaze.melts), order.air))
+    .sorted_by(((melts, _)) => melts)
+
+  var holds = List<Hold>()
+  for index, (melts, aim) in wanted {
+    if wanted.get(index + 1) is some((next_melts, next_aim)) {
+      if next_aim != aim {
+        holds.push(Hold { aim, degrees: (melts + next_melts) / 2, minutes: 120 })
+      }
+    } else {
+      (softest, its_aim) = wanted[0]
+      holds.push(Hold { aim, degrees: melts + 60, minutes: 50 })
+      holds.push(Hold { aim: its_aim, degrees: softest, minutes: 20, damper: 2 })
+    }
+  }
+
+  Timetable { ready_at: [330, 400, 470][level] - holds.sum(hold => hold.minutes) / 2, holds }
+}
+
+fn Timetable.vary(edit self, edit rng: Rng) {
+  match rng.below(if @holds.is_empty() { 4 } else { 9 }) {
+    0 | 1 => @ready_at += rng.between(-60, 60)
+    2 => @tenths_per_minute = rng.between(35, 65)
+    3 => @cooling_damper = rng.below(wide_open + 1)
+    else => @holds[rng.below(@holds.size)].vary(edit rng)
+  }
+}
+
+fn Hold.vary(edit self, edit rng: Rng) {
+  match rng.below(5) {
+    0 | 1 => @degrees += rng.between(-25, 25)
+    2 | 3 => @minutes = max(@minutes + rng.between(-30, 30), 0)
+    else => @damper = rng.below(wide_open + 1)
+  }
+}
+
+fn Timetable.wish(self, fire: Firing, level: Level) -> Wish {
+  chamber = fire.kiln.chambers[level]
+  var ends_at = @ready_at
+  for hold in @holds {
+    ends_at += hold.minutes
+    if fire.minute() >= ends_at { continue }
+    short = potter.lag(chamber, hold.degrees, @ready_at - fire.minute(), @tenths_per_minute)
+    if chamber.degrees() < 1070 { return potter.warming_wish(chamber, short) }
+
+    hers = potter.soaking_wish(chamber, short, hold.aim)
+    damper = min(hers.damper, hold.damper)
+    if hold.aim == :clean { return Wish { ..hers, damper } }
+
+    // Fresh wood takes the embers' air, so it cools a smoky chamber that's too hot.
+    needs_choking = short < -20 and chamber.fresh < 1500
+    return Wish {
+      damper,
+      wants_wood: chamber.damper <= damper and (hers.wants_wood or needs_choking),
+    }
+  }
+
+  Wish { damper: @cooling_damper, wants_wood: false }
+}
+
+fn follow(edit fire: Firing, plan: [Timetable]) -> List<Move?> {
+  potter.work_by(edit fire, (now, level) => plan[level].wish(now, level))
+}
+
+// Scores how far a pot is from filling its order, in color, heat and strain. It's 0 if it does.
+fn miss(order: Order, fire: Firing) -> Int {
+  pot = fire.shelves[order.place.level][order.place.slot]
+  log = fire.logs[order.place.level]
+  var peak = 0, steamed = 0, chilled = 0
+  for reading in log {
+    peak = max(peak, reading.degrees)
+    if peak < pots.dry_degrees and reading.climb > pot.form.max_climb { steamed += 1 }
+    if reading.climb < -pot.form.max_fall { chilled += 1 }
+  }
+
+  melt = pot.glaze.melt(log)
+  wrong_air = if order.air == :clean {
+    melt.smoky_minutes
+  } else {
+    melt.minutes - melt.smoky_minutes
+  }
+
+  faults = [
+    (3 * wrong_air - melt.minutes) * 10,
+    (pot.glaze.melts - peak) * 10,
+    pots.work_to_melt - melt.work,
+    (melt.work + 1 - pots.work_to_run).ceil_div(8),
+    (steamed + 1 - pots.minutes_to_crack) * 30,
+    (chilled + 1 - pots.minutes_to_crack) * 30,
+  ]
+
+  faults.sum(fault => max(fault, 0))
+}

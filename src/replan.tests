@@ -1,0 +1,48 @@
+import ./firing { Place }
+import ./night { Night }
+import ./pots { Glaze, Pot }
+import ./weather { Forecast }
+
+// Returns a kiln whose only orders are two bowls in one chamber, for clean air and for smoke.
+fn side_by_side(level: Level, clean: Glaze, smoky: Glaze, wood: Size) -> (Firing, List<Order>) {
+  var shelves = [[Pot { glaze: clean, form: :bowl }; 3]; 3]
+  shelves[level][1].glaze = smoky
+  orders: List<Order> = [
+    Order { place: Place { level, slot: 0 }, air: :clean, color: clean.clean },
+    Order { place: Place { level, slot: 1 }, air: :smoky, color: smoky.smoky },
+  ]
+
+  (Firing.new(shelves, Forecast.steady(:breeze), wood), orders)
+}
+
+test "it gets a clean color and a smoky one from the same chamber" {
+  (clean, smoky) = each((Glaze.shino, Glaze.celadon), (Glaze.tenmoku, Glaze.copper))
+  (start, orders) = side_by_side(each(0..3), clean, smoky, 110)
+  var fire = copy start
+  for move in search(start, orders) else panic("it found no way") {
+    if move is some(chosen) { fire.play(chosen) }
+    for _ in 0..clock.ticks_per_minute { fire.advance() }
+  }
+
+  expect fire.is_over() and orders.all(order => order.is_filled(fire))
+}
+
+test "it gives up if there's too little wood" {
+  (start, orders) = side_by_side(0, :shino, :celadon, 10)
+  expect search(start, orders) is none
+}
+
+test "a pot misses by nothing exactly if it fills its order" (
+  number: night.NightNumber,
+  seed: Int,
+) {
+  tonight = Night.new(number)
+  var plan = List.filled_by(3, level => first_guess(tonight.start, tonight.orders, level))
+  var rng = random.new(seed)
+  for _ in 0..20 {
+    for edit timetable in plan { timetable.vary(edit rng) }
+    var fire = copy tonight.start
+    _ = follow(edit fire, plan)
+    for order in tonight.orders { expect (miss(order, fire) == 0) == order.is_filled(fire) }
+  }
+}
