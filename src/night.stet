@@ -6,6 +6,7 @@ import ./firing { Firing, Move, Place, Shelves, pots_per_chamber }
 import ./kiln { chamber_count }
 import ./pots { Color, Fired, Form, Glaze, Pot }
 import ./potter { Aim, Aims }
+import ./replan
 import ./weather { Forecast }
 
 // There are few enough that the tests can fire every one.
@@ -21,6 +22,12 @@ const endless_wood = clock.night_minutes
 // A call for the pot in this place, in this color.
 pub data Order { place: Place, air: Aim, color: Color }
 
+pub table SwapRefusal | message: Str {
+  same_chamber        | "Not swapped: pots in one chamber get the same heat and air anyway."
+  two_colors          | "Not swapped: one chamber can't give a glaze both of its ordered colors."
+  no_way_found        | "Not swapped: the old potter can't see how to fill every order that way."
+}
+
 pub type Night {
   pub readonly number: NightNumber,
   // The firing as it stands at dusk.
@@ -28,6 +35,8 @@ pub type Night {
   pub readonly orders: List<Order>,
   // One way to fill the orders, with a move or none for the start of each minute.
   pub readonly solution: List<Move?>,
+  // Each solution that the night has had, oldest first, so that a swap can always be undone.
+  known: List<List<Move?>>,
 }
   claim @start.tick == 0 and @orders.size == order_count
   claim fills_every_order(@start, @solution, @orders)
@@ -67,10 +76,12 @@ pub fn Night.new(number: NightNumber) -> Night {
     if start.tick == 0
         and orders.size == order_count
         and fills_every_order(start, solution, orders) {
-      return Night { number, start, orders, solution }
+      return Night { number, start, orders, solution, known: [solution] }
     }
   }
 }
+
+pub fn Night.pot(self, place: Place) -> Pot { @start.shelves[place.level][place.slot] }
 
 pub fn Night.order_at(self, place: Place) -> Order? {
   claim (result is none) == @orders.all(order => order.place != place)
@@ -102,6 +113,82 @@ pub fn Night.glaze(edit self, place: Place, glaze: Glaze) {
   var shelves = copy @start.shelves
   shelves[place.level][place.slot].glaze = glaze
   @reload(shelves, @start.wood)
+}
+
+// Returns where the pot in this place stands once two have been swapped.
+spec fn moved(place: Place, one: Place, other: Place) -> Place {
+  if place == one { other } else if place == other { one } else { place }
+}
+
+// Has two pots change places, with any orders for them. It's refused unless there's a way to fill
+// all the orders afterwards.
+pub fn Night.swap(edit self, one: Place, other: Place) {
+  claim if fails { identical(self, old self) }
+  claim @number == old @number
+  claim @start.wood == (old @start).wood and @start.forecast == (old @start).forecast
+  claim (fails SwapRefusal.same_chamber) == (one.level == other.level)
+
+  // Each takes the other's place, and no other pot moves.
+  claim if succeeds {
+    every place: Place { @pot(moved(place, one, other)) == (old self).pot(place) }
+  }
+
+  claim if succeeds {
+    every index, order in old @orders {
+      @orders[index] == Order { ..order, place: moved(order.place, one, other) }
+    }
+  }
+
+  // Nobody's order ends up on another pot, and no spare pot gains one.
+  claim every index, order in old @orders {
+    @pot(@orders[index].place) == (old self).pot(order.place)
+      and @orders[index].color == order.color
+  }
+
+  claim if succeeds {
+    every place: Place {
+      @orders.all(order => order.place != moved(place, one, other))
+        == (old @orders).all(order => order.place != place)
+    }
+  }
+
+  if one.level == other.level { fail SwapRefusal.same_chamber }
+  var shelves = copy @start.shelves
+  shelves[one.level][one.slot] = @pot(other)
+  shelves[other.level][other.slot] = @pot(one)
+  start = Firing.new(shelves, @start.forecast, @start.wood)
+  orders = @orders.map(order => Order {
+    ..order,
+    place: if order.place == one {
+      other
+    } else if order.place == other {
+      one
+    } else {
+      order.place
+    },
+  })
+
+  if wants_two_colors(shelves, orders) { fail SwapRefusal.two_colors }
+  solution = @solution_for(start, orders) else fail SwapRefusal.no_way_found
+  if not fills_every_order(start, solution, orders) { panic("a solution fills the orders") }
+  @known.push_unique(solution)
+  (@start, @orders, @solution) = (start, orders, solution)
+}
+
+// Says that a chamber has orders for two colors of one glaze, which no firing could fill.
+fn wants_two_colors(shelves: Shelves, orders: [Order]) -> Bool {
+  orders.any(one => orders.any(other => {
+    shelf = shelves[one.place.level]
+    one.place.level == other.place.level
+      and shelf[one.place.slot].glaze == shelf[other.place.slot].glaze
+      and one.color != other.color
+  }))
+}
+
+// She keeps to her usual moves if they still do.
+fn Night.solution_for(self, start: Firing, orders: [Order]) -> List<Move?>? {
+  @known.first_where(moves => fills_every_order(start, moves, orders))
+    else replan.search(start, orders)
 }
 
 pub fn Night.add_wood(edit self, splits: Size) {

@@ -153,3 +153,96 @@ test "every night can still be won with other glazes on all its spare pots, and 
     expect filled(mine, fired_by(mine, now => mine.solution[now.minute()])) == 5
   }
 }
+
+fn at(level: kiln.Level, slot: firing.Slot) -> Place { Place { level, slot } }
+
+fn is_won_by_her(night: Night) -> Bool {
+  filled(night, fired_by(night, now => night.solution[now.minute()])) == 5
+}
+
+// Returns each pot, with the color that it's ordered in, from the bottom of the hill to the top.
+fn load_of(night: Night) -> List<(Pot, Color?)> {
+  firing.places().map(place => (night.pot(place), night.order_at(place)?.color))
+}
+
+test "an ordered pot takes its order along, and she keeps to her usual moves if they still do" {
+  usual = Night.new(1)
+  var mine = copy usual
+  mine.swap(at(1, 1), at(2, 1))
+  expect load_of(mine)[4] == (Pot { glaze: :shino, form: :vase }, none)
+  expect load_of(mine)[7] == (Pot { glaze: :celadon, form: :cup }, some(Color.amber))
+  expect mine.solution == usual.solution
+}
+
+test "she finds other moves if she has to, and goes back to her own when the swap is undone" {
+  usual = Night.new(1)
+  var mine = copy usual
+  mine.swap(at(0, 1), at(1, 0))
+  expect mine.solution != usual.solution and is_won_by_her(mine)
+  mine.swap(at(0, 1), at(1, 0))
+  expect mine == Night { ..usual, known: mine.known }
+}
+
+test "a swap is refused within a chamber, or if it would leave an order that can't be filled" {
+  set_time_limit(120s)
+  (number, one, other, reason) = each(
+    (1, at(1, 0), at(1, 2), SwapRefusal.same_chamber),
+    (1, at(1, 1), at(1, 1), SwapRefusal.same_chamber),
+    (1, at(0, 0), at(2, 2), SwapRefusal.two_colors),
+    (7, at(0, 1), at(2, 0), SwapRefusal.no_way_found),
+  )
+
+  var mine = Night.new(number), refusal: SwapRefusal? = none
+  mine.swap(one, other) catch e { refusal = e }
+  expect refusal == reason and mine == Night.new(number)
+}
+
+test "on night 1, a swap between chambers is refused only for two colors of one glaze" {
+  set_time_limit(120s)
+  usual = Night.new(1)
+  var made = 0
+  for one in firing.places() {
+    for other in firing.places().filter(place => place.level > one.level) {
+      var mine = copy usual
+      mine.swap(one, other) catch :two_colors { continue }
+      expect is_won_by_her(mine)
+      made += 1
+    }
+  }
+
+  expect made == 19
+}
+
+test "spare pots in two chambers can always be swapped, and her moves stay the same" (
+  number: NightNumber,
+) {
+  usual = Night.new(number)
+  for one in usual.spare_places() {
+    for other in usual.spare_places().filter(place => place.level != one.level) {
+      var mine = copy usual
+      mine.swap(one, other)
+      expect mine.solution == usual.solution and mine.orders == usual.orders
+    }
+  }
+}
+
+test "whatever I swap and glaze, no pot or order is lost, she fills them all, and I can go back" {
+  set_time_limit(120s)
+  usual = Night.new(each(1..=6))
+  var mine = copy usual, expected = load_of(usual), made = List<(Place, Place)>()
+  var rng = random.new(usual.number)
+  for _ in 0..8 {
+    (from, to, glaze) = (rng.below(9), rng.below(9), Glaze.all[rng.below(5)])
+    (one, other) = (firing.places()[from], firing.places()[to])
+    mine.glaze(one, glaze)
+    if expected[from].1 is none { expected[from].0.glaze = glaze }
+    mine.swap(one, other) catch _ { continue }
+    expected.swap(from, to)
+    made.push((one, other))
+    expect load_of(mine) == expected and is_won_by_her(mine)
+    expect mine.start == Firing.new(mine.start.shelves, usual.start.forecast, usual.start.wood)
+  }
+
+  for (one, other) in reverse made { mine.swap(one, other) }
+  expect not made.is_empty() and mine.orders == usual.orders and mine.solution == usual.solution
+}
