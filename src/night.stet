@@ -121,8 +121,8 @@ spec fn moved(place: Place, one: Place, other: Place) -> Place {
 }
 
 // Has two pots change places, with any orders for them. It's refused unless there's a way to fill
-// all the orders afterwards.
-pub fn Night.swap(edit self, one: Place, other: Place) {
+// all the orders afterwards, which she looks for in up to this many trial firings.
+pub fn Night.swap(edit self, one: Place, other: Place, trials: Size = replan.max_trials) {
   claim if fails { identical(self, old self) }
   claim @number == old @number
   claim @start.wood == (old @start).wood and @start.forecast == (old @start).forecast
@@ -169,7 +169,7 @@ pub fn Night.swap(edit self, one: Place, other: Place) {
   })
 
   if wants_two_colors(shelves, orders) { fail SwapRefusal.two_colors }
-  solution = @solution_for(start, orders) else fail SwapRefusal.no_way_found
+  solution = @solution_for(start, orders, trials) else fail SwapRefusal.no_way_found
   if not fills_every_order(start, solution, orders) { panic("a solution fills the orders") }
   @known.push_unique(solution)
   (@start, @orders, @solution) = (start, orders, solution)
@@ -186,9 +186,9 @@ fn wants_two_colors(shelves: Shelves, orders: [Order]) -> Bool {
 }
 
 // She keeps to her usual moves if they still do.
-fn Night.solution_for(self, start: Firing, orders: [Order]) -> List<Move?>? {
+fn Night.solution_for(self, start: Firing, orders: [Order], trials: Size) -> List<Move?>? {
   @known.first_where(moves => fills_every_order(start, moves, orders))
-    else replan.search(start, orders)
+    else replan.search(start, orders, trials)
 }
 
 pub fn Night.add_wood(edit self, splits: Size) {

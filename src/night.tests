@@ -184,7 +184,6 @@ test "she finds other moves if she has to, and goes back to her own when the swa
 }
 
 test "a swap is refused within a chamber, or if it would leave an order that can't be filled" {
-  set_time_limit(120s)
   (number, one, other, reason) = each(
     (1, at(1, 0), at(1, 2), SwapRefusal.same_chamber),
     (1, at(1, 1), at(1, 1), SwapRefusal.same_chamber),
@@ -193,7 +192,7 @@ test "a swap is refused within a chamber, or if it would leave an order that can
   )
 
   var mine = Night.new(number), refusal: SwapRefusal? = none
-  mine.swap(one, other) catch e { refusal = e }
+  mine.swap(one, other, trials: 500) catch e { refusal = e }
   expect refusal == reason and mine == Night.new(number)
 }
 
@@ -236,13 +235,22 @@ test "whatever I swap and glaze, no pot or order is lost, she fills them all, an
     (one, other) = (firing.places()[from], firing.places()[to])
     mine.glaze(one, glaze)
     if expected[from].1 is none { expected[from].0.glaze = glaze }
-    mine.swap(one, other) catch _ { continue }
+    mine.swap(one, other, trials: 500) catch _ { continue }
     expected.swap(from, to)
     made.push((one, other))
     expect load_of(mine) == expected and is_won_by_her(mine)
     expect mine.start == Firing.new(mine.start.shelves, usual.start.forecast, usual.start.wood)
   }
 
-  for (one, other) in reverse made { mine.swap(one, other) }
+  // Undoing a swap needs no search.
+  for (one, other) in reverse made { mine.swap(one, other, trials: 0) }
   expect not made.is_empty() and mine.orders == usual.orders and mine.solution == usual.solution
+}
+
+test "she doesn't give up on a swap whose firing takes thousands of trials to find" {
+  set_time_limit(120s)
+  var mine = Night.new(20)
+  expect mine.swap(at(0, 2), at(1, 1), trials: 4000) fails :no_way_found
+  mine.swap(at(0, 2), at(1, 1))
+  expect is_won_by_her(mine)
 }

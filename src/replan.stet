@@ -9,8 +9,9 @@ import ./night { Order }
 import ./potter { Aim, Wish }
 import ./pots
 
-// This many firings take about a second, for which the player is kept waiting.
-const max_trials = 4000
+// This many firings take about three seconds, for which the player is kept waiting. Most searches
+// end within a thousand, and few that get this far would ever find a way.
+pub const max_trials = 16_000
 
 // A spell at one heat and air, with the damper no wider than this.
 data Hold { aim: Aim, degrees: Int, minutes: Size, damper: Damper = wide_open }
@@ -25,10 +26,10 @@ data Timetable {
 
 // Returns a move or none for each minute. It may miss a way that exists, and what it finds is for
 // the caller to check. The spare pots make no difference to it.
-pub fn search(start: Firing, orders: [Order]) -> List<Move?>? {
+pub fn search(start: Firing, orders: [Order], trials: Size = max_trials) -> List<Move?>? {
   var plan = List.filled_by(chamber_count, level => first_guess(start, orders, level))
   var kept = copy plan, kept_miss = Int.max_value(), failing = List<Level>(), rng = random.new(1)
-  for _ in 0..max_trials {
+  for _ in 0..trials {
     var trial = copy start
     moves = follow(edit trial, plan)
     missed_by = orders.sum(order => miss(order, trial))

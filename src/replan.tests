@@ -29,7 +29,7 @@ test "it gets a clean color and a smoky one from the same chamber" {
 
 test "it gives up if there's too little wood" {
   (start, orders) = side_by_side(0, :shino, :celadon, 10)
-  expect search(start, orders) is none
+  expect search(start, orders, trials: 500) is none
 }
 
 test "a pot misses by nothing exactly if it fills its order" (
