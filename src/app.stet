@@ -136,7 +136,20 @@ pub fn App.glaze(edit self, place: Place, glaze: Glaze) {
   @fire = @night.start
 }
 
-// Returns from either tally to this night's dusk, with the glazes that the player chose.
+// Has two pots change places, at dusk.
+pub fn App.swap(edit self, one: Place, other: Place) {
+  claim if old @stage == :dusk {
+    @night == swapped(old @night, one, other)
+  } else {
+    identical(self, old self)
+  }
+
+  if @stage != :dusk { return }
+  @night.swap(one, other)
+  @fire = @night.start
+}
+
+// Returns from either tally to this night's dusk, with the kiln as the player loaded it.
 pub fn App.try_again(edit self) {
   claim @night == old @night
   claim if old @stage == :tally { @stage == :dusk and @is_practice == (@season is not none) }
@@ -238,10 +251,16 @@ pub fn App.look_back(edit self) {
   }
 }
 
-// These three are for claims, which can't make a call that edits.
+// These four are for claims, which can't make a call that edits.
 fn glazed(tonight: Night, place: Place, glaze: Glaze) -> Night {
   var chosen = copy tonight
   chosen.glaze(place, glaze)
+  chosen
+}
+
+fn swapped(tonight: Night, one: Place, other: Place) -> Night {
+  var chosen = copy tonight
+  chosen.swap(one, other) catch _ {}
   chosen
 }
 

@@ -168,7 +168,7 @@ pub fn draw_tally(edit frame: Frame, title: Str, tonight: Night, fire: Firing, i
   draw_shelf(edit frame, margin / 2, 2, frame.columns - margin, shelf_rows, all_pots)
 
   top = shelf_rows + 3
-  for index, order in tonight.orders {
+  for index, order in tonight.orders_by_place() {
     frame.put_row(frame.columns / 2 - 34, top + index, order_line(order, fire))
   }
 

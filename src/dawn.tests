@@ -343,3 +343,18 @@ test "pots that have only been to 562° still crack as they're reheated" {
     expect story(player.frame()).contains("while damp. It cracked at {time}")
   }
 }
+
+test "the tally lists the orders in the order of its shelf, after a swap too" {
+  var player = Player.at_dusk()
+  player.app.swap(Place { level: 1, slot: 1 }, Place { level: 2, slot: 1 })
+  player.press(" ")
+  player.skip_to_tally()
+  listed = player.screen().lines().filter(line => line.contains("✗"))
+  expect listed.map(line => Text(line.cut_text("came out").0.trim())) == [
+    "✗ red copper jar",
+    "✗ jade celadon dish",
+    "✗ black tenmoku jar",
+    "✗ amber celadon cup",
+    "✗ green copper dish",
+  ]
+}

@@ -171,7 +171,8 @@ fn flows(fire: Firing, level: Level) -> List<Run> {
   runs
 }
 
-// A pot goes by its form alone if there's no room for more. A chamber has only one of each form.
+// A pot goes by its form alone if there's no room for more. That's only beside a warning, which is
+// the same for any two pots of one form in a chamber.
 fn pot_name(tonight: Night, place: Place, room: Int) -> List<Run> {
   pot = tonight.start.shelves[place.level][place.slot]
   (mark, kind, color) = match tonight.order_at(place) {

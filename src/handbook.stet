@@ -2,17 +2,18 @@
 import extra/tui { Frame, Run }
 import ./ink { run, strong }
 import ./kiln
-import ./night { Night }
+import ./night { Night, Order }
 import ./notes
 import ./pots { Air, Color, Form, Glaze }
+import ./potter { Aim }
 import ./season
 import ./weather { Sky }
 
 // Everything here fits the smallest window.
 const columns = 76
 
-// The rows below the briefing's heading, down to the foot of the screen.
-pub const briefing_rows = 9
+// The rows below the briefing's orders, down to the foot of the screen.
+const advice_rows = 6
 
 const first_advice = "Light the lower chamber first, with a split every 20 seconds to start. "
   + "Its exhaust warms the next. "
@@ -21,34 +22,37 @@ const first_advice = "Light the lower chamber first, with a split every 20 secon
   + "Air still counts as they cool. "
   + "An open damper keeps the air clean. For smoke, narrow it and keep stoking."
 
+// Returns the rows below the briefing's heading, down to the foot of the screen.
+pub fn briefing_rows(tonight: Night) -> Int { order_lines(tonight).size + advice_rows }
+
 pub fn draw_briefing(edit frame: Frame, top: Int, heading: [List<Run>], tonight: Night) {
   left = (frame.columns - columns) / 2
-  for index, line in heading { frame.put_row(left, top + index, line) }
-  for level in 0..kiln.chamber_count {
-    frame.put_row(left, top + heading.size + level, chamber_orders(tonight, level))
-  }
-
-  _ = ink.put_wrapped(edit frame, left, top + heading.size + 3, columns, [
-    run(first_advice, ink.faint),
-  ])
+  lines = heading + order_lines(tonight)
+  for index, line in lines { frame.put_row(left, top + index, line) }
+  _ = ink.put_wrapped(edit frame, left, top + lines.size, columns, [run(first_advice, ink.faint)])
 }
 
-fn chamber_orders(tonight: Night, level: kiln.Level) -> List<Run> {
-  var runs: List<Run> = [run(ink.capitalized(kiln.chamber_names[level]).pad_end(7))]
-  for index, order in tonight.orders.filter(order => order.place.level == level) {
-    if index == 0 {
-      runs.push(
-        run("{order.air.name}:", if order.air == :smoky { ink.smoke } else { ink.clean_air })
-      )
+// A chamber has a line for each air that its orders call for.
+fn order_lines(tonight: Night) -> List<List<Run>> {
+  var lines = List<List<Run>>()
+  for level in 0..kiln.chamber_count {
+    name = run(ink.capitalized(kiln.chamber_names[level]).pad_end(7))
+    orders = tonight.orders_by_place().filter(order => order.place.level == level)
+    if orders.is_empty() { lines.push([name, run("no orders", ink.faint)]) }
+    for air in Aim.all {
+      wanted = orders.filter(order => order.air == air).map(order => order_name(tonight, order))
+      if wanted.is_empty() { continue }
+      label = run("{air.name}:", if air == :smoky { ink.smoke } else { ink.clean_air })
+      lines.push([name, label] + wanted)
     }
-
-    pot = tonight.start.shelves[level][order.place.slot]
-    runs.push(
-      run("  {order.color.name} {pot.glaze.name} {pot.form.name}", ink.legible(order.color.rgb))
-    )
   }
 
-  runs
+  lines
+}
+
+fn order_name(tonight: Night, order: Order) -> Run {
+  pot = tonight.pot(order.place)
+  run("  {order.color.name} {pot.glaze.name} {pot.form.name}", ink.legible(order.color.rgb))
 }
 
 fn lessons() -> List<(Text, Text)> {

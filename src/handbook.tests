@@ -4,6 +4,7 @@ import ./firing { Move, Place }
 import ./kiln { Chamber, Damper, Kiln, Level }
 import ./player { Player, cells }
 import ./pots { Pot, Reading }
+import ./season { Season }
 import ./weather { Sky }
 
 // Returns the handbook's words, with its lines joined up again.
@@ -242,4 +243,35 @@ test "the second page explains glazing and seasons, and fits the smallest window
   expect text.ends_with("changes your season. Space close the handbook ← the kiln")
   player.press("\x1b[D")
   expect player.screen().words().list().join(" ") == handbook_text()
+}
+
+// Returns the lines that dusk has between the woodpile and the advice.
+fn Player.orders_at_dusk(edit self) -> List<Text> {
+  screen = @screen()
+  expect screen.contains("keep stoking.") and screen.lines()[21].contains("Space begin")
+  after = screen.cut_text("these orders:").1 else panic("it isn't dusk")
+  after.cut_text("Light the lower").0.trim().lines().map(line => Text(line.trim()))
+}
+
+test "dusk lists the orders where their pots now stand, and says if a chamber has none" {
+  var player = Player.in_season(Season.new(1))
+  player.app.swap(Place { level: 1, slot: 1 }, Place { level: 2, slot: 1 })
+  expect player.orders_at_dusk() == [
+    "Lower  smoky:  red copper jar  jade celadon dish",
+    "Middle no orders",
+    "Upper  clean:  black tenmoku jar  amber celadon cup  green copper dish",
+  ]
+}
+
+test "dusk gives each order its own air, in a chamber that has orders for both" {
+  var player = Player.in_season(Season.new(1))
+  player.app.swap(Place { level: 0, slot: 1 }, Place { level: 2, slot: 2 })
+  player.session.resize((each(78, 81, 400), 22))
+  expect player.orders_at_dusk() == [
+    "Lower  clean:  green copper dish",
+    "Lower  smoky:  jade celadon dish",
+    "Middle clean:  amber celadon cup",
+    "Upper  clean:  black tenmoku jar",
+    "Upper  smoky:  red copper jar",
+  ]
 }

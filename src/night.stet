@@ -92,6 +92,11 @@ pub fn Night.order_at(self, place: Place) -> Order? {
 
 pub fn Night.filled_by(self, fire: Firing) -> Int { @orders.count(order => order.is_filled(fire)) }
 
+// Returns the orders by where their pots stand, from the bottom of the hill to the top.
+pub fn Night.orders_by_place(self) -> List<Order> {
+  @orders.sorted_by(order => (order.place.level, order.place.slot))
+}
+
 // Returns the places of the pots that nobody ordered, from the bottom of the hill to the top.
 pub fn Night.spare_places(self) -> List<Place> {
   firing.places().filter(place => @order_at(place) is none)

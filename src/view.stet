@@ -231,7 +231,7 @@ fn draw_dusk(edit frame: Frame, app: App) {
     none => [title + [run("{wood}, and these orders:")]]
   }
 
-  briefing_top = frame.rows - handbook.briefing_rows - heading.size
+  briefing_top = frame.rows - handbook.briefing_rows(app.night) - heading.size
   gauges.draw_header(edit frame, app.fire, tags(app))
   scene.draw(edit frame, 1, briefing_top - 1, app.fire)
   handbook.draw_briefing(edit frame, briefing_top, heading, app.night)
