@@ -2,7 +2,7 @@
 import ./clock
 import ./firing { Firing, Move, Place }
 import ./kiln { Level, chamber_names }
-import ./night { Night, NightNumber }
+import ./night { Night, NightNumber, SwapRefusal }
 import ./notes
 import ./pots { Glaze }
 import ./season { Round, Season, round_count }
@@ -15,10 +15,13 @@ pub type Stage = dusk | firing | paused | dawn | unloading(Size) | tally | seaso
 
 pub type Page = the_kiln | seasons
 
-// Something that the player has called up over the game. Time waits for it. `glazing` holds the
-// position in `Night.spare_places` of the pot that's being glazed, and `cabinet` whatever it was
-// opened over.
-pub type Overlay = handbook(Page) | glazing(Size) | cabinet(Overlay?) | confirm_doze | confirm_quit
+// On the glazing screen, the pot that's pointed at, any that has been picked up, and why the last
+// key made no swap. A pot that's held hasn't left its place in the kiln.
+pub data Hand { at: Place, held: Place? = none, refusal: SwapRefusal? = none }
+
+// Something that the player has called up over the game. Time waits for it. `cabinet` holds
+// whatever it was opened over.
+pub type Overlay = handbook(Page) | glazing(Hand) | cabinet(Overlay?) | confirm_doze | confirm_quit
 
 // Whether a season's file is up to date. `failed` holds the reason why the last try didn't work.
 pub type Saving = done | due | failed(Text)

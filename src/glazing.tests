@@ -1,4 +1,5 @@
-// These choose glazes by the keys, and read what came of it off the screen.
+// These glaze and swap pots by the keys, and read what came of it off the screen.
+import ./app { App }
 import ./player { Player }
 import ./pots { Glaze }
 
@@ -42,9 +43,11 @@ test "each spare pot can have each glaze, and no other pot changes" {
 
 test "the arrows go both ways and wrap around, and leaving doesn't begin the firing or quit" {
   var player = at_dusk()
-  player.press("g\x1b[A\x1b[D")
+  player.press("g\x1b[A")
+  expect player.screen().contains("> copper dish")
+  player.press("\x1b[A\x1b[D")
   expect player.screen().contains("> tenmoku vase")
-  player.press("\x1b[B")
+  player.press("\x1b[B\x1b[B")
   expect player.screen().contains("> shino bowl")
   player.press(each(" ", "g", "\r", "\x1b"))
   expect player.screen().contains("Space begin") and not player.session.has_quit()
@@ -89,4 +92,126 @@ test "in a season, just the colors that I lack are marked" {
   expect screen.contains("copper 1120° green* blush red*")
   expect screen.contains("tenmoku 1180° black bronze* rust* * not in your cabinet")
   expect screen.count("*") == 13 + 1
+}
+
+const middle_bowl = Place { level: 1, slot: 0 }
+const middle_jar = Place { level: 1, slot: 2 }
+const upper_vase = Place { level: 2, slot: 1 }
+
+// Returns the lines that name the pots, from the bottom of the hill to the top.
+fn Player.pot_lines(edit self) -> List<Text> {
+  lines = @screen().lines().map(line => player.cells(line, 19, 78))
+  firing.places().map(place => words(lines[2 + place.level * 4 + place.slot]))
+}
+
+fn Player.keys(edit self) -> Text { words(@screen().lines()[21]) }
+
+test "the screen gives the keys, and says in words which pot I'm holding" {
+  var player = at_dusk()
+  expect player.keys().contains("g glaze or swap pots")
+  player.press("g")
+  expect player.keys() == "↑↓ pot ←→ glaze s pick up Space done"
+
+  player.point_at(Place { level: 2, slot: 0 })
+  expect player.keys() == "↑↓ pot s pick up Space done"
+  player.press(each("s", "S"))
+  expect player.keys() == "↑↓ pot b put back Space done"
+
+  player.point_at(middle_bowl)
+  expect player.keys() == "↑↓ pot ←→ glaze s swap b put back Space done"
+  expect player.screen().contains("You're holding the upper chamber's tenmoku jar.")
+  expect player.pot_lines().filter(line => line.contains("held"))
+    == ["tenmoku jar 1180° ordered black, from clean air held"]
+}
+
+test "two pots in one chamber aren't swapped, and closing the screen puts a pot back" {
+  var player = at_dusk()
+  player.press("g")
+  usual = player.screen()
+  player.offer(middle_bowl, middle_jar)
+  expect player.screen().contains("Not swapped: pots in one chamber get the same heat and air")
+  expect player.app.night == Night.new(1)
+
+  player.point_at(upper_vase)
+  expect player.screen().contains("You're holding the middle chamber's tenmoku bowl.")
+  expect not player.screen().contains("Not swapped")
+  player.press(each(" ", "g", "n", "\r", "\x1b"))
+  expect player.app == App.new(1)
+  player.press("g")
+  expect player.screen() == usual
+}
+
+test "b puts a pot back from anywhere, and so does s in its own place" {
+  var player = at_dusk()
+  (place, typed) = each((upper_vase, "b"), (middle_bowl, "b"), (middle_bowl, "s"))
+  player.press("g")
+  player.point_at(place)
+  before = player.screen()
+  player.point_at(middle_bowl)
+  player.press("s")
+  player.point_at(place)
+  player.press(typed)
+  expect player.screen() == before and player.app.night == Night.new(1)
+}
+
+test "a swap that would make an order impossible isn't made, and I can offer the pot elsewhere" {
+  var player = at_dusk()
+  player.press("g")
+  player.offer(Place { level: 0, slot: 1 }, upper_vase)
+  expect player.screen()
+    .contains("Not swapped: one chamber can't give a glaze both of its ordered colors.")
+  expect player.app.night == Night.new(1)
+
+  player.point_at(middle_bowl)
+  player.press("s")
+  expect player.pot_lines()[1] == "tenmoku bowl 1180° spare"
+  expect player.pot_lines()[3] == "copper jar 1120° ordered red, from smoky air"
+  expect not player.screen().contains("Not swapped") and not player.screen().contains("holding")
+}
+
+test "every refusal and every key fits the smallest window, beside a season's marks" {
+  var player = Player.with_two_colors()
+  player.press(" ".repeat(10) + "r")
+  player.app.note_save("the disk is full")
+  refusal = each(night.SwapRefusal.all)
+  player.app.overlay = :glazing(Hand { at: upper_vase, held: middle_bowl, refusal })
+  expect player.screen().lines()[20].trim() == refusal.message
+  expect player.keys() == "↑↓ pot ←→ glaze s swap b put back Space done practice not saved"
+}
+
+test "I'm still holding a pot after a look at the cabinet" {
+  var player = Player.in_season(Season.new(1))
+  player.press("gs")
+  before = player.screen()
+  player.press("ksk")
+  expect player.screen() == before and before.contains("holding")
+}
+
+table Key  | typed: Str {
+  up       | "\x1b[A"
+  down     | "\x1b[B"
+  far_down | "\x1b[B\x1b[B\x1b[B"
+  glaze    | "\x1b[C"
+  swap     | "s"
+  put_back | "b"
+  reopen   | "gg"
+}
+
+// Returns each pot's form, with its glaze and color too if it's ordered, in no particular order.
+fn Player.stock(edit self) -> List<Text> {
+  @pot_lines()
+    .map(line => line.trim_suffix(" held"))
+    .map(line => Text(if line.ends_with("spare") { line.words().list()[1] } else { line }))
+    .sorted()
+}
+
+test "no keys add or lose a pot or an order, or glaze an ordered pot" (keys: List<Key>) {
+  set_time_limit(120s)
+  var player = at_dusk()
+  player.press("g")
+  usual = player.stock()
+  for key in keys.first_items(20) {
+    player.press(key.typed)
+    expect player.stock() == usual
+  }
 }

@@ -4,6 +4,7 @@ import extra/term_ui as ui
 import extra/tui { Frame }
 import ./app { App }
 import ./clock
+import ./firing { Place }
 import ./ink { Rgb }
 import ./keys
 import ./pots { Glaze }
@@ -89,9 +90,30 @@ pub fn Player.fire_slowly(edit self) {
   while @app.is_running() { @app.pass_time() }
 }
 
+// On the glazing screen, goes down the list until its ">" is at this place.
+pub fn Player.point_at(edit self, place: Place) {
+  for _ in firing.places() {
+    lines = @screen().lines().map(line => Text(line))
+    top = lines.find_where(line => line.contains("Lower ")) else panic("it's another screen")
+    if lines[top + place.level * 4 + place.slot].contains("> ") { return }
+    @press("\x1b[B")
+  }
+
+  panic("the arrow never got there")
+}
+
+// On the glazing screen, picks up one pot and tries to swap it with the other.
+pub fn Player.offer(edit self, one: Place, other: Place) {
+  for place in [one, other] {
+    @point_at(place)
+    @press("s")
+  }
+}
+
 // At dusk, gives a glaze to one of the spare pots, counting from the lowest.
 pub fn Player.glaze(edit self, spare: Size, glaze: Glaze) {
-  @press("g" + "\x1b[B".repeat(spare))
+  @press("g")
+  @point_at(@app.night.spare_places()[spare])
   for _ in Glaze.all {
     if not @screen().contains("> {glaze.name}") { @press("\x1b[C") }
   }

@@ -1,7 +1,7 @@
 // What the screen shows, and what each key does.
 import extra/term_ui as ui
 import extra/tui { Frame, Run }
-import ./app { App, Overlay, Stage }
+import ./app { App, Hand, Overlay, Stage }
 import ./cabinet
 import ./clock
 import ./dawn
@@ -65,7 +65,7 @@ fn read_overlay_keys(edit app: App, overlay: Overlay) {
       if ui.is_pressed(:right) { app.overlay = :handbook(:seasons) }
       if is_typed('?') { app.overlay = none }
     }
-    :glazing(index) => choose_glazes(edit app, index)
+    :glazing(hand) => load_kiln(edit app, hand)
     :cabinet(_) => {}
     :confirm_doze => if is_typed('y') { app.doze() }
     :confirm_quit => if is_typed('y') { ui.quit() }
@@ -76,19 +76,37 @@ fn read_overlay_keys(edit app: App, overlay: Overlay) {
   }
 }
 
-fn choose_glazes(edit app: App, index: Size) {
-  spares = app.night.spare_places()
-  if ui.is_pressed(:up) { app.overlay = :glazing((index - 1).floor_mod(spares.size)) }
-  if ui.is_pressed(:down) { app.overlay = :glazing((index + 1) % spares.size) }
+fn load_kiln(edit app: App, hand: Hand) {
+  if ui.is_pressed(:up) { app.overlay = :glazing(moved_by(hand, -1)) }
+  if ui.is_pressed(:down) { app.overlay = :glazing(moved_by(hand, 1)) }
 
-  place = spares[index]
-  current = Int(app.fire.shelves[place.level][place.slot].glaze)
+  current = Int(app.night.pot(hand.at).glaze)
   if ui.is_pressed(:left) {
-    app.glaze(place, Glaze.all[(current - 1).floor_mod(Glaze.all.size)])
+    app.glaze(hand.at, Glaze.all[(current - 1).floor_mod(Glaze.all.size)])
   }
 
-  if ui.is_pressed(:right) { app.glaze(place, Glaze.all[(current + 1) % Glaze.all.size]) }
+  if ui.is_pressed(:right) {
+    app.glaze(hand.at, Glaze.all[(current + 1) % Glaze.all.size])
+  }
+
+  if is_typed('s') { app.overlay = :glazing(pick_up_or_swap(edit app, hand)) }
+  if is_typed('b') { app.overlay = :glazing(Hand { at: hand.at }) }
   if is_typed('g') or ui.is_pressed(:enter) { app.overlay = none }
+}
+
+fn moved_by(hand: Hand, steps: Int) -> Hand {
+  position = hand.at.level * firing.pots_per_chamber + hand.at.slot + steps
+  Hand { at: firing.places()[position.floor_mod(firing.pot_count)], held: hand.held }
+}
+
+// A pot stays in hand if its swap is refused, and goes back if it's put down in its own place.
+fn pick_up_or_swap(edit app: App, hand: Hand) -> Hand {
+  held = hand.held else return Hand { at: hand.at, held: hand.at }
+  if held != hand.at {
+    app.swap(held, hand.at) catch refusal { return Hand { ..hand, refusal } }
+  }
+
+  Hand { at: hand.at }
 }
 
 fn read_keys(edit app: App) {
@@ -97,7 +115,9 @@ fn read_keys(edit app: App) {
   match app.stage {
     :dusk => {
       if ui.is_pressed(:enter) { app.proceed() }
-      if is_typed('g') { app.overlay = :glazing(0) }
+      if is_typed('g') {
+        app.overlay = :glazing(Hand { at: app.night.spare_places()[0] })
+      }
     }
     :firing | :paused => {
       if is_typed('p') { app.proceed() }
@@ -149,9 +169,9 @@ fn draw(edit frame: Frame, app: App) {
       handbook.draw_seasons(edit frame)
       draw_page_keys(edit frame, app, [("Space", "close the handbook"), ("←", "the kiln")])
     }
-    :glazing(index) => {
-      glazing.draw(edit frame, app.night, app.night.spare_places()[index], app.season)
-      draw_page_keys(edit frame, app, [("↑↓", "pot"), ("←→", "glaze"), ("Space", "done")])
+    :glazing(hand) => {
+      glazing.draw(edit frame, app.night, hand, app.season)
+      draw_page_keys(edit frame, app, glazing.keys(app.night, hand))
     }
     :cabinet(_) => {
       cabinet.draw(edit frame, app.season else panic("only a season has a cabinet"))
@@ -282,7 +302,7 @@ fn key_help(app: App, columns: Int) -> List<Run> {
   if app.overlay is :confirm_quit { return quit_question(app) + way_back }
 
   stage_keys = match app.stage {
-    :dusk => ink.key_line([("Space", "begin"), ("g", "glaze the spare pots")])
+    :dusk => ink.key_line([("Space", "begin"), ("g", "glaze or swap pots")])
     :firing if app.is_watching() => ink.key_line([("Space", "pause"), ("Enter", "skip to dawn")])
     :firing => ink.key_line([
       ("123", "stoke"),
