@@ -1,7 +1,8 @@
 // These glaze and swap pots by the keys, and read what came of it off the screen.
 import ./app { App }
-import ./player { Player }
+import ./player { Player, cells, pixels }
 import ./pots { Glaze }
+import ./notes
 
 fn at_dusk(number: Int = 1) -> Player {
   var player = Player.at_dusk(number)
@@ -100,7 +101,7 @@ const upper_vase = Place { level: 2, slot: 1 }
 
 // Returns the lines that name the pots, from the bottom of the hill to the top.
 fn Player.pot_lines(edit self) -> List<Text> {
-  lines = @screen().lines().map(line => player.cells(line, 19, 78))
+  lines = @screen().lines().map(line => cells(line, 19, 78))
   firing.places().map(place => words(lines[2 + place.level * 4 + place.slot]))
 }
 
@@ -214,4 +215,148 @@ test "no keys add or lose a pot or an order, or glaze an ordered pot" (keys: Lis
     player.press(key.typed)
     expect player.stock() == usual
   }
+}
+
+const lower_bowl = Place { level: 0, slot: 0 }
+const middle_cup = Place { level: 1, slot: 1 }
+
+// Goes from dawn to the tally. Returns the words of each pot's screen, without the pictures.
+fn Player.stories(edit self) -> List<Text> {
+  told = List.filled_by(9, _ => {
+    @press(" ")
+    lines = @screen().lines().map(line => Text(line))
+    words(([lines[0]] + lines[1..15].map(line => cells(line, 26, 78))).join(" "))
+  })
+
+  @press(" ")
+  told
+}
+
+test "a moved order stays an order, a moved spare can be glazed, and she fires my load" {
+  var player = at_dusk()
+  player.press("g")
+  player.offer(middle_cup, upper_vase)
+  player.press("\x1b[C")
+  expect player.pot_lines()[7] == "celadon cup 1160° ordered amber, from clean air"
+  player.point_at(middle_cup)
+  player.press("\x1b[C")
+  expect player.pot_lines()[4] == "copper vase 1120° spare"
+  player.press("\x1b[D ")
+
+  dusk = words(player.screen())
+  expect dusk.contains("You have 111 splits")
+  expect dusk.contains(
+    "Middle no orders Upper clean: black tenmoku jar amber celadon cup green copper dish Light"
+  )
+
+  player.press(" ")
+  expect words(cells(player.screen().lines()[18], 26, 52)) == "shino vase 1100°"
+  expect words(cells(player.screen().lines()[18], 52, 78)) == "★amber cup clean 1160°"
+  player.skip_to_tally()
+  player.press("o\ry")
+  hers = player.stories()
+  expect player.screen().contains("5 of 5 orders filled")
+  expect hers[4].contains("middle chamber The old potter's pot White shino vase Nobody ordered")
+  expect hers[7].contains("upper chamber The old potter's pot Amber celadon cup ✓ Order filled.")
+}
+
+// Returns a player at a season's first tally, who fired a rutile bowl in the lower chamber.
+fn with_gold_bowl() -> (Player, List<Text>) {
+  var player = Player.in_season(Season.new(1))
+  player.glaze(1, :rutile)
+  player.swap(middle_bowl, lower_bowl)
+  player.fire_slowly()
+  told = player.stories()
+  (player, told)
+}
+
+fn Player.cabinet(self) -> List<Text> {
+  (@app.season else panic("it's no season")).cabinet.map(exhibit => notes.title(exhibit.pot))
+}
+
+test "a moved pot is judged by the chamber it was fired in, and the next night has its usual load" {
+  var (player, told) = with_gold_bowl()
+  expect told[0].contains("from the lower chamber Gold rutile bowl")
+  expect told[0].contains("smoky for 31 of the 101 minutes")
+  expect told[3].contains("Chalky shino bowl") and told[3].contains("peaked at 284°")
+  expect player.cabinet() == ["gold rutile bowl", "blush copper jar"]
+
+  player.press("n")
+  usual = Night.new(2)
+  expect player.screen().contains("Night 2,") and player.screen().contains("137 splits")
+  expect player.app.fire.shelves == usual.start.shelves and player.app.night.orders == usual.orders
+}
+
+test "a retry keeps my swaps, and swapping in practice leaves the cabinet alone" {
+  var player = with_gold_bowl().0
+  player.press("rg")
+  expect player.screen().contains("practice") and player.pot_lines()[0] == "rutile bowl 1140° spare"
+  player.offer(lower_bowl, middle_bowl)
+  player.press(" ")
+  player.fire_slowly()
+  told = player.stories()
+  expect told[0].contains("Peach shino bowl") and told[3].contains("Chalky rutile bowl")
+  expect player.cabinet() == ["gold rutile bowl", "blush copper jar"]
+}
+
+test "rings go by where the pots now stand" {
+  var player = at_dusk()
+  player.swap(lower_bowl, middle_bowl)
+  player.press(" z")
+  expect words(player.screen().lines()[20]) == "Ring: tenmoku dry · copper dry · celadon dry"
+  player.press("x")
+  expect words(player.screen().lines()[20]) == "Ring: shino dry · celadon dry"
+  expect player.screen().contains("Middle ring 20:00: shino chalky dry, celadon chalky dry")
+}
+
+test "a moved pot strains and cracks in its new chamber, and the one that left is spared" {
+  var player = at_dusk()
+  player.swap(lower_bowl, upper_vase)
+  player.press(" ")
+  for minute in 0..600 {
+    if minute <= 180 and minute % 20 == 0 { player.press("1") }
+    if minute == 360 { player.press("qq1111") }
+    if minute >= 373 {
+      gauge = words(cells(player.screen().lines()[17], 0, 26))
+      expect gauge == if minute == 373 { "vase too fast! 9/10" } else { "shino vase cracked" }
+    }
+
+    for _ in 0..5 { player.app.pass_time() }
+  }
+
+  expect player.stories()[7].contains("from the upper chamber Chalky shino bowl")
+}
+
+test "the cutaway goes by where the pots now stand" {
+  var player = Player.at_dusk()
+  player.session.resize((120, 40))
+  usual = pixels(player.frame())
+  player.swap(lower_bowl, middle_bowl)
+  expect pixels(player.frame()) == usual
+  player.swap(lower_bowl, upper_vase)
+  expect pixels(player.frame()) != usual
+}
+
+test "she fills every order of a load that her usual moves wouldn't, and so can I by the keys" {
+  var player = Player.in_season(Season.new(1))
+  player.swap(Place { level: 0, slot: 1 }, middle_bowl)
+  expect player.app.night.solution != Night.new(1).solution
+  player.press(" ")
+  player.copy_the_potter()
+  player.press(" ".repeat(10))
+  expect player.screen().contains("5 of 5 orders filled")
+  expect player.app.season?.orders_filled() == 5
+  expect player.cabinet().all(name => not name.contains("copper jar"))
+
+  player.press("o")
+  player.skip_to_tally()
+  expect player.screen().contains("The old potter's") and player.screen().contains("5 of 5 orders")
+}
+
+test "once the firing has begun, no pot can be swapped" {
+  var player = Player.cramped()
+  player.press(each("", " ", "\ry", "\ry          ", "\ry          o"))
+  before = copy player.app
+  player.app.swap(lower_bowl, middle_bowl)
+  expect player.app == before
 }

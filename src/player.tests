@@ -110,6 +110,13 @@ pub fn Player.offer(edit self, one: Place, other: Place) {
   }
 }
 
+// At dusk, swaps two pots.
+pub fn Player.swap(edit self, one: Place, other: Place) {
+  @press("g")
+  @offer(one, other)
+  @press(" ")
+}
+
 // At dusk, gives a glaze to one of the spare pots, counting from the lowest.
 pub fn Player.glaze(edit self, spare: Size, glaze: Glaze) {
   @press("g")

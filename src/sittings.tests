@@ -93,6 +93,23 @@ test "a firing that I quit before dawn leaves no mark, and nor do its glazes" wi
   })
 }
 
+test "a swap is forgotten if I quit before dawn" with scenarios {
+  with_machine(() => {
+    game = open("--season s --night 1", "Middle clean:  amber celadon cup")
+    dusk = screen(game)
+    press(game, "g" + "\x1b[B".repeat(4) + "s" + "\x1b[B".repeat(3) + "s ", "Middle no orders")
+    press(game, " ", "Space pause")
+    expect tasks.sleep(10s) is :woke
+    press(game, "\x1b", "lose this firing?")
+    expect screen(game).starts_with(" 20:10 ")
+    game.type_text("y")
+    expect game.wait_for_exit(1s) == 0
+
+    again = open("--season s", dusk)
+    expect screen(again).contains("Night 1,") and not screen(again).contains("practice")
+  })
+}
+
 test "a bad file is refused by name before the screen is taken, and nothing changes"
     with scenarios {
   with_machine(() => {
