@@ -95,6 +95,13 @@ fn season_lessons() -> List<(Text, Text)> {
         + "A retry and the old potter both use your glazes.",
     ),
     (
+      "Swaps",
+      "There too, s picks up any pot and s again swaps it with one in another chamber, for free. "
+        + "Each keeps its glaze and any order. b puts back a pot that you're holding. "
+        + "A retry and the old potter use your swaps too. She may think over a swap for a few "
+        + "seconds, and refuses one if she can't see how to fill every order.",
+    ),
+    (
       "Seasons",
       "Start the game with --season FILE to play five nights in a row, over as many sittings "
         + "as you like. Each is saved there as its dawn comes. Quit before that, and you start "
@@ -120,22 +127,22 @@ fn season_lessons() -> List<(Text, Text)> {
 }
 
 // Writes from the top of a page, and returns the row after the last lesson.
-fn draw_lessons(edit frame: Frame, page: [(Text, Text)], gap: Int) -> Int {
+fn draw_lessons(edit frame: Frame, page: [(Text, Text)]) -> Int {
   left = (frame.columns - columns) / 2
   var row = (frame.rows - 21) / 2
   for (topic, lesson) in page {
-    frame.put_row(left, row + gap, [strong(topic)])
-    row = ink.put_wrapped(edit frame, left + 8, row + gap, columns - 8, [run(lesson)])
+    frame.put_row(left, row, [strong(topic)])
+    row = ink.put_wrapped(edit frame, left + 8, row, columns - 8, [run(lesson)])
   }
 
   row
 }
 
-pub fn draw_seasons(edit frame: Frame) { _ = draw_lessons(edit frame, season_lessons(), gap: 1) }
+pub fn draw_seasons(edit frame: Frame) { _ = draw_lessons(edit frame, season_lessons()) }
 
 pub fn draw(edit frame: Frame) {
   left = (frame.columns - columns) / 2
-  row = draw_lessons(edit frame, lessons(), gap: 0)
+  row = draw_lessons(edit frame, lessons())
   draw_glazes(edit frame, left, row + 1, _ => false)
   draw_forms(edit frame, left + 44, row + 1)
   for index, sky in Sky.all {

@@ -231,7 +231,7 @@ test "after \"done\", a damper at 1/4 saves the pots that one left open would cr
   expect left_open > 0
 }
 
-test "the second page explains glazing and seasons, and fits the smallest window" {
+test "the second page explains glazing, swaps and seasons, and fits the smallest window" {
   var player = Player.cramped()
   player.press("?\x1b[C")
   text = player.screen().words().list().join(" ")
@@ -240,6 +240,10 @@ test "the second page explains glazing and seasons, and fits the smallest window
     expect text.contains(phrase)
   }
 
+  expect text.contains(
+    "Swaps There too, s picks up any pot and s again swaps it with one in another"
+  )
+  expect text.contains("refuses one if she can't see how to fill every order. Seasons")
   expect text.ends_with("changes your season. Space close the handbook ← the kiln")
   player.press("\x1b[D")
   expect player.screen().words().list().join(" ") == handbook_text()
