@@ -135,9 +135,21 @@ pub fn Night.swap(edit self, one: Place, other: Place, trials: Size = replan.max
 
   // Each takes the other's place, and no other pot moves.
   claim if succeeds {
-    every place: Place { @pot(moved(place, one, other)) == (old self).pot(place) }
+    every from: Place {
+      to = moved(from, one, other)
+      @start.shelves[to.level][to.slot] == (old @start).shelves[from.level][from.slot]
+    }
   }
 
+  // However this load is fired, each of the two is judged by its new chamber's log alone.
+  claim every fire: Firing {
+    if succeeds and fire.shelves == @start.shelves {
+      fire.pot_at(other) == (old self).pot(one).fire(fire.logs[other.level])
+        and fire.pot_at(one) == (old self).pot(other).fire(fire.logs[one.level])
+    }
+  }
+
+  // Each order goes with its pot, and is otherwise as it was.
   claim if succeeds {
     every index, order in old @orders {
       @orders[index] == Order { ..order, place: moved(order.place, one, other) }
@@ -182,6 +194,15 @@ pub fn Night.swap(edit self, one: Place, other: Place, trials: Size = replan.max
 
 // Says that a chamber has orders for two colors of one glaze, which no firing could fill.
 fn wants_two_colors(shelves: Shelves, orders: [Order]) -> Bool {
+  claim every fire: Firing {
+    if result {
+      any order in orders {
+        glaze = shelves[order.place.level][order.place.slot].glaze
+        pots.color_from(glaze, fire.logs[order.place.level]) != order.color
+      }
+    }
+  }
+
   orders.any(one => orders.any(other => {
     shelf = shelves[one.place.level]
     one.place.level == other.place.level
