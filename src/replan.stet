@@ -9,8 +9,8 @@ import ./night { Order }
 import ./potter { Aim, Wish }
 import ./pots
 
-// This many firings take about three seconds, for which the player is kept waiting. Most searches
-// end within a thousand, and few that get this far would ever find a way.
+// This many firings take three to seven seconds, for which the player is kept waiting. Most
+// searches end within a thousand, and few that get this far would ever find a way.
 pub const max_trials = 16_000
 
 // A spell at one heat and air, with the damper no wider than this.
