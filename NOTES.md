@@ -4,7 +4,9 @@
 - Should a swap be allowed even if it makes the orders impossible? The ticket lets any two pots in
   different chambers swap, but rule 1 and SPEC.md say that the orders can always be filled. On night
   1, no firing can turn the copper jar red and the copper dish green in one chamber. Rule 1 is kept,
-  so such a swap is refused, and a line says why.
+  so such a swap is refused, and a line says why. That's 200 of the 1,080 first swaps on nights 1 to
+  40. Another 31 are refused because a search of some seconds finds no firing, though at least 10 of
+  those have one. If you'd rather have a warning, rule 1 has to be about the usual load alone.
 
 ## Rules that must always hold
 1. Every order of a night can be filled, all in one firing, with the wood that I'm given. One key at
@@ -64,6 +66,14 @@
 - Night 1 follows night 999. Without `--season`, nothing is saved.
 - My glazes and swaps last through `r` and the old potter's firing. `n` and reopening give the usual
   load.
+- Swapping two spare pots in different chambers always works, and so does going back to a load that
+  I've already had that night, until `n` or reopening.
+- After a swap, the old potter makes her usual moves if they still fill every order, and others if
+  they don't.
+- The glazing screen opens at the first spare pot, and the arrows stop at all nine. A pot stays in my
+  hand if its swap is refused, and while the cabinet is open. `s` in its own place puts it back.
+- At dusk, a chamber with orders for both airs has a line for each, and the cutaway shrinks to fit.
+  The tally lists the orders by where their pots stood.
 - `k` works over the handbook, the glazing screen and a question too, and closing the cabinet goes
   back to them. It does nothing in a window that's too small.
 - A night counts as its dawn comes, so the cabinet has its pots before I've unloaded them.
