@@ -50,3 +50,50 @@ these three jobs are only tested.
 - `Night.filled_by` counted the orders that were missed, so a season's score isn't proved.
 - `firing.places` left out each chamber's first pot, so it isn't proved that the cabinet sees all nine.
 - `App.note_save` took a failed save for one that worked.
+
+## 2027-01-07, a second look at the same code (a51e87d)
+
+The code hasn't changed since the review above, so its bug and its three questions still stand.
+
+### Bug: on a slow or stalled terminal, the night runs on unseen, and a pause comes too late
+- **Input.** Run `tmp/main --night 1` on an 80 by 24 pty, with `COLORTERM=truecolor`. Press Space and
+  `qq1111`, and read its output for a second. Then stop reading for 30 s, as when a terminal freezes.
+  Three seconds into that, press Space to pause. Then read again.
+- **Right answer.** The night carries on from about 20:01, paused, with every pot whole. NOTES.md's
+  rule 7 and README.md both say that a terminal that can't keep up slows the night and skips nothing,
+  "so I never lose a pot in minutes that I didn't see". The owner asked for that in a281d68's ticket.
+- **What it did.** The frame after 20:01 was 20:30. All three of the lower chamber's pots read
+  "cracked", two of them ordered, and "too fast!" was never drawn. The pause began only at 20:30, 27 s
+  after it was pressed. Without that Space, the pots crack just the same. It happened in every run.
+- **In a season, the loss is for good.** Run `--night 1 --season FILE`, press Space, and stop reading
+  for 615 s. The frame after 20:02 was 06:00. The night had been saved with 0 of 5 orders while the
+  terminal still showed its first minutes, so any retry is practice.
+- **A terminal that's only slow skips too.** With the same keys at 200 by 50, the game sends about
+  360 KB a second. Read at 16 KB a second, the frames were 20:01, 20:06, 20:13 and 20:20, and a pot
+  went from "too fast! 3/10" to "cracked" between two of them. At 80 by 24 and 7 KB a second, they were
+  20:01, 20:03, 20:04, 20:08, 20:10 and 20:14, and the night ran at nearly its full pace.
+- The test "a terminal that can't keep up slows the night…" passes. It uses a `Session`, and no terminal.
+
+### For the owner to decide
+1. **A start that fails for want of a terminal still begins the season.** Run
+   `tmp/main --season new --night 5` with its input and output redirected. It says that there's no
+   terminal, but leaves the file. The same command is then refused with "that season has begun".
+   Nothing is lost, and leaving out `--night` opens it.
+
+### What I tried, with nothing else found
+- A whole season night in real time, in the built program, typing her moves for night 999. It took
+  600 s and filled 5 of 5, and reopening gave night 1 with her 14 splits carried.
+- Held keys in windows up to 400 by 110, SIGSTOP for 6 s, and a paste. The clock kept its pace on a
+  terminal that read everything, and waited while the program was stopped.
+- Ten screens in true color, 256 colors, 16 colors and with NO_COLOR. No text has its background's
+  color. I looked at four of them as pictures, and only 16 colors spoil the cutaway and the pots.
+- All 12,172 first swaps on the 999 nights that leave no chamber with orders for both airs, which is
+  the ticket's own use. None was refused.
+- Rule 3's exception, by closing a damper a notch at about 190,000 moments of her firings and of sloppy
+  copies of them. The chamber above got hotter at some point in 2% of those, by more than 10° in 62,
+  and by 19° at most.
+- Dusk's advice to narrow the damper to 1/4 after "done", in each chamber of her firing on all 999
+  nights. No pot cracked. A smoky order is often lost if the stoking stops then too, as README.md warns.
+- The notes of 27,000 pots at 78 by 22, a quarter of them cracked. None was cut short or drawn over.
+- Odd command lines, and season files named `-`, with `..`, with 255 bytes, with a newline or not in
+  UTF-8, or that were devices.
