@@ -23,6 +23,9 @@ data Sight { time: Duration, screen: Text }
 
 fn Sight.clock(self) -> Text { cells(@screen.lines()[0], 1, 6) }
 
+// It's only right in the night's first hour.
+fn Sight.minute(self) -> Int { @clock()[3..].to_int() else panic("it shows no time") }
+
 // Returns what the gauges say of a pot in the lower chamber.
 fn Sight.pot(self, slot: Int) -> Text {
   cells(@screen.lines()[19 + slot], 0, 26).words().list().join(" ")
@@ -118,4 +121,58 @@ test "a stall that's longer than the night doesn't cost a season its night" {
   expect last_by(sights, 612500ms).clock() == "20:02"
   expect last_by(sights, 614500ms).clock() == "20:04"
   expect season_file.load("s") == season.Season.new(1)
+}
+
+table Speed | bytes_per_second: Int {
+  local     | quick
+  broadband | 100_000
+  mobile    | 16_000
+  modem     | 4000
+}
+
+type Tenths = Int where 0 <= it <= 80
+
+table Key  | typed: Str {
+  stoke    | "1"
+  damper   | "q"
+  pause    | " "
+  unpaused | "  "
+}
+
+test "whatever the terminal does, it's shown each minute in turn, and none goes by too fast" (
+  speed: Speed,
+  stalls: [(Tenths, Tenths); 2],
+  keys: [(Tenths, Key); 3],
+) {
+  set_time_limit(120s)
+  Stdin.after(100ms, " 1")
+  for (time, key) in keys.sorted_by(((time, _)) => time) {
+    Stdin.after(200ms + 100ms * time, key.typed)
+  }
+
+  var firsts = watch(
+    12s,
+    speed.bytes_per_second,
+    stalls
+      .sorted_by(((from, _)) => from)
+      .map(((from, length)) => Stall { from: 100ms * from, length: 100ms * length }),
+  )
+  firsts.dedup_by(sight => sight.clock())
+  for index in 1..firsts.size {
+    (before, after) = (firsts[index - 1], firsts[index])
+    expect after.minute() == before.minute() + 1
+    expect after.time - before.time >= 700ms
+  }
+}
+
+test "a quick terminal gets a minute each second, however many keys are pressed" {
+  Stdin.after(1100ms, " ")
+  for press in 0..200 {
+    Stdin.after(1200ms + 50ms * press, if press % 2 == 0 { "q" } else { "a" })
+  }
+
+  sights = watch(12s, each(quick, 1_000_000))
+  for minute in 1..=10 {
+    expect last_by(sights, 1150ms + 1s * minute).minute() == minute
+  }
 }
