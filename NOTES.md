@@ -20,8 +20,8 @@
 4. Fresh wood eats oxygen before it gives much heat.
 5. Wood leaves the pile only when I stoke, one split at a time, and I can't burn what I don't have.
 6. A test ring never lies about the glazes in its chamber.
-7. Time runs steadily, for ten minutes from dusk to dawn. A terminal that can't keep up slows the
-   night and skips nothing, so I never lose a pot in minutes that I didn't see.
+7. Time runs steadily, for ten minutes from dusk to dawn. I never lose a pot in minutes that my
+   terminal wasn't sent, however slow it is. The night waits for it, and makes up no time.
 8. Nothing changes in a pause, and there are no moves in one.
 9. Watching the old potter never changes or loses my pots, and hers are never shown as mine.
 10. Once a pot has reached 600°, no climb can crack it. From the first minute that its chamber reads
@@ -56,6 +56,8 @@
 - The weather may change at 22:30, 01:00 and 03:30. The top line gives the next change.
 - Time also waits at dusk, while the handbook, the cabinet or a question is up, and while the window
   is too small.
+- The night waits for a terminal at the start of each minute, so a slow one may miss frames within a
+  minute. Keys still work while it waits.
 - Esc asks before it quits, in a window of any size, except at dusk, at either tally and at the
   season's end. In the handbook, the cabinet or the glazing screen, it just closes that.
 - Every screen of the old potter's firing, pots and tally says that it's hers, and her tally makes

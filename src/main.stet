@@ -8,6 +8,7 @@ import system { unquoted_line }
 import terminal
 import extra/term_ui as ui
 import ./app { App }
+import ./link { Link }
 import ./night { NightNumber, night_count }
 import ./season { Season }
 import ./season_file { Problem }
@@ -24,15 +25,21 @@ Options is cli.Cli { night as "-n --night N", season as "--season FILE" }
 // How long the program has to finish after a signal such as SIGTERM.
 const time_to_stop = 5s
 
+fn run_view(edit app: App, season_path: Path?) -> ui.Ending {
+  ui.run(edit app, ui.Options { uses_mouse: false }, (edit draft, edit provider) => {
+    with ui.View = edit provider { view.show(edit draft, Link.is_behind()) }
+
+    // A frame is painted only after its last pass, so a dawn is saved before it's seen.
+    if draft.saving is :due and season_path is some(path) { save_season(edit draft, path) }
+  })
+}
+
 // Takes over the terminal, runs the view until it ends, and then puts the terminal back.
 fn run_on_screen(edit app: App, season_path: Path?) -> ui.Ending {
-  (ending, received) = terminal.full_screen(time_to_stop, screen => with ScreenIo = screen.io() {
-    ui.run(edit app, ui.Options { uses_mouse: false }, (edit draft, edit provider) => {
-      with ui.View = edit provider { view.show(edit draft) }
-
-      // A frame is painted only after its last pass, so a dawn is saved before it's seen.
-      if draft.saving is :due and season_path is some(path) { save_season(edit draft, path) }
-    })
+  (ending, received) = terminal.full_screen(time_to_stop, screen => {
+    with ScreenIo = screen.io(), Link = link.Backlog.new() {
+      with ScreenIo = link.Watched {} { run_view(edit app, season_path) }
+    }
   })
 
   // If a signal stopped the program, it exits by that signal once main has returned.

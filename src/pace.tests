@@ -96,7 +96,7 @@ test "a pause that I press while the terminal is stalled comes in time" {
   paused = last_by(sights, 14s)
   expect paused.screen.contains("Paused.") and not paused.screen.contains("cracked")
   expect paused.clock() == "20:02"
-  expect [16100ms, 17100ms, 20100ms].map(time => last_by(sights, time).clock())
+  expect [16110ms, 17110ms, 20110ms].map(time => last_by(sights, time).clock())
     == ["20:03", "20:04", "20:07"]
 }
 

@@ -45,7 +45,9 @@ pub fn Player.with_two_colors() -> Player {
 }
 
 pub fn Player.frame(edit self) -> Frame {
-  @session.render((edit provider) => with ui.View = edit provider { view.show(edit @app) })
+  @session.render((edit provider) => with ui.View = edit provider {
+    view.show(edit @app, is_terminal_behind: false)
+  })
 }
 
 pub fn Player.screen(edit self) -> Text { @frame().text() }

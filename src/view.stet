@@ -20,13 +20,13 @@ const min_columns = 78
 const min_rows = 22
 
 // This runs again after every key or timer, so change the state only inside a handler.
-pub fn show(edit app: App) {
+pub fn show(edit app: App, is_terminal_behind: Bool) {
   ui.with_size((columns, rows) => {
     if columns < min_columns or rows < min_rows {
       wait_for_room(edit app)
     } else {
       ui.canvas((edit frame) => draw(edit frame, app))
-      if ui.every("tick", clock.tick_time) { app.pass_time() }
+      if ui.every("tick", clock.tick_time) { keep_time(edit app, is_terminal_behind) }
       if app.overlay is some(overlay) {
         read_overlay_keys(edit app, overlay)
       } else {
@@ -37,6 +37,13 @@ pub fn show(edit app: App) {
       if is_typed('k') { app.toggle_cabinet() }
     }
   })
+}
+
+// The night waits at the start of each minute, until the terminal has taken it. To wait at every
+// tick would make a slow terminal's night longer still, and pots only change by the minute.
+fn keep_time(edit app: App, is_terminal_behind: Bool) {
+  if is_terminal_behind and app.fire.tick % clock.ticks_per_minute == 0 { return }
+  app.pass_time()
 }
 
 fn wait_for_room(edit app: App) {

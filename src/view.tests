@@ -30,7 +30,7 @@ test "dawn comes after exactly ten minutes, however many keys are pressed" {
   expect player.screen().starts_with(" 06:00 ") and player.app.stage == :dawn
 }
 
-test "a terminal that can't keep up slows the night, and every tick is still drawn" {
+test "a program that's held up slows the night, and skips no tick" {
   var player = Player.new()
   lag = each(450ms, 3s, 20m)
   for drawn in 1..=20 {
