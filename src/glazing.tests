@@ -1,4 +1,5 @@
 // These glaze and swap pots by the keys, and read what came of it off the screen.
+import tasks
 import ./app { App }
 import ./player { Player, cells, pixels }
 import ./pots { Glaze }
@@ -359,4 +360,32 @@ test "once the firing has begun, no pot can be swapped" {
   before = copy player.app
   player.app.swap(lower_bowl, middle_bowl)
   expect player.app == before
+}
+
+// Draws the screen, which handles any keys and timers. Using a second of the processor fails it.
+fn Player.answer_promptly(edit self) {
+  self = tasks.isolated(limits: tasks.Limits { cpu: :total(1s) }, () => {
+    var later = copy self
+    _ = later.screen()
+    later
+  })
+}
+
+test "whichever two pots I offer, and however often, the game is never busy for a second" {
+  set_time_limit(120s)
+  var opened = at_dusk(each(7, 15, 20))
+  opened.press("g")
+  for one in firing.places() {
+    for other in firing.places().filter(place => place.level > one.level) {
+      var player = copy opened
+      player.point_at(one)
+      player.press("s")
+      player.point_at(other)
+      for typed in ["s", "", "ss", ""] {
+        player.session.send_keys(typed)
+        player.session.advance(300ms)
+        player.answer_promptly()
+      }
+    }
+  }
 }
