@@ -1,17 +1,10 @@
 # Notes
 
-## Open questions
-- Should a swap be allowed even if it makes the orders impossible? The ticket lets any two pots in
-  different chambers swap, but rule 1 and SPEC.md say that the orders can always be filled. On night
-  1, no firing can turn the copper jar red and the copper dish green in one chamber. Rule 1 is kept,
-  so such a swap is refused, and a line says why. That's 200 of the 1,080 first swaps on nights 1 to
-  40. Another 31 are refused because a search of some seconds finds no firing, though at least 10 of
-  those have one. If you'd rather have a warning, rule 1 has to be about the usual load alone.
-
 ## Rules that must always hold
 1. Every order of a night can be filled, all in one firing, with the wood that I'm given. One key at
    the start of each second is enough. That holds whatever I glaze or swap, and however earlier
-   nights went.
+   nights went. So a swap is refused when the old potter finds no firing, even if one exists or other
+   swaps reach that load.
 2. A pot's color and cracks come only from the heat and air that its chamber had, and its note
    names what mattered most.
 3. Closing a damper always does the same things: its chamber gets less air, so does the one below,
@@ -72,6 +65,10 @@
   I've already had that night, until `n` or reopening.
 - After a swap, the old potter makes her usual moves if they still fill every order, and others if
   they don't.
+- She remembers each load for which her search failed until `n` or reopening, whatever the spare pots
+  are. It's still let through if other swaps have since shown her a way.
+- She's said to be thinking after about a third of a second. If she answers sooner, every key that I
+  typed meanwhile works afterwards, even `s`.
 - The glazing screen opens at the first spare pot, and the arrows stop at all nine. A pot stays in my
   hand if its swap is refused, and while the cabinet is open. `s` in its own place puts it back.
 - At dusk, a chamber with orders for both airs has a line for each, and the cutaway shrinks to fit.

@@ -1,14 +1,19 @@
 // The state of the game, and what the player can do to it. It knows nothing about the screen.
+import extra/tui { Event }
 import ./clock
 import ./firing { Firing, Move, Place }
 import ./kiln { Level, chamber_names }
-import ./night { Night, NightNumber, SwapRefusal }
+import ./night { Night, NightNumber, Order, SwapRefusal }
 import ./notes
 import ./pots { Glaze }
+import ./replan { Search }
 import ./season { Round, Season, round_count }
 
 // How long a notice stays up.
 const notice_ticks = 10 * clock.ticks_per_minute
+
+// How much the old potter does between two looks at the keyboard. It takes some 50 ms.
+const trials_at_a_time = 300
 
 // `unloading` holds the position in `firing.places()` of the pot that's on show.
 pub type Stage = dusk | firing | paused | dawn | unloading(Size) | tally | season_end
@@ -19,9 +24,26 @@ pub type Page = the_kiln | seasons
 // key made no swap. A pot that's held hasn't left its place in the kiln.
 pub data Hand { at: Place, held: Place? = none, refusal: SwapRefusal? = none }
 
+// A swap that the old potter is still thinking over, and the keys that are waiting for her answer.
+// `is_slow` says that she has taken long enough for the player to be told.
+pub data Thought {
+  held: Place,
+  at: Place,
+  search: Search,
+  began: Duration? = none,
+  is_slow: Bool = false,
+  typed: List<Event> = [],
+}
+
 // Something that the player has called up over the game. Time waits for it. `cabinet` holds
 // whatever it was opened over.
-pub type Overlay = handbook(Page) | glazing(Hand) | cabinet(Overlay?) | confirm_doze | confirm_quit
+pub type Overlay =
+  | handbook(Page)
+  | glazing(Hand)
+  | thinking(Thought)
+  | cabinet(Overlay?)
+  | confirm_doze
+  | confirm_quit
 
 // Whether a season's file is up to date. `failed` holds the reason why the last try didn't work.
 pub type Saving = done | due | failed(Text)
@@ -37,6 +59,8 @@ pub type App {
   // The player's own firing, for as long as the old potter's is on show.
   set_aside: Firing? = none,
   notice: Notice? = none,
+  // Each placing of tonight's orders for which her search has found no way.
+  dead_ends: List<List<Order>> = [],
   pub readonly season: Season? = none,
   // In a season, which of its nights this is, and whether that had counted before this dusk.
   pub readonly round: Round = 0,
@@ -140,16 +164,41 @@ pub fn App.glaze(edit self, place: Place, glaze: Glaze) {
 }
 
 // Has two pots change places, at dusk.
-pub fn App.swap(edit self, one: Place, other: Place) {
+pub fn App.swap(edit self, one: Place, other: Place, found: List<Move?>? = none) {
   claim if old @stage == :dusk {
-    @night == swapped(old @night, one, other)
+    @night == swapped(old @night, one, other, found)
   } else {
     identical(self, old self)
   }
 
   if @stage != :dusk { return }
-  @night.swap(one, other)
+  @night.swap(one, other, found)
   @fire = @night.start
+}
+
+// On the glazing screen, asks to swap the pot that's held with the one that's pointed at. If she
+// knows no way to fill the orders then, and hasn't looked for one yet, she begins to think.
+pub fn App.offer(edit self, held: Place, at: Place, found: List<Move?>? = none) {
+  @overlay = :glazing(Hand { at })
+  @swap(held, at, found) catch refusal {
+    search = @night.search_for(held, at)
+    @overlay = if refusal == :no_way_found and not @dead_ends.has(search.orders) {
+      :thinking(Thought { held, at, search })
+    } else {
+      :glazing(Hand { at, held, refusal })
+    }
+  }
+}
+
+// Lets her think a little longer, and makes or refuses the swap once she has her answer.
+pub fn App.think(edit self) {
+  :thinking(thought) = edit @overlay else return
+  found = thought.search.carry_on(trials_at_a_time)
+  if found is none and thought.search.trials_left > 0 { return }
+
+  (held, at, orders) = (thought.held, thought.at, thought.search.orders)
+  if found is none { @dead_ends.push(orders) }
+  @offer(held, at, found)
 }
 
 // Returns from either tally to this night's dusk, with the kiln as the player loaded it.
@@ -261,9 +310,9 @@ fn glazed(tonight: Night, place: Place, glaze: Glaze) -> Night {
   chosen
 }
 
-fn swapped(tonight: Night, one: Place, other: Place) -> Night {
+fn swapped(tonight: Night, one: Place, other: Place, found: List<Move?>?) -> Night {
   var chosen = copy tonight
-  chosen.swap(one, other) catch _ {}
+  chosen.swap(one, other, found) catch _ {}
   chosen
 }
 

@@ -11,7 +11,13 @@ import ./season { Season }
 const columns = 60
 const rows = 21
 
-pub fn draw(edit frame: Frame, tonight: Night, hand: Hand, so_far: Season?) {
+pub fn draw(
+  edit frame: Frame,
+  tonight: Night,
+  hand: Hand,
+  so_far: Season?,
+  is_thinking: Bool = false,
+) {
   (left, top) = ((frame.columns - columns) / 2, (frame.rows - rows) / 2)
   frame.put_row(left, top, [strong("Glaze the spare pots, or swap pots between chambers")])
   if hand.held is some(held) {
@@ -44,6 +50,8 @@ pub fn draw(edit frame: Frame, tonight: Night, hand: Hand, so_far: Season?) {
 
   if hand.refusal is some(refusal) {
     ink.put_centered(edit frame, top + 20, [run(refusal.message, ink.alarm)])
+  } else if is_thinking {
+    ink.put_centered(edit frame, top + 20, [strong("The old potter is thinking over that swap.")])
   }
 }
 

@@ -2,7 +2,7 @@
 import tasks
 import ./app { App }
 import ./player { Player, cells, pixels }
-import ./pots { Glaze }
+import ./pots { Glaze, Pot }
 import ./notes
 
 fn at_dusk(number: Int = 1) -> Player {
@@ -166,6 +166,7 @@ test "a swap that would make an order impossible isn't made, and I can offer the
 
   player.point_at(middle_bowl)
   player.press("s")
+  player.wait_for_potter()
   expect player.pot_lines()[1] == "tenmoku bowl 1180° spare"
   expect player.pot_lines()[3] == "copper jar 1120° ordered red, from smoky air"
   expect not player.screen().contains("Not swapped") and not player.screen().contains("holding")
@@ -214,6 +215,7 @@ test "no keys add or lose a pot or an order, or glaze an ordered pot" (keys: Lis
   usual = player.stock()
   for key in keys.first_items(20) {
     player.press(key.typed)
+    player.wait_for_potter()
     expect player.stock() == usual
   }
 }
@@ -384,8 +386,117 @@ test "whichever two pots I offer, and however often, the game is never busy for 
       for typed in ["s", "", "ss", ""] {
         player.session.send_keys(typed)
         player.session.advance(300ms)
-        player.answer_promptly()
+        expect player.answer_promptly() succeeds
       }
     }
+  }
+}
+
+const copper_dish = Place { level: 0, slot: 1 }
+const celadon_bowl = Place { level: 2, slot: 0 }
+const no_way = "Not swapped: the old potter can't see how to fill every order that way."
+
+test "she says that she's thinking, s does nothing meanwhile, and she needn't think twice" {
+  set_time_limit(120s)
+  var player = at_dusk(7)
+  player.press("gs" + "\x1b[B".repeat(5))
+  for press in 1..=30 {
+    player.press(if press % 2 == 0 { "s" } else { "S" })
+    player.session.advance(33ms)
+    _ = player.screen()
+    if press >= 15 {
+      expect player.screen().lines()[20].trim() == "The old potter is thinking over that swap."
+    }
+  }
+
+  player.wait_for_potter()
+  refused = player.screen()
+  expect refused.contains(no_way) and refused.contains("holding the lower chamber's copper dish.")
+  expect not refused.contains("thinking") and player.app.night == Night.new(7)
+  player.press("s")
+  expect player.screen() == refused
+
+  // It's the same swap from its other end, whatever the spare pots have had since.
+  player.press(" ")
+  player.glaze(0, :shino)
+  player.press("g")
+  for place in [celadon_bowl, copper_dish] {
+    player.point_at(place)
+    player.press("s")
+  }
+
+  expect player.screen().contains(no_way)
+}
+
+// Returns a player who has just asked for a swap that she has to think about.
+fn pending(number: Int, one: Place, other: Place) -> Player {
+  var player = at_dusk(number)
+  player.press("g")
+  for place in [one, other] {
+    player.point_at(place)
+    player.press("s")
+  }
+
+  expect player.app.overlay is :thinking(_)
+  player
+}
+
+test "keys that I type during a quick search do just what they'd have done after it" (
+  keys: List<Key>,
+) {
+  set_time_limit(120s)
+  var hasty = pending(1, Place { level: 0, slot: 1 }, middle_bowl), patient = copy hasty
+  patient.wait_for_potter()
+  for key in keys.first_items(6) {
+    hasty.session.send_keys(key.typed)
+    patient.press(key.typed)
+    while patient.app.overlay is :thinking(_) { patient.app.think() }
+  }
+
+  _ = hasty.screen()
+  while hasty.app.overlay is :thinking(_) {
+    hasty.session.advance(1ms)
+    expect not hasty.screen().contains("thinking")
+  }
+
+  expect hasty.app == patient.app
+}
+
+test "a slow swap is still made, in any window, and my other keys come after it" {
+  set_time_limit(120s)
+  (one, other) = (Place { level: 0, slot: 2 }, Place { level: 1, slot: 1 })
+  var player = pending(20, one, other)
+  player.session.resize(each((78, 22), (40, 10)))
+  player.press("ss ")
+  player.press("\x1b")
+  expect not player.session.has_quit()
+  player.wait_for_potter()
+  expect player.app.night.pot(other) == Night.new(20).pot(one)
+  expect player.session.has_quit()
+}
+
+test "a load that she has refused is let through once other swaps have shown her a way" {
+  set_time_limit(120s)
+  var player = at_dusk(15)
+  [lower, middle, upper] = [Glaze.shino, :tenmoku, :celadon].map(glaze => {
+    firing.places().first_where(place => player.app.night.pot(place) == Pot { glaze, form: :bowl })
+      else panic("there's no such bowl")
+  }) else panic("there are three")
+
+  player.press("g")
+  player.offer(lower, upper)
+  expect player.screen().contains(no_way)
+
+  // Three swaps reach that load, the fourth leaves it, and the last is the one that she refused.
+  player.press("b")
+  for (one, other) in [
+    (upper, middle),
+    (middle, lower),
+    (middle, upper),
+    (lower, upper),
+    (lower, upper),
+  ] {
+    player.offer(one, other)
+    expect not player.screen().contains("Not swapped")
   }
 }

@@ -269,7 +269,7 @@ test "dusk lists the orders where their pots now stand, and says if a chamber ha
 
 test "dusk gives each order its own air, in a chamber that has orders for both" {
   var player = Player.in_season(Season.new(1))
-  player.app.swap(Place { level: 0, slot: 1 }, Place { level: 2, slot: 2 })
+  player.swap(Place { level: 0, slot: 1 }, Place { level: 2, slot: 2 })
   player.session.resize((each(78, 81, 400), 22))
   expect player.orders_at_dusk() == [
     "Lower  clean:  green copper dish",

@@ -6,7 +6,7 @@ import ./firing { Firing, Move, Place, Shelves, pots_per_chamber }
 import ./kiln { chamber_count }
 import ./pots { Color, Fired, Form, Glaze, Pot }
 import ./potter { Aim, Aims }
-import ./replan
+import ./replan { Search }
 import ./weather { Forecast }
 
 // There are few enough that the tests can fire every one.
@@ -125,9 +125,9 @@ spec fn moved(place: Place, one: Place, other: Place) -> Place {
   if place == one { other } else if place == other { one } else { place }
 }
 
-// Has two pots change places, with any orders for them. It's refused unless there's a way to fill
-// all the orders afterwards, which she looks for in up to this many trial firings.
-pub fn Night.swap(edit self, one: Place, other: Place, trials: Size = replan.max_trials) {
+// Has two pots change places, with any orders for them. It's refused unless she knows a way to fill
+// all the orders afterwards, or is given one that `search_for` has found.
+pub fn Night.swap(edit self, one: Place, other: Place, found: List<Move?>? = none) {
   claim if fails { identical(self, old self) }
   claim @number == old @number
   claim @start.wood == (old @start).wood and @start.forecast == (old @start).forecast
@@ -170,6 +170,21 @@ pub fn Night.swap(edit self, one: Place, other: Place, trials: Size = replan.max
   }
 
   if one.level == other.level { fail SwapRefusal.same_chamber }
+  (start, orders) = @load_after(one, other)
+  if wants_two_colors(start.shelves, orders) { fail SwapRefusal.two_colors }
+  solution = @known_solution(start, orders) else found else fail SwapRefusal.no_way_found
+  if not fills_every_order(start, solution, orders) { panic("a solution fills the orders") }
+  @known.push_unique(solution)
+  (@start, @orders, @solution) = (start, orders, solution)
+}
+
+// Begins a search for moves that would fill the orders once these two pots were swapped.
+pub fn Night.search_for(self, one: Place, other: Place) -> Search {
+  (start, orders) = @load_after(one, other)
+  Search.new(start, orders)
+}
+
+fn Night.load_after(self, one: Place, other: Place) -> (Firing, List<Order>) {
   var shelves = copy @start.shelves
   shelves[one.level][one.slot] = @pot(other)
   shelves[other.level][other.slot] = @pot(one)
@@ -185,11 +200,7 @@ pub fn Night.swap(edit self, one: Place, other: Place, trials: Size = replan.max
     },
   })
 
-  if wants_two_colors(shelves, orders) { fail SwapRefusal.two_colors }
-  solution = @solution_for(start, orders, trials) else fail SwapRefusal.no_way_found
-  if not fills_every_order(start, solution, orders) { panic("a solution fills the orders") }
-  @known.push_unique(solution)
-  (@start, @orders, @solution) = (start, orders, solution)
+  (start, orders)
 }
 
 // Says that a chamber has orders for two colors of one glaze, which no firing could fill.
@@ -212,9 +223,8 @@ fn wants_two_colors(shelves: Shelves, orders: [Order]) -> Bool {
 }
 
 // She keeps to her usual moves if they still do.
-fn Night.solution_for(self, start: Firing, orders: [Order], trials: Size) -> List<Move?>? {
+fn Night.known_solution(self, start: Firing, orders: [Order]) -> List<Move?>? {
   @known.first_where(moves => fills_every_order(start, moves, orders))
-    else replan.search(start, orders, trials)
 }
 
 pub fn Night.add_wood(edit self, splits: Size) {

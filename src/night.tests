@@ -156,6 +156,14 @@ test "every night can still be won with other glazes on all its spare pots, and 
 
 fn at(level: kiln.Level, slot: firing.Slot) -> Place { Place { level, slot } }
 
+// Swaps two pots, and lets her make up to this many trial firings if she needs to.
+fn Night.search_and_swap(edit self, one: Place, other: Place, trials: Size = replan.max_trials) {
+  @swap(one, other) catch :no_way_found {
+    var search = @search_for(one, other)
+    @swap(one, other, search.carry_on(trials))
+  }
+}
+
 fn is_won_by_her(night: Night) -> Bool {
   filled(night, fired_by(night, now => night.solution[now.minute()])) == 5
 }
@@ -168,7 +176,7 @@ fn load_of(night: Night) -> List<(Pot, Color?)> {
 test "an ordered pot takes its order along, and she keeps to her usual moves if they still do" {
   usual = Night.new(1)
   var mine = copy usual
-  mine.swap(at(1, 1), at(2, 1))
+  mine.search_and_swap(at(1, 1), at(2, 1))
   expect load_of(mine)[4] == (Pot { glaze: :shino, form: :vase }, none)
   expect load_of(mine)[7] == (Pot { glaze: :celadon, form: :cup }, some(Color.amber))
   expect mine.solution == usual.solution
@@ -177,9 +185,9 @@ test "an ordered pot takes its order along, and she keeps to her usual moves if 
 test "she finds other moves if she has to, and goes back to her own when the swap is undone" {
   usual = Night.new(1)
   var mine = copy usual
-  mine.swap(at(0, 1), at(1, 0))
+  mine.search_and_swap(at(0, 1), at(1, 0))
   expect mine.solution != usual.solution and is_won_by_her(mine)
-  mine.swap(at(0, 1), at(1, 0))
+  mine.search_and_swap(at(0, 1), at(1, 0))
   expect mine == Night { ..usual, known: mine.known }
 }
 
@@ -192,7 +200,7 @@ test "a swap is refused within a chamber, or if it would leave an order that can
   )
 
   var mine = Night.new(number), refusal: SwapRefusal? = none
-  mine.swap(one, other, trials: 500) catch e { refusal = e }
+  mine.search_and_swap(one, other, trials: 500) catch e { refusal = e }
   expect refusal == reason and mine == Night.new(number)
 }
 
@@ -203,7 +211,7 @@ test "on night 1, a swap between chambers is refused only for two colors of one 
   for one in firing.places() {
     for other in firing.places().filter(place => place.level > one.level) {
       var mine = copy usual
-      mine.swap(one, other) catch :two_colors { continue }
+      mine.search_and_swap(one, other) catch :two_colors { continue }
       expect is_won_by_her(mine)
       made += 1
     }
@@ -219,7 +227,7 @@ test "spare pots in two chambers can always be swapped, and her moves stay the s
   for one in usual.spare_places() {
     for other in usual.spare_places().filter(place => place.level != one.level) {
       var mine = copy usual
-      mine.swap(one, other)
+      mine.search_and_swap(one, other)
       expect mine.solution == usual.solution and mine.orders == usual.orders
     }
   }
@@ -235,7 +243,7 @@ test "whatever I swap and glaze, no pot or order is lost, she fills them all, an
     (one, other) = (firing.places()[from], firing.places()[to])
     mine.glaze(one, glaze)
     if expected[from].1 is none { expected[from].0.glaze = glaze }
-    mine.swap(one, other, trials: 500) catch _ { continue }
+    mine.search_and_swap(one, other, trials: 500) catch _ { continue }
     expected.swap(from, to)
     made.push((one, other))
     expect load_of(mine) == expected and is_won_by_her(mine)
@@ -243,14 +251,14 @@ test "whatever I swap and glaze, no pot or order is lost, she fills them all, an
   }
 
   // Undoing a swap needs no search.
-  for (one, other) in reverse made { mine.swap(one, other, trials: 0) }
+  for (one, other) in reverse made { mine.swap(one, other) }
   expect not made.is_empty() and mine.orders == usual.orders and mine.solution == usual.solution
 }
 
 test "she doesn't give up on a swap whose firing takes thousands of trials to find" {
   set_time_limit(120s)
   var mine = Night.new(20)
-  expect mine.swap(at(0, 2), at(1, 1), trials: 4000) fails :no_way_found
-  mine.swap(at(0, 2), at(1, 1))
+  expect mine.search_and_swap(at(0, 2), at(1, 1), trials: 4000) fails :no_way_found
+  mine.search_and_swap(at(0, 2), at(1, 1))
   expect is_won_by_her(mine)
 }

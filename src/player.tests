@@ -110,6 +110,16 @@ pub fn Player.offer(edit self, one: Place, other: Place) {
     @point_at(place)
     @press("s")
   }
+
+  @wait_for_potter()
+}
+
+// Lets time pass until she has stopped thinking, about as fast as it would on a real machine.
+pub fn Player.wait_for_potter(edit self) {
+  while @app.overlay is :thinking(_) {
+    @session.advance(50ms)
+    _ = @screen()
+  }
 }
 
 // At dusk, swaps two pots.

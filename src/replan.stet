@@ -24,35 +24,57 @@ data Timetable {
   cooling_damper: Damper = 1,
 }
 
-// Returns a move or none for each minute. It may miss a way that exists, and what it finds is for
-// the caller to check. The spare pots make no difference to it.
-pub fn search(start: Firing, orders: [Order], trials: Size = max_trials) -> List<Move?>? {
-  var plan = List.filled_by(chamber_count, level => first_guess(start, orders, level))
-  var kept = copy plan, kept_miss = Int.max_value(), failing = List<Level>(), rng = random.new(1)
-  for _ in 0..trials {
-    var trial = copy start
-    moves = follow(edit trial, plan)
-    missed_by = orders.sum(order => miss(order, trial))
+// A search that's carried on a little at a time, so that the game can go on answering. It may miss
+// a way that exists. The spare pots make no difference to it.
+pub type Search {
+  start: Firing,
+  pub readonly orders: List<Order>,
+  pub readonly trials_left: Size,
+  // The plan to try next, and the one that it was varied from.
+  plan: List<Timetable>,
+  kept: List<Timetable>,
+  kept_miss: Int = Int.max_value(),
+  failing: List<Level> = [],
+  // This stands in for an Rng, which would keep the game's states from being compared.
+  rng_state: (u64, u64, u64, u64),
+}
+
+pub fn Search.new(start: Firing, orders: [Order]) -> Search {
+  plan = List.filled_by(chamber_count, level => first_guess(start, orders, level))
+  rng_state = random.new(1).stand_in()
+  Search { start, orders, trials_left: max_trials, plan, kept: plan, rng_state }
+}
+
+// Makes up to this many more trial firings. If one works, it returns a move or none for each
+// minute, which is for the caller to check.
+pub fn Search.carry_on(edit self, trials: Size) -> List<Move?>? {
+  var rng = Rng.from_stand_in(@rng_state) else panic("the state came from an Rng")
+  for _ in 0..min(trials, @trials_left) {
+    @trials_left -= 1
+    var trial = copy @start
+    moves = follow(edit trial, @plan)
+    missed_by = @orders.sum(order => miss(order, trial))
     if missed_by == 0 { return moves }
 
     // Keeping a plan that's a little worse lets the search out of a dead end.
-    if missed_by - rng.below(40) <= kept_miss {
-      (kept, kept_miss) = (plan, missed_by)
-      failing = orders.filter(order => miss(order, trial) > 0).map(order => order.place.level)
+    if missed_by - rng.below(40) <= @kept_miss {
+      (@kept, @kept_miss) = (@plan, missed_by)
+      @failing = @orders.filter(order => miss(order, trial) > 0).map(order => order.place.level)
     }
 
-    plan = kept
+    @plan = @kept
     for _ in 0..=rng.below(4) {
       level = if rng.below(3) == 0 {
         rng.below(chamber_count)
       } else {
-        failing[rng.below(failing.size)]
+        @failing[rng.below(@failing.size)]
       }
 
-      plan[level].vary(edit rng)
+      @plan[level].vary(edit rng)
     }
   }
 
+  @rng_state = rng.stand_in()
   none
 }
 

@@ -18,8 +18,8 @@ fn side_by_side(level: Level, clean: Glaze, smoky: Glaze, wood: Size) -> (Firing
 test "it gets a clean color and a smoky one from the same chamber" {
   (clean, smoky) = each((Glaze.shino, Glaze.celadon), (Glaze.tenmoku, Glaze.copper))
   (start, orders) = side_by_side(each(0..3), clean, smoky, 110)
-  var fire = copy start
-  for move in search(start, orders) else panic("it found no way") {
+  var fire = copy start, search = Search.new(start, orders)
+  for move in search.carry_on(max_trials) else panic("it found no way") {
     if move is some(chosen) { fire.play(chosen) }
     for _ in 0..clock.ticks_per_minute { fire.advance() }
   }
@@ -29,7 +29,16 @@ test "it gets a clean color and a smoky one from the same chamber" {
 
 test "it gives up if there's too little wood" {
   (start, orders) = side_by_side(0, :shino, :celadon, 10)
-  expect search(start, orders, trials: 500) is none
+  var search = Search.new(start, orders)
+  expect search.carry_on(500) is none and search.trials_left == max_trials - 500
+}
+
+test "it finds the same moves, however the trials are divided up" {
+  (start, orders) = side_by_side(each(0..3), :tenmoku, :copper, 110)
+  var at_once = Search.new(start, orders), by_bits = copy at_once, found: List<Move?>? = none
+  trials = each(1, 7)
+  while found is none { found = by_bits.carry_on(trials) }
+  expect found == at_once.carry_on(max_trials) and by_bits.trials_left == at_once.trials_left
 }
 
 test "a pot misses by nothing exactly if it fills its order" (

@@ -1,6 +1,6 @@
 // What the screen shows, and what each key does.
 import extra/term_ui as ui
-import extra/tui { Frame, Run }
+import extra/tui { Event, Frame, Run }
 import ./app { App, Hand, Overlay, Stage }
 import ./cabinet
 import ./clock
@@ -19,9 +19,23 @@ import ./standing
 const min_columns = 78
 const min_rows = 22
 
+// This leaves time to say that she's thinking within half a second.
+const quiet_thought = 350ms
+
 // This runs again after every key or timer, so change the state only inside a handler.
 pub fn show(edit app: App, is_terminal_behind: Bool) {
   ui.with_size((columns, rows) => {
+    if wait_for_potter(edit app) is some(typed) {
+      // A Session is the only way to give the view a key that it has already taken.
+      var replay = ui.Session.new((columns, rows))
+      for event in typed { replay.send_event(event) }
+      _ = replay.render((edit provider) => with ui.View = edit provider {
+        show(edit app, is_terminal_behind)
+      })
+
+      if replay.has_quit() { ui.quit() }
+    }
+
     if columns < min_columns or rows < min_rows {
       wait_for_room(edit app)
     } else {
@@ -44,6 +58,25 @@ pub fn show(edit app: App, is_terminal_behind: Bool) {
 fn keep_time(edit app: App, is_terminal_behind: Bool) {
   if is_terminal_behind and app.fire.tick % clock.ticks_per_minute == 0 { return }
   app.pass_time()
+}
+
+// While she thinks over a swap, keys wait for her answer, apart from Ctrl-C and its like. Returns
+// them once she has it. If she was slow, an s was only the player asking again, and is left out.
+fn wait_for_potter(edit app: App) -> List<Event>? {
+  :thinking(thought) = edit app.overlay else return none
+  ui.intercept_keys(event => {
+    is_mine = event is :key(_, :plain)
+    if is_mine { thought.typed.push(event) }
+    is_mine
+  })
+
+  if not ui.every("think", 1ms) { return none }
+  began = thought.began else ui.elapsed()
+  (thought.began, thought.is_slow) = (began, ui.elapsed() - began >= quiet_thought)
+  typed =
+    thought.typed.filter(event => not (thought.is_slow and event is :key(:char('s' | 'S'), _)))
+  app.think()
+  if app.overlay is :thinking(_) { none } else { typed }
 }
 
 fn wait_for_room(edit app: App) {
@@ -73,7 +106,7 @@ fn read_overlay_keys(edit app: App, overlay: Overlay) {
       if is_typed('?') { app.overlay = none }
     }
     :glazing(hand) => load_kiln(edit app, hand)
-    :cabinet(_) => {}
+    :thinking(_) | :cabinet(_) => {}
     :confirm_doze => if is_typed('y') { app.doze() }
     :confirm_quit => if is_typed('y') { ui.quit() }
   }
@@ -96,7 +129,7 @@ fn load_kiln(edit app: App, hand: Hand) {
     app.glaze(hand.at, Glaze.all[(current + 1) % Glaze.all.size])
   }
 
-  if is_typed('s') { app.overlay = :glazing(pick_up_or_swap(edit app, hand)) }
+  if is_typed('s') { pick_up_or_swap(edit app, hand) }
   if is_typed('b') { app.overlay = :glazing(Hand { at: hand.at }) }
   if is_typed('g') or ui.is_pressed(:enter) { app.overlay = none }
 }
@@ -107,13 +140,12 @@ fn moved_by(hand: Hand, steps: Int) -> Hand {
 }
 
 // A pot stays in hand if its swap is refused, and goes back if it's put down in its own place.
-fn pick_up_or_swap(edit app: App, hand: Hand) -> Hand {
-  held = hand.held else return Hand { at: hand.at, held: hand.at }
-  if held != hand.at {
-    app.swap(held, hand.at) catch refusal { return Hand { ..hand, refusal } }
+fn pick_up_or_swap(edit app: App, hand: Hand) {
+  match hand.held {
+    none => app.overlay = :glazing(Hand { at: hand.at, held: hand.at })
+    some(held) if held == hand.at => app.overlay = :glazing(Hand { at: hand.at })
+    some(held) => app.offer(held, hand.at)
   }
-
-  Hand { at: hand.at }
 }
 
 fn read_keys(edit app: App) {
@@ -179,6 +211,15 @@ fn draw(edit frame: Frame, app: App) {
     :glazing(hand) => {
       glazing.draw(edit frame, app.night, hand, app.season)
       draw_page_keys(edit frame, app, glazing.keys(app.night, hand))
+    }
+    :thinking(thought) => {
+      hand = Hand { at: thought.at, held: thought.held }
+      glazing.draw(edit frame, app.night, hand, app.season, thought.is_slow)
+      draw_page_keys(
+        edit frame,
+        app,
+        if thought.is_slow { [("Ctrl-C", "quit")] } else { glazing.keys(app.night, hand) },
+      )
     }
     :cabinet(_) => {
       cabinet.draw(edit frame, app.season else panic("only a season has a cabinet"))
