@@ -1,4 +1,5 @@
 // These play seasons in the real main, over several sittings on a simulated machine.
+import io
 import tasks
 import extra/tui
 import server/scenarios {
@@ -133,7 +134,7 @@ test "a bad file is refused by name before the screen is taken, and nothing chan
       ("hello", "", "it isn't a season"),
       ("half", "", "it's damaged"),
       ("secret", "", "access is denied"),
-      ("nowhere/new", "", "no such file or folder"),
+      ("nowmine/new", "", "no such file or folder"),
       ("good", "--night 7", "that season has begun, so --night can't choose its night"),
     ] {
       result = run_command("--season {name} {more}")
@@ -221,5 +222,30 @@ test "of two games that finish one night at once, just one counts it" with scena
     winner =
       games.find_where(game => not screen(game).contains("not saved")) else panic("neither saved")
     _ = open("--season s", "{29 - winner} of them carried")
+  })
+}
+
+const unsaved_question = "Quit, and lose what isn't saved?"
+
+fn move_folder(from: Path, to: Path) { main_host().run_function(() => io.rename(from, to)) }
+
+test "while the folder is away, Esc warns me and asks, and once it's back, Esc saves and quits"
+    with scenarios {
+  with_machine(() => {
+    write_file("mine/other", "")
+    game = open("--season mine/s --night 1", "Night 1,")
+    move_folder("mine", "away")
+    for (typed, expected) in [(doze, "Dawn."), (unload, "0 of 5 orders"), ("n", "Night 2,")] {
+      press(game, typed, expected)
+      before = screen(game)
+      press(game, "\x1b", unsaved_question)
+      expect not screen(game).contains("has counted")
+      press(game, "n", before)
+    }
+
+    move_folder("away", "mine")
+    game.type_text("\x1b")
+    expect game.wait_for_exit(1s) == 0
+    expect screen(open("--season mine/s", "Night 2,")).contains("137 splits")
   })
 }
