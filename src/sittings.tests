@@ -249,3 +249,56 @@ test "while the folder is away, Esc warns me and asks, and once it's back, Esc s
     expect screen(open("--season mine/s", "Night 2,")).contains("137 splits")
   })
 }
+
+// The keys that lead from the first tally to each kind of screen.
+const screens_after_tally: List<Text> = [
+  "",
+  "\x1b[D",
+  "?",
+  "k",
+  "o",
+  "o\ry",
+  "o\ry{unload}",
+  "r",
+  "r \ry",
+  "n",
+  "ng",
+  "ngk",
+  "n ",
+  "n  ",
+  "n \r",
+  "n{doze}",
+  "n{doze}{unload}".repeat(4) + "n",
+]
+
+test "on any screen and in any window, Esc either gets my nights saved, or warns me and asks"
+    with scenarios {
+  set_time_limit(120s)
+  (typed, is_mended) = (each(screens_after_tally), each(false, true))
+  (columns, rows) = each((78, 22), (40, 1), (16, 4))
+  with_machine(() => {
+    game = unsaved_game()
+    fresh = read_file("s")
+    game.type_text(typed)
+    expect game.wait_for_exit(100ms) is none
+    game.resize(columns, rows)
+    if is_mended { set_free_bytes(1_000_000) }
+
+    // The first two may only close what's open.
+    for _ in 0..3 {
+      game.type_text("\x1b")
+      if game.wait_for_exit(200ms) is not none or screen(game).contains("Quit") { break }
+    }
+
+    said = screen(game).words().list().join(" ")
+    if is_mended {
+      expect read_file("s") != fresh and not said.contains("saved")
+      expect game.exit_code() == 0 or said.contains("Quit")
+    } else {
+      expect game.exit_code() is none
+      expect said.contains(unsaved_question) and not said.contains("counted")
+      game.type_text("y")
+      expect game.wait_for_exit(1s) == 1
+    }
+  })
+}
