@@ -25,6 +25,7 @@
 13. Being killed while saving leaves the old season or the new. A file that's refused is untouched.
 14. A swap never adds, loses or alters a pot or an order.
 15. A pot that I moved is judged only by the chamber that it was fired in.
+16. Esc never drops an unsaved night without telling me so and asking.
 
 ## Other rules
 - Every night's usual load has an order in each chamber, and calls for clean air in at least one
@@ -53,6 +54,8 @@
   minute. Keys still work while it waits.
 - Esc asks before it quits, in a window of any size, except at dusk, at either tally and at the
   season's end. In the handbook, the cabinet or the glazing screen, it just closes that.
+- While the season isn't saved, an Esc that would quit or ask tries the save first. If that fails, it
+  asks wherever I am, and never says that the night has counted.
 - Every screen of the old potter's firing, pots and tally says that it's hers, and her tally makes
   no remark. `m` works on all of them without asking, even while a question is up. It does nothing
   anywhere else, which includes the handbook, the cabinet and a window that's too small.
@@ -80,7 +83,7 @@
 - In practice, the handbook, the cabinet and the old potter's screens say "practice" too.
 - After a save fails, every screen says "not saved" until one works. Any dawn tries again, even in
   practice or the old potter's, and so does quitting by Esc, Ctrl-C or a signal. If that last try
-  fails, a message names the file, and Esc exits with 1.
+  fails, a message names the file, and Esc and `y` exit with 1.
 - A save replaces only an earlier state of the same season, or a file that has gone missing. If two
   games have one season open, the first to finish a night keeps it, and the other's saves fail.
 - A season's file has a checksum, so one that's been edited counts as damaged.

@@ -27,10 +27,12 @@ const time_to_stop = 5s
 
 fn run_view(edit app: App, season_path: Path?) -> ui.Ending {
   ui.run(edit app, ui.Options { uses_mouse: false }, (edit draft, edit provider) => {
-    with ui.View = edit provider { view.show(edit draft, Link.is_behind()) }
+    with ui.View = edit provider {
+      view.show(edit draft, Link.is_behind(), (edit now) => save_season(edit now, season_path))
+    }
 
     // A frame is painted only after its last pass, so a dawn is saved before it's seen.
-    if draft.saving is :due and season_path is some(path) { save_season(edit draft, path) }
+    if draft.saving is :due { save_season(edit draft, season_path) }
   })
 }
 
@@ -63,8 +65,8 @@ fn open_season(path: Path, options: Options) -> Season {
   fresh
 }
 
-fn save_season(edit app: App, path: Path) {
-  so_far = app.season else return
+fn save_season(edit app: App, season_path: Path?) {
+  (some(so_far), some(path)) = (app.season, season_path) else return
   season_file.save(path, so_far) catch e {
     return app.note_save(match e {
       Problem(problem) => Text(problem.message)

@@ -46,7 +46,7 @@ pub fn Player.with_two_colors() -> Player {
 
 pub fn Player.frame(edit self) -> Frame {
   @session.render((edit provider) => with ui.View = edit provider {
-    view.show(edit @app, is_terminal_behind: false)
+    view.show(edit @app, is_terminal_behind: false, save: (edit now) => now.note_save(none))
   })
 }
 

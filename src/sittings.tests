@@ -207,7 +207,8 @@ test "a failed save isn't forgotten at the next dusk, or at the season's end" wi
 test "if the last try fails, the program says so and fails" with scenarios {
   with_machine(() => {
     game = unsaved_game()
-    game.type_text("\x1b")
+    press(game, "\x1b", unsaved_question)
+    game.type_text("y")
     expect game.wait_for_exit(1s) == 1
     expect game.terminal_output().contains(`kiln: s: the season wasn't saved: `)
   })
@@ -275,7 +276,7 @@ test "on any screen and in any window, Esc either gets my nights saved, or warns
     with scenarios {
   set_time_limit(120s)
   (typed, is_mended) = (each(screens_after_tally), each(false, true))
-  (columns, rows) = each((78, 22), (40, 1), (16, 4))
+  (columns, rows) = each((78, 22), (40, 1), (16, 3))
   with_machine(() => {
     game = unsaved_game()
     fresh = read_file("s")
@@ -300,5 +301,15 @@ test "on any screen and in any window, Esc either gets my nights saved, or warns
       game.type_text("y")
       expect game.wait_for_exit(1s) == 1
     }
+  })
+}
+
+test "Ctrl-C and signals never ask, even if the season can't be saved" with scenarios {
+  (typed, status) = each(("\x03", 130), ("", 143))
+  with_machine(() => {
+    game = unsaved_game()
+    if typed == "" { game.signal(:term) } else { game.type_text(typed) }
+    expect game.wait_for_exit(1s) == status
+    expect game.terminal_output().contains(`kiln: s: the season wasn't saved: `)
   })
 }

@@ -22,22 +22,23 @@ const min_rows = 22
 // This leaves time to say that she's thinking within half a second.
 const quiet_thought = 350ms
 
-// This runs again after every key or timer, so change the state only inside a handler.
-pub fn show(edit app: App, is_terminal_behind: Bool) {
+// This runs again after every key or timer, so change the state only inside a handler. `save` tries
+// to save the season, and notes how that went.
+pub fn show(edit app: App, is_terminal_behind: Bool, save: fn(edit App)) {
   ui.with_size((columns, rows) => {
     if wait_for_potter(edit app) is some(typed) {
       // A Session is the only way to give the view a key that it has already taken.
       var replay = ui.Session.new((columns, rows))
       for event in typed { replay.send_event(event) }
       _ = replay.render((edit provider) => with ui.View = edit provider {
-        show(edit app, is_terminal_behind)
+        show(edit app, is_terminal_behind, save)
       })
 
       if replay.has_quit() { ui.quit() }
     }
 
     if columns < min_columns or rows < min_rows {
-      wait_for_room(edit app)
+      wait_for_room(edit app, save)
     } else {
       ui.canvas((edit frame) => draw(edit frame, app))
       if ui.every("tick", clock.tick_time) { keep_time(edit app, is_terminal_behind) }
@@ -45,6 +46,7 @@ pub fn show(edit app: App, is_terminal_behind: Bool) {
         read_overlay_keys(edit app, overlay)
       } else {
         read_keys(edit app)
+        read_quit_key(edit app, save)
       }
 
       if app.overlay is not :handbook(_) | :cabinet(_) and is_typed('m') { app.stop_watching() }
@@ -79,18 +81,18 @@ fn wait_for_potter(edit app: App) -> List<Event>? {
   if app.overlay is :thinking(_) { none } else { typed }
 }
 
-fn wait_for_room(edit app: App) {
+fn wait_for_room(edit app: App, save: fn(edit App)) {
   if app.overlay is :confirm_quit {
-    ui.styled_text(quit_question(app))
+    // If there isn't room for it all, the tags are the first to go.
+    ui.styled_text(quit_question(app) + tags(app))
     read_overlay_keys(edit app, :confirm_quit)
   } else {
     ui.text(
       "The kiln needs a window of {min_columns} by {min_rows}. The night will wait. Esc quits."
     )
-    read_quit_key(edit app)
+    if not tags(app).is_empty() { ui.styled_text(tags(app)) }
+    read_quit_key(edit app, save)
   }
-
-  if not tags(app).is_empty() { ui.styled_text(tags(app)) }
 }
 
 // Caps Lock makes no difference.
@@ -175,14 +177,17 @@ fn read_keys(edit app: App) {
     if is_typed('n') { app.next_night() }
     if is_typed('o') { app.watch_the_potter() }
   }
-
-  read_quit_key(edit app)
 }
 
-// Esc asks first, unless there's no firing to lose, or all of its pots have been seen.
-fn read_quit_key(edit app: App) {
-  if ui.is_pressed(:escape) {
-    if app.stage is :dusk | :tally | :season_end { ui.quit() } else { app.overlay = :confirm_quit }
+// Esc asks first, unless the season is saved, and there's no firing to lose or all of its pots have
+// been seen.
+fn read_quit_key(edit app: App, save: fn(edit App)) {
+  if not ui.is_pressed(:escape) { return }
+  if app.saving is not :done { save(edit app) }
+  if app.saving is :done and app.stage is :dusk | :tally | :season_end {
+    ui.quit()
+  } else {
+    app.overlay = :confirm_quit
   }
 }
 
@@ -339,6 +344,7 @@ fn question(text: Str) -> List<Run> {
 }
 
 fn quit_question(app: App) -> List<Run> {
+  if app.saving is not :done { return question("Quit, and lose what isn't saved?") }
   question(
     if app.has_counted() { "Quit? This night has counted." } else { "Quit, and lose this firing?" }
   )
