@@ -279,3 +279,44 @@ test "dusk gives each order its own air, in a chamber that has orders for both" 
     "Upper  smoky:  red copper jar",
   ]
 }
+
+fn Player.words(edit self) -> Text { @screen().words().list().join(" ") }
+
+// Returns the name of each chamber that the screen says is hard to fire.
+fn Player.said_to_be_hard(edit self) -> List<Text> {
+  lines = @screen().lines().filter(line => line.contains("hard")).map(line => Text(line.trim()))
+  lines.map(line => {
+    Text(
+      line.trim_prefix("The ").trim_suffix(" chamber is hard to fire: it has orders for both airs.")
+    )
+  })
+}
+
+const method = "first where only the softer glaze is molten, in that glaze's air, "
+  + "for long enough to settle its color. Then melt the other, in its own air."
+
+test "a swap that puts both airs in one chamber comes with a warning, and the way to fire it" {
+  var player = Player.at_dusk()
+  player.session.resize((78, 22))
+  usual = player.screen()
+  (jade_dish, amber_cup) = (Place { level: 0, slot: 2 }, Place { level: 1, slot: 1 })
+  player.press("g")
+  player.offer(jade_dish, amber_cup)
+  expect player.said_to_be_hard() == ["lower"]
+
+  player.press(" ")
+  expect player.said_to_be_hard() == ["lower"] and player.words().contains("Hold it {method}")
+  expect not player.words().contains("Hold each chamber some 50°")
+  expect player.orders_at_dusk()[..4] == [
+    "Lower  clean:  amber celadon cup",
+    "Lower  smoky:  red copper jar",
+    "Middle smoky:  jade celadon dish",
+    "Upper  clean:  black tenmoku jar  green copper dish",
+  ]
+
+  player.press("g")
+  player.offer(jade_dish, amber_cup)
+  expect player.said_to_be_hard().is_empty()
+  player.press(" ")
+  expect player.screen() == usual
+}
