@@ -1,9 +1,10 @@
 // These read the handbook off the screen, and hold the game to what it says.
+import random
 import ./clock
 import ./firing { Move, Place }
 import ./kiln { Chamber, Damper, Kiln, Level }
 import ./player { Player, cells }
-import ./pots { Pot, Reading }
+import ./pots { Glaze, Pot, Reading }
 import ./season { Season }
 import ./weather { Sky }
 
@@ -319,4 +320,65 @@ test "a swap that puts both airs in one chamber comes with a warning, and the wa
   expect player.said_to_be_hard().is_empty()
   player.press(" ")
   expect player.screen() == usual
+}
+
+// Holds both screens to the orders as they now stand, and returns how many chambers are hard.
+fn Player.check_warnings(edit self) -> Int {
+  tonight = copy @app.night
+  hard = [0, 1, 2]
+    .filter(level => {
+      Set.of(
+        tonight.orders.filter(order => order.place.level == level).map(order => order.air)
+      ).size == 2
+    })
+    .map(level => Text(["lower", "middle", "upper"][level]))
+  @press("g")
+  expect @said_to_be_hard() == hard
+  expect @screen().count("ordered") == 5 and @screen().count("°  spare") == 4
+
+  @press(" ")
+  dusk = @words()
+  expect @said_to_be_hard() == hard and dusk.contains(method) == not hard.is_empty()
+  expect dusk.contains("Hold each chamber some 50°") == hard.is_empty()
+  expect dusk.starts_with("20:00") and dusk.contains("Night at the Kiln")
+  expect dusk.contains("Light the lower chamber") and dusk.contains("keep stoking. Space begin")
+  for order in tonight.orders {
+    pot = tonight.pot(order.place)
+    expect dusk.contains("{order.color.name} {pot.glaze.name} {pot.form.name}")
+  }
+
+  hard.size
+}
+
+test "after any swaps, both screens name just the chambers with both airs, and it all fits" {
+  set_time_limit(120s)
+  var seen = Set<Int>(), rng = random.new(1)
+  for number in 1..=12 {
+    var player = Player.in_season(Season.new(number))
+    for _ in 0..12 {
+      // She's given only a moment, since a swap that's refused would show nothing new.
+      player.app.offer(firing.places()[rng.below(9)], firing.places()[rng.below(9)])
+      player.app.think()
+      player.app.overlay = none
+      seen.add(player.check_warnings())
+    }
+  }
+
+  expect seen == Set.of([0, 1, 2])
+}
+
+test "the method for both airs gives both colors, and the handbook has it too" {
+  var player = Player.cramped()
+  player.press("?\x1b[C")
+  expect player.words()
+    .contains("A chamber with orders for both airs is hard to fire. Hold it {method}")
+
+  (softer, other, is_smoky) = (each(Glaze.all), each(Glaze.all), each(false, true))
+  if softer.melts >= other.melts { return }
+  log = spell(120, (softer.melts + other.melts) / 2, is_smoky: is_smoky)
+    + spell(40, other.melts + 50, is_smoky: not is_smoky)
+  for (glaze, wants_smoke) in [(softer, is_smoky), (other, not is_smoky)] {
+    pot = Pot { glaze, form: :bowl }.fire(log)
+    expect pot.is_sound() and pot.color() == if wants_smoke { glaze.smoky } else { glaze.clean }
+  }
 }
