@@ -74,8 +74,9 @@
   typed meanwhile works afterwards, even `s`.
 - The glazing screen opens at the first spare pot, and the arrows stop at all nine. A pot stays in my
   hand if its swap is refused, and while the cabinet is open. `s` in its own place puts it back.
-- At dusk, a chamber with orders for both airs has a line for each, and the cutaway shrinks to fit.
-  The tally lists the orders by where their pots stood.
+- At dusk, a chamber with orders for both airs has a line for each, and the advice to hold 50° above
+  the melting points is given only for the other chambers. The cutaway shrinks to fit.
+- The tally lists the orders by where their pots stood.
 - `k` works over the handbook, the glazing screen and a question too, and closing the cabinet goes
   back to them. It does nothing in a window that's too small.
 - A night counts as its dawn comes, so the cabinet has its pots before I've unloaded them.

@@ -32,6 +32,9 @@ pub fn draw(
     row = top + 2 + place.level * (firing.pots_per_chamber + 1) + place.slot
     if place.slot == 0 {
       frame.put_row(left, row, [run(ink.capitalized(kiln.chamber_names[place.level]))])
+      if tonight.is_hard_to_fire(place.level) {
+        frame.put_row(left, row + firing.pots_per_chamber, handbook.hard_warning(place.level))
+      }
     }
 
     mark: List<Run> = if place == hand.held { [strong("  held")] } else { [] }

@@ -1,7 +1,7 @@
 // What the player is told: tonight's orders at dusk, and the old potter's handbook.
 import extra/tui { Frame, Run }
 import ./ink { run, strong }
-import ./kiln
+import ./kiln { Level }
 import ./night { Night, Order }
 import ./notes
 import ./pots { Air, Color, Form, Glaze }
@@ -12,24 +12,52 @@ import ./weather { Sky }
 // Everything here fits the smallest window.
 const columns = 76
 
-// The rows below the briefing's orders, down to the foot of the screen.
-const advice_rows = 6
-
-const first_advice = "Light the lower chamber first, with a split every 20 seconds to start. "
-  + "Its exhaust warms the next. "
-  + "Hold each chamber some 50° above its glazes' melting points until a test ring says done. "
-  + "Then narrow its damper to 1/4, or its pots may cool too fast and crack. "
-  + "Air still counts as they cool. "
-  + "An open damper keeps the air clean. For smoke, narrow it and keep stoking."
+const both_airs_method = "first where only the softer glaze is molten, in that glaze's air, "
+  + "for long enough to settle its color. Then melt the other, in its own air."
 
 // Returns the rows below the briefing's heading, down to the foot of the screen.
-pub fn briefing_rows(tonight: Night) -> Int { order_lines(tonight).size + advice_rows }
+pub fn briefing_rows(tonight: Night) -> Int { briefing(tonight).size + 1 }
 
 pub fn draw_briefing(edit frame: Frame, top: Int, heading: [List<Run>], tonight: Night) {
   left = (frame.columns - columns) / 2
-  lines = heading + order_lines(tonight)
-  for index, line in lines { frame.put_row(left, top + index, line) }
-  _ = ink.put_wrapped(edit frame, left, top + lines.size, columns, [run(first_advice, ink.faint)])
+  for index, line in heading + briefing(tonight) { frame.put_row(left, top + index, line) }
+}
+
+fn briefing(tonight: Night) -> List<List<Run>> {
+  var lines = order_lines(tonight), hard = 0
+  for level in 0..kiln.chamber_count {
+    if tonight.is_hard_to_fire(level) {
+      lines.push(hard_warning(level))
+      hard += 1
+    }
+  }
+
+  if hard > 0 {
+    which = if hard == 1 { "it" } else { "each" }
+    lines.extend(tui.wrap([run("Hold {which} {both_airs_method}")], columns))
+  }
+
+  lines + tui.wrap([run(first_advice(hard > 0), ink.faint)], columns)
+}
+
+pub fn hard_warning(level: Level) -> List<Run> {
+  name = kiln.chamber_names[level]
+  [run("The {name} chamber is hard to fire: it has orders for both airs.", ink.ember)]
+}
+
+fn first_advice(is_any_hard: Bool) -> Text {
+  hold = if is_any_hard {
+    "Hold a chamber with just one air some 50° above its melting points until a ring says done. "
+  } else {
+    "Hold each chamber some 50° above its glazes' melting points until a test ring says done. "
+  }
+
+  "Light the lower chamber first, with a split every 20 seconds to start. "
+    + "Its exhaust warms the next. "
+    + hold
+    + "Then narrow its damper to 1/4, or its pots may cool too fast and crack. "
+    + "Air still counts as they cool. "
+    + "An open damper keeps the air clean. For smoke, narrow it and keep stoking."
 }
 
 // A chamber has a line for each air that its orders call for.
@@ -101,22 +129,19 @@ fn season_lessons() -> List<(Text, Text)> {
         + "A retry and the old potter use your swaps too. She may think over a swap for a few "
         + "seconds, and refuses one if she can't see how to fill every order.",
     ),
+    ("Airs", "A chamber with orders for both airs is hard to fire. Hold it {both_airs_method}"),
     (
       "Seasons",
       "Start the game with --season FILE to play five nights in a row, over as many sittings "
         + "as you like. Each is saved there as its dawn comes. Quit before that, and you start "
         + "the night afresh.",
     ),
-    (
-      "Wood",
-      "In a season, up to {season.max_carried} splits that are left at dawn join the next "
-        + "night's pile.",
-    ),
+    ("Wood", "In a season, up to {season.max_carried} splits left at dawn join tomorrow's pile."),
     (
       "Cabinet",
-      "In a season, k opens your cabinet, which has a place for each of the "
+      "In a season, k opens your cabinet, with a place for each of the "
         + "{season.color_count} colors. A whole, glossy pot that fills no order takes its color's "
-        + "place for good if that's empty, even an ordered pot in the wrong color.",
+        + "place for good if it's empty, even an ordered pot in a wrong color.",
     ),
     (
       "Retries",

@@ -244,7 +244,7 @@ test "the second page explains glazing, swaps and seasons, and fits the smallest
   expect text.contains(
     "Swaps There too, s picks up any pot and s again swaps it with one in another"
   )
-  expect text.contains("refuses one if she can't see how to fill every order. Seasons")
+  expect text.contains("refuses one if she can't see how to fill every order. Airs")
   expect text.ends_with("changes your season. Space close the handbook ← the kiln")
   player.press("\x1b[D")
   expect player.screen().words().list().join(" ") == handbook_text()
@@ -278,6 +278,10 @@ test "dusk gives each order its own air, in a chamber that has orders for both" 
     "Middle clean:  amber celadon cup",
     "Upper  clean:  black tenmoku jar",
     "Upper  smoky:  red copper jar",
+    "The lower chamber is hard to fire: it has orders for both airs.",
+    "The upper chamber is hard to fire: it has orders for both airs.",
+    "Hold each first where only the softer glaze is molten, in that glaze's air,",
+    "for long enough to settle its color. Then melt the other, in its own air.",
   ]
 }
 

@@ -3,7 +3,7 @@
 import random
 import ./clock
 import ./firing { Firing, Move, Place, Shelves, pots_per_chamber }
-import ./kiln { chamber_count }
+import ./kiln { Level, chamber_count }
 import ./pots { Color, Fired, Form, Glaze, Pot }
 import ./potter { Aim, Aims }
 import ./replan { Search }
@@ -95,6 +95,11 @@ pub fn Night.filled_by(self, fire: Firing) -> Int { @orders.count(order => order
 // Returns the orders by where their pots stand, from the bottom of the hill to the top.
 pub fn Night.orders_by_place(self) -> List<Order> {
   @orders.sorted_by(order => (order.place.level, order.place.slot))
+}
+
+// Says that a chamber has orders for both airs.
+pub fn Night.is_hard_to_fire(self, level: Level) -> Bool {
+  Aim.all.all(air => @orders.any(order => order.place.level == level and order.air == air))
 }
 
 // Returns the places of the pots that nobody ordered, from the bottom of the hill to the top.
