@@ -313,3 +313,15 @@ test "Ctrl-C and signals never ask, even if the season can't be saved" with scen
     expect game.terminal_output().contains(`kiln: s: the season wasn't saved: `)
   })
 }
+
+test "a start with no terminal begins no season, so the same command works on one" with scenarios {
+  with_machine(() => {
+    for _ in 0..2 {
+      result = run_command("--season new --night 5")
+      expect result.exit_code == 1 and result.stderr.contains("there's no terminal")
+      expect read_file("new") is none
+    }
+
+    _ = open("--season new --night 5", "Night 5, the first of five")
+  })
+}
