@@ -97,3 +97,10 @@ test "so does a power cut, and a save that returned has lasted" {
   Disk.restart(each(0..10))
   expect load("s") == after or (load("s") == before and not is_saved)
 }
+
+test "a new season that can't be written leaves no file, wherever the disk fails" {
+  Fs.failing_changes = [each(0..10)]
+  var is_created = true
+  create("s", Season.new(1)) catch _ { is_created = false }
+  expect Fs.files.keys() == if is_created { ["s"] } else { List<Text>() }
+}

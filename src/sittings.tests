@@ -325,3 +325,40 @@ test "a start with no terminal begins no season, so the same command works on on
     _ = open("--season new --night 5", "Night 5, the first of five")
   })
 }
+
+test "whatever makes a start fail, every file is left as it was" with scenarios {
+  (name, night) = (each("new", "fresh", "played", "hello", "nowhere/new"), each("", "--night 1"))
+  lack = each("terminal", "output", "input")
+  with_machine(() => {
+    open("--season fresh --night 1", "Night 1,").signal(:kill)
+    earlier = open("--season played --night 1", "Night 1,")
+    press(earlier, doze, "Dawn.")
+    earlier.signal(:kill)
+    write_file("hello", "hello")
+
+    before = files()
+    game = start_command(
+      "--season {name} {night}",
+      piped_input: if lack == "input" { some("unread".bytes) } else { none },
+      has_piped_output: lack == "output",
+      has_terminal: lack != "terminal",
+    )
+    expect game.wait_for_exit(1s) == 1 and files() == before
+  })
+}
+
+test "a new season is kept once its dusk has been shown, however the game ends" with scenarios {
+  ending = each("Esc", "Ctrl-C", "hangup", "closed")
+  with_machine(() => {
+    game = open("--season s --night 5", "Night 5,")
+    match ending {
+      "Esc" => game.type_text("\x1b")
+      "Ctrl-C" => game.type_text("\x03")
+      "hangup" => game.signal(:hup)
+      else => game.close_input()
+    }
+
+    expect game.wait_for_exit(1s) is not none
+    _ = open("--season s", "Night 5,")
+  })
+}
