@@ -37,8 +37,9 @@ fn run_view(edit app: App, season_path: Path?) -> ui.Ending {
 }
 
 // Takes over the terminal, runs the view until it ends, and then puts the terminal back.
-fn run_on_screen(edit app: App, season_path: Path?) -> ui.Ending {
+fn run_on_screen(edit app: App, season_path: Path?, edit has_started: Bool) -> ui.Ending {
   (ending, received) = terminal.full_screen(time_to_stop, screen => {
+    has_started = true
     with ScreenIo = screen.io(), Link = link.Backlog.new() {
       with ScreenIo = link.Watched {} { run_view(edit app, season_path) }
     }
@@ -53,16 +54,16 @@ fn chosen_night(options: Options) -> NightNumber {
   options.night else (1 + Random.below(night_count))
 }
 
-// Carries on the season in this file, or starts one there.
-fn open_season(path: Path, options: Options) -> Season {
+// Carries on the season in this file, or starts one there. Also says whether the file is new.
+fn open_season(path: Path, options: Options) -> (Season, Bool) {
   if season_file.load(path) is some(so_far) {
     if options.night is not none { fail Problem.already_begun }
-    return so_far
+    return (so_far, false)
   }
 
   fresh = Season.new(chosen_night(options))
   season_file.create(path, fresh)
-  fresh
+  (fresh, true)
 }
 
 fn save_season(edit app: App, season_path: Path?) {
@@ -77,15 +78,16 @@ fn save_season(edit app: App, season_path: Path?) {
   app.note_save(none)
 }
 
-// Returns the exit status.
-fn play(edit app: App, season_path: Path?) -> u8 {
-  ending = run_on_screen(edit app, season_path) catch e {
-    return io.report(1, "kiln: can't use the terminal: {e}")
+// Returns the exit status, and whether the game got as far as the screen.
+fn play(edit app: App, season_path: Path?) -> (u8, Bool) {
+  var has_started = false
+  ending = run_on_screen(edit app, season_path, edit has_started) catch e {
+    return (io.report(1, "kiln: can't use the terminal: {e}"), has_started)
   }
 
   match ending {
-    :quit => 0
-    :interrupted => 130  // as a shell reports Ctrl-C
+    :quit => (0, true)
+    :interrupted => (130, true)  // as a shell reports Ctrl-C
   }
 }
 
@@ -93,10 +95,10 @@ pub fn main() -> u8 {
   options = cli.read<Options>("kiln") catch e { return cli.report(e) }
   file = options.season else {
     var app = App.new(chosen_night(options))
-    return play(edit app, none)
+    return play(edit app, none).0
   }
 
-  so_far = open_season(file.path(), options) catch e {
+  (so_far, is_new) = open_season(file.path(), options) catch e {
     return match e {
       Problem(problem) => io.report(1, "kiln: {file}: {unquoted_line(problem.message)}")
       io.Error(failure) => io.report(1, "kiln: {file}: {failure.reason}")
@@ -104,7 +106,13 @@ pub fn main() -> u8 {
   }
 
   var app = App.in_season(so_far)
-  status = play(edit app, file.path())
+  (status, has_started) = play(edit app, file.path())
+  if is_new and not has_started {
+    season_file.discard(file.path(), so_far) catch _ {
+      return io.report(1, "kiln: {file}: the new season couldn't be removed")
+    }
+  }
+
   if app.saving is not :done { save_season(edit app, file.path()) }
   :failed(reason) = app.saving else return status
   io.report(max(status, 1), "kiln: {file}: the season wasn't saved: {unquoted_line(reason)}")

@@ -38,7 +38,21 @@ pub fn load(path: Path) -> Season? {
 }
 
 // Fails if the file exists.
-pub fn create(path: Path, fresh: Season) { io.save_new(path, encode(fresh), wait: 1s) }
+pub fn create(path: Path, fresh: Season) {
+  io.save_new(path, encode(fresh), wait: 1s) catch e {
+    // A disk can fail once the file has its name. That failure is the one to report.
+    if e.reason is not :exists | :busy {
+      discard(path, fresh) catch _ {}
+    }
+
+    fail e
+  }
+}
+
+// Undoes `create`, unless the file has changed since.
+pub fn discard(path: Path, fresh: Season) {
+  if load(path) == fresh { io.remove(path) }
+}
 
 // Replaces nothing but an earlier state of this season, so a second game on the same file can't
 // take away a night or a pot.

@@ -104,3 +104,10 @@ test "a new season that can't be written leaves no file, wherever the disk fails
   create("s", Season.new(1)) catch _ { is_created = false }
   expect Fs.files.keys() == if is_created { ["s"] } else { List<Text>() }
 }
+
+test "a new season isn't discarded once another game has played a night of it" {
+  create("s", Season.new(1))
+  save("s", played([false]))
+  discard("s", Season.new(1))
+  expect load("s") == played([false])
+}

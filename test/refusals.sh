@@ -17,4 +17,9 @@ for name in folder pipe dangling large nowhere/new large/new; do
   esac
 done
 
+# A script has no terminal, so this start fails too, and mustn't leave a season behind.
+for _ in 1 2; do
+  "$PROGRAM" --season "$folder/new" --night 5 2>&1 < /dev/null | grep -q "there's no terminal"
+done
+
 test "$(ls -A "$folder" | wc -l)" -eq 4
