@@ -179,6 +179,9 @@ pub fn App.swap(edit self, one: Place, other: Place, found: List<Move?>? = none)
 // On the glazing screen, asks to swap the pot that's held with the one that's pointed at. If she
 // knows no way to fill the orders then, and hasn't looked for one yet, she begins to think.
 pub fn App.offer(edit self, held: Place, at: Place, found: List<Move?>? = none) {
+  claim @night
+    == if old @stage == :dusk { swapped(old @night, held, at, found) } else { old @night }
+
   @overlay = :glazing(Hand { at })
   @swap(held, at, found) catch refusal {
     search = @night.search_for(held, at)
@@ -192,6 +195,11 @@ pub fn App.offer(edit self, held: Place, at: Place, found: List<Move?>? = none) 
 
 // Lets her think a little longer, and makes or refuses the swap once she has her answer.
 pub fn App.think(edit self) {
+  // She makes no swap but the one that was asked for.
+  claim @night == old @night
+    or old @overlay is :thinking(asked)
+      and any found: List<Move?>? { @night == swapped(old @night, asked.held, asked.at, found) }
+
   :thinking(thought) = edit @overlay else return
   found = thought.search.carry_on(trials_at_a_time)
   if found is none and thought.search.trials_left > 0 { return }
