@@ -3,8 +3,8 @@
 ## Rules that must always hold
 1. Every order of a night can be filled, all in one firing, with the wood that I'm given. One key at
    the start of each second is enough. That holds whatever I glaze or swap, and however earlier
-   nights went. So a swap is refused when the old potter finds no firing, even if one exists or other
-   swaps reach that load.
+   nights went. So a swap is refused when the old potter finds no firing, even if one exists or
+   other swaps reach that load.
 2. A pot's color and cracks come only from the heat and air that its chamber had, and its note
    names what mattered most.
 3. Closing a damper always does the same things: its chamber gets less air, so does the one below,
@@ -54,8 +54,8 @@
   minute. Keys still work while it waits.
 - Esc asks before it quits, in a window of any size, except at dusk, at either tally and at the
   season's end. In the handbook, the cabinet or the glazing screen, it just closes that.
-- While the season isn't saved, an Esc that would quit or ask tries the save first. If that fails, it
-  asks wherever I am, and never says that the night has counted.
+- While the season isn't saved, an Esc that would quit or ask tries the save first. If that fails,
+  it asks wherever I am, and never says that the night has counted.
 - Every screen of the old potter's firing, pots and tally says that it's hers, and her tally makes
   no remark. `m` works on all of them without asking, even while a question is up. It does nothing
   anywhere else, which includes the handbook, the cabinet and a window that's too small.
@@ -68,8 +68,8 @@
   I've already had that night, until `n` or reopening.
 - After a swap, the old potter makes her usual moves if they still fill every order, and others if
   they don't.
-- She remembers each load for which her search failed until `n` or reopening, whatever the spare pots
-  are. It's still let through if other swaps have since shown her a way.
+- She remembers each load for which her search failed until `n` or reopening, whatever the spare
+  pots are. It's still let through if other swaps have since shown her a way.
 - She's said to be thinking after about a third of a second. If she answers sooner, every key that I
   typed meanwhile works afterwards, even `s`.
 - The glazing screen opens at the first spare pot, and the arrows stop at all nine. A pot stays in my
