@@ -9,7 +9,7 @@
    names what mattered most.
 3. Closing a damper always does the same things: its chamber gets less air, so does the one below,
    and the one above gets less heat. At first it gets less smoke too, so a starved fire up there
-   may, rarely, end up a few degrees hotter.
+   may, rarely, end up hotter. The most that has been measured is 19°.
 4. Fresh wood eats oxygen before it gives much heat.
 5. Wood leaves the pile only when I stoke, one split at a time, and I can't burn what I don't have.
 6. A test ring never lies about the glazes in its chamber.
