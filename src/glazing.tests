@@ -500,3 +500,41 @@ test "a load that she has refused is let through once other swaps have shown her
     expect not player.screen().contains("Not swapped")
   }
 }
+
+test "the cabinet waits for her answer, and a retry remembers her refusal" {
+  set_time_limit(120s)
+  var player = Player.in_season(Season.new(7))
+  ask = "gs" + "\x1b[B".repeat(5) + "s"
+  player.press(ask)
+  while not player.screen().contains("is thinking") { player.session.advance(100ms) }
+  expect player.keys() == "Ctrl-C quit"
+  player.press("k")
+  while player.screen().contains("is thinking") { player.session.advance(50ms) }
+  expect player.screen().contains("Your cabinet")
+
+  player.press("k")
+  expect player.screen().contains(no_way)
+  expect player.screen().contains("holding the lower chamber's copper dish.")
+  player.press("  ")
+  player.skip_to_tally()
+  player.press("r" + ask)
+  expect player.screen().contains(no_way)
+}
+
+test "the firing that she finds after a long search is always the same" {
+  set_time_limit(120s)
+  var player = at_dusk(20)
+  player.swap(Place { level: 0, slot: 2 }, Place { level: 1, slot: 1 })
+  player.press(" ")
+  player.skip_to_tally()
+  player.press("o\ry")
+  hers = player.stories()
+  expect hers[2].contains("Amber celadon cup") and hers[2].contains("peaking at 1222°")
+  expect hers[2].contains("smoky for 46 of the 155 minutes")
+  expect hers[4].contains("Jade celadon dish") and hers[4].contains("peaking at 1215°")
+  expect hers[4].contains("smoky for 76 of the 108 minutes")
+
+  tally = player.screen()
+  expect tally.contains("5 of 5 orders") and tally.contains("8 of 9 pots are sound, with 36 splits")
+  expect player.keys().contains("o watch again")
+}

@@ -1,6 +1,7 @@
 import sim
 import system { FakeDisk }
 import ./clock
+import ./player { Player }
 
 with Fs, Disk, FileInfo, FileControl = FakeDisk.new()
 
@@ -110,4 +111,34 @@ test "a new season isn't discarded once another game has played a night of it" {
   save("s", played([false]))
   discard("s", Season.new(1))
   expect load("s") == played([false])
+}
+
+const after_one_night = "Night at the Kiln season 3255418241\n"
+  + `{"first":1,"outcomes":[{"filled":4,"wood_left":20}],"cabinet":[`
+  + `{"round":0,"place":{"level":0,"slot":1},"pot":{"pot":{"glaze":"copper","form":"jar"},`
+  + `"melt":{"work":11984,"minutes":203,"smoky_minutes":129}}},`
+  + `{"round":0,"place":{"level":1,"slot":0},"pot":{"pot":{"glaze":"tenmoku","form":"bowl"},`
+  + `"melt":{"work":4501,"minutes":100,"smoky_minutes":0}}},`
+  + `{"round":0,"place":{"level":1,"slot":2},"pot":{"pot":{"glaze":"shino","form":"jar"},`
+  + `"melt":{"work":14363,"minutes":146,"smoky_minutes":0}}}]}`
+  + "\n"
+
+test "a night in which I follow her until 03:30 is saved as exactly this text" {
+  var player = Player.in_season(Season.new(1))
+  player.press(" ")
+  player.copy_the_potter(until: 450)
+  player.skip_to_tally()
+  save("s", player.app.season else panic("it's no season"))
+  expect io.read_text("s") == after_one_night
+}
+
+test "that text opens at the second dusk, with its wood and its cabinet" {
+  io.save("s", after_one_night)
+  var player = Player.in_season(load("s") else panic("there's no file"))
+  dusk = player.screen()
+  expect dusk.contains("Night 2,") and dusk.contains("127 splits of wood, 20 of them carried")
+  player.press("k")
+  for phrase in ["3 of 15 colors", "✓ blush", "✓ black", "✓ white"] {
+    expect player.screen().contains(phrase)
+  }
 }

@@ -152,3 +152,57 @@ test "Esc doesn't say that a night which has counted will be lost" {
   player.press("n\ry\x1b")
   player.sees(["Quit? This night has counted."])
 }
+
+// Returns a player at a season's first tally, who made the old potter's moves until that minute.
+fn after_following_her(until: Int) -> Player {
+  var player = Player.in_season(Season.new(1))
+  player.press(" ")
+  player.copy_the_potter(until)
+  player.skip_to_tally()
+  player
+}
+
+test "following her until 03:00 fills two orders, and gives the cabinet five colors" {
+  var player = after_following_her(until: 420)
+  player.sees([
+    "2 of 5 orders",
+    "✓ amber celadon cup",
+    "✓ green copper dish",
+    "7 of 9 pots are sound, with 25 splits",
+    `"The kiln is starting to talk to you," says the old potter.`,
+  ])
+  player.press("k")
+  player.sees(["5 of 15 colors", "✓ peach", "✓ blush", "✓ olive", "✓ black", "✓ white"])
+}
+
+test "following her until 03:30 fills all but the copper jar's" {
+  var player = after_following_her(until: 450)
+  player.sees([
+    "4 of 5 orders",
+    "✗ red copper jar        came out: blush copper jar",
+    "8 of 9 pots are sound, with 20 splits",
+    `"One for the kiln god," says the old potter.`,
+  ])
+}
+
+test "the line of keys has the cabinet's only if there's room" {
+  var player = Player.in_season(Season.new(1))
+  player.press(" ")
+  columns = each(83, 84)
+  player.session.resize((columns, 22))
+  expect player.screen().lines()[21].contains("k cabinet") == (columns == 84)
+}
+
+test "a season that I doze through ends with a bare cabinet" {
+  var player = Player.in_season(Season.new(1))
+  for _ in 0..5 {
+    player.press(" ")
+    player.skip_to_tally()
+    player.press("n")
+  }
+
+  player.sees([
+    "The cabinet is bare.",
+    `"Well," says the old potter, "the kiln is still standing."`,
+  ])
+}

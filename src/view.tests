@@ -447,3 +447,55 @@ test "no keys and no waiting break the game" (steps: List<(u8, u8)>) {
     expect player.app.fire.is_over() == (player.app.stage is :dawn | :unloading(_) | :tally)
   }
 }
+
+test "each refusal has its own words, and an empty woodpile goes on saying so" {
+  var player = Player.at_dusk()
+  player.session.resize((78, 22))
+  player.press("\r")
+  expect player.app.is_running()
+  for (typed, notice) in [
+    ("qqq", "That damper is already wide open."),
+    ("zzzzz", "That chamber has no rings left."),
+    ("1".repeat(112)[..], "The woodpile is gone."),
+  ] {
+    player.press(typed)
+    expect player.screen().lines()[20].trim() == notice
+  }
+
+  expect player.screen().lines()[0].contains("wood   0")
+  player.wait(10)
+  expect player.screen().lines()[20].trim() == "The woodpile is gone. Enter dozes until dawn."
+}
+
+test "capitals, Enter and the arrows lead through a whole night" {
+  var player = Player.at_dusk()
+  player.session.resize((78, 22))
+  dusk = player.screen()
+  player.press("GS")
+  expect player.screen().contains("You're holding")
+  player.press("B")
+  expect player.screen().contains("s pick up")
+  player.press("G")
+  expect player.screen() == dusk
+
+  player.press(" P")
+  expect player.screen().contains("Paused.")
+  player.press("\rY")
+  expect player.screen().contains("Dawn.")
+  for arrow in ["\x1b[C", "\x1b[D"] {
+    player.press(arrow)
+    expect player.screen().contains("Pot 1 of 9")
+  }
+
+  player.press("\r".repeat(9))
+  tally = player.screen()
+  expect tally.contains(`The old potter puts the kettle on. "There's always more clay."`)
+  player.press("O")
+  expect player.screen()
+    .contains("The old potter is firing this night, with the wood that you had.")
+  expect player.screen().lines()[21].contains("Enter skip to dawn")
+  player.press("M")
+  expect player.screen() == tally
+  player.press("N")
+  expect player.screen().contains("Night 2. You have 107 splits")
+}
