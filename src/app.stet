@@ -1,7 +1,7 @@
 // The state of the game, and what the player can do to it. It knows nothing about the screen.
 import extra/tui { Event }
 import ./clock
-import ./firing { Firing, Move, Place }
+import ./firing { Firing, Move, Place, Solution }
 import ./kiln { Level, chamber_names }
 import ./night { Night, NightNumber, Order, SwapRefusal }
 import ./notes
@@ -164,26 +164,25 @@ pub fn App.glaze(edit self, place: Place, glaze: Glaze) {
 }
 
 // Has two pots change places, at dusk.
-pub fn App.swap(edit self, one: Place, other: Place, found: List<Move?>? = none) {
+pub fn App.swap(edit self, one: Place, other: Place) {
   claim if old @stage == :dusk {
-    @night == swapped(old @night, one, other, found)
+    @night == swapped(old @night, one, other)
   } else {
     identical(self, old self)
   }
 
   if @stage != :dusk { return }
-  @night.swap(one, other, found)
+  @night.swap(one, other)
   @fire = @night.start
 }
 
 // On the glazing screen, asks to swap the pot that's held with the one that's pointed at. If she
 // knows no way to fill the orders then, and hasn't looked for one yet, she begins to think.
-pub fn App.offer(edit self, held: Place, at: Place, found: List<Move?>? = none) {
-  claim @night
-    == if old @stage == :dusk { swapped(old @night, held, at, found) } else { old @night }
+pub fn App.offer(edit self, held: Place, at: Place) {
+  claim @night == if old @stage == :dusk { swapped(old @night, held, at) } else { old @night }
 
   @overlay = :glazing(Hand { at })
-  @swap(held, at, found) catch refusal {
+  @swap(held, at) catch refusal {
     search = @night.search_for(held, at)
     @overlay = if refusal == :no_way_found and not @dead_ends.has(search.orders) {
       :thinking(Thought { held, at, search })
@@ -198,15 +197,20 @@ pub fn App.think(edit self) {
   // She makes no swap but the one that was asked for.
   claim @night == old @night
     or old @overlay is :thinking(asked)
-      and any found: List<Move?>? { @night == swapped(old @night, asked.held, asked.at, found) }
+      and (@night == swapped(old @night, asked.held, asked.at) or any solution: Solution {
+        @night == swapped(taught(old @night, asked.held, asked.at, solution), asked.held, asked.at)
+      })
 
+  if @stage != :dusk { return }
   :thinking(thought) = edit @overlay else return
-  found = thought.search.carry_on(trials_at_a_time)
-  if found is none and thought.search.trials_left > 0 { return }
+  (held, at) = (thought.held, thought.at)
+  match thought.search.carry_on(trials_at_a_time) {
+    some(solution) => @night.learn(held, at, solution)
+    none if thought.search.trials_left == 0 => @dead_ends.push(thought.search.orders)
+    none => return
+  }
 
-  (held, at, orders) = (thought.held, thought.at, thought.search.orders)
-  if found is none { @dead_ends.push(orders) }
-  @offer(held, at, found)
+  @offer(held, at)
 }
 
 // Returns from either tally to this night's dusk, with the kiln as the player loaded it.
@@ -311,17 +315,23 @@ pub fn App.look_back(edit self) {
   }
 }
 
-// These four are for claims, which can't make a call that edits.
+// These five are for claims, which can't make a call that edits.
 fn glazed(tonight: Night, place: Place, glaze: Glaze) -> Night {
   var chosen = copy tonight
   chosen.glaze(place, glaze)
   chosen
 }
 
-fn swapped(tonight: Night, one: Place, other: Place, found: List<Move?>?) -> Night {
+fn swapped(tonight: Night, one: Place, other: Place) -> Night {
   var chosen = copy tonight
-  chosen.swap(one, other, found) catch _ {}
+  chosen.swap(one, other) catch _ {}
   chosen
+}
+
+fn taught(tonight: Night, one: Place, other: Place, solution: Solution) -> Night {
+  var wiser = copy tonight
+  wiser.learn(one, other, solution)
+  wiser
 }
 
 fn advanced(fire: Firing) -> Firing {

@@ -23,6 +23,9 @@ pub data Dab { glaze: Glaze, melt: Melt }
 pub type Action = stoke | open_damper | close_damper | pull_ring
 pub data Move { action: Action, level: Level }
 
+// A way to fire a night, with a move or none for the start of each minute.
+pub type Solution = List<Move?>
+
 pub table Refusal | message: Str {
   after_dawn      | "The night is over."
   no_wood         | "The woodpile is gone."

@@ -2,7 +2,7 @@
 // in that weather, and the woodpile is what she burned, with some to spare.
 import random
 import ./clock
-import ./firing { Firing, Move, Place, Shelves, pots_per_chamber }
+import ./firing { Firing, Place, Shelves, Solution, pots_per_chamber }
 import ./kiln { Level, chamber_count }
 import ./pots { Color, Fired, Form, Glaze, Pot }
 import ./potter { Aim, Aims }
@@ -33,10 +33,10 @@ pub type Night {
   // The firing as it stands at dusk.
   pub readonly start: Firing,
   pub readonly orders: List<Order>,
-  // One way to fill the orders, with a move or none for the start of each minute.
-  pub readonly solution: List<Move?>,
-  // Each solution that the night has had, oldest first, so that a swap can always be undone.
-  known: List<List<Move?>>,
+  // How the old potter fills the orders.
+  pub readonly solution: Solution,
+  // Each solution that she has had for these pots, oldest first, so that a swap can be undone.
+  known_solutions: List<Solution>,
 }
   claim @start.tick == 0 and @orders.size == order_count
   claim fills_every_order(@start, @solution, @orders)
@@ -54,10 +54,10 @@ pub fn Order.is_filled(self, fire: Firing) -> Bool {
   pot.is_sound() and pot.color() == @color
 }
 
-// Plays the moves through to dawn, under the same rules as a player's.
-fn fills_every_order(start: Firing, moves: [Move?], orders: [Order]) -> Bool {
+// Plays a solution through to dawn, under the same rules as a player's.
+fn fills_every_order(start: Firing, solution: Solution, orders: [Order]) -> Bool {
   var fire = copy start
-  for move in moves {
+  for move in solution {
     if move is some(chosen) {
       fire.play(chosen) catch _ { return false }
     }
@@ -76,7 +76,7 @@ pub fn Night.new(number: NightNumber) -> Night {
     if start.tick == 0
         and orders.size == order_count
         and fills_every_order(start, solution, orders) {
-      return Night { number, start, orders, solution, known: [solution] }
+      return Night { number, start, orders, solution, known_solutions: [solution] }
     }
   }
 }
@@ -131,8 +131,8 @@ spec fn moved(place: Place, one: Place, other: Place) -> Place {
 }
 
 // Has two pots change places, with any orders for them. It's refused unless she knows a way to fill
-// all the orders afterwards, or is given one that `search_for` has found.
-pub fn Night.swap(edit self, one: Place, other: Place, found: List<Move?>? = none) {
+// all the orders afterwards. She may find one with `search_for`, and then `learn` it.
+pub fn Night.swap(edit self, one: Place, other: Place) {
   claim if fails { identical(self, old self) }
   claim @number == old @number
   claim @start.wood == (old @start).wood and @start.forecast == (old @start).forecast
@@ -177,16 +177,26 @@ pub fn Night.swap(edit self, one: Place, other: Place, found: List<Move?>? = non
   if one.level == other.level { fail SwapRefusal.same_chamber }
   (start, orders) = @load_after(one, other)
   if wants_two_colors(start.shelves, orders) { fail SwapRefusal.two_colors }
-  solution = @known_solution(start, orders) else found else fail SwapRefusal.no_way_found
-  if not fills_every_order(start, solution, orders) { panic("a solution fills the orders") }
-  @known.push_unique(solution)
+
+  // She keeps to her usual moves if they still do.
+  solution = @known_solutions.first_where(known => fills_every_order(start, known, orders))
+    else fail SwapRefusal.no_way_found
   (@start, @orders, @solution) = (start, orders, solution)
 }
 
-// Begins a search for moves that would fill the orders once these two pots were swapped.
+// Begins a search for a solution to the load in which these two pots are swapped.
 pub fn Night.search_for(self, one: Place, other: Place) -> Search {
   (start, orders) = @load_after(one, other)
   Search.new(start, orders)
+}
+
+// Checks the solution that such a search has found, and remembers it, so that the swap can be made.
+pub fn Night.learn(edit self, one: Place, other: Place, take solution: Solution) {
+  claim identical(self, Night { ..old self, known_solutions: @known_solutions })
+
+  (start, orders) = @load_after(one, other)
+  if not fills_every_order(start, solution, orders) { panic("a solution fills the orders") }
+  @known_solutions.push(solution)
 }
 
 fn Night.load_after(self, one: Place, other: Place) -> (Firing, List<Order>) {
@@ -227,11 +237,6 @@ fn wants_two_colors(shelves: Shelves, orders: [Order]) -> Bool {
   }))
 }
 
-// She keeps to her usual moves if they still do.
-fn Night.known_solution(self, start: Firing, orders: [Order]) -> List<Move?>? {
-  @known.first_where(moves => fills_every_order(start, moves, orders))
-}
-
 pub fn Night.add_wood(edit self, splits: Size) {
   claim identical(self, Night { ..old self, start: @start })
   claim @start.wood == (old @start).wood + splits
@@ -249,7 +254,7 @@ fn Night.reload(edit self, shelves: Shelves, wood: Size) {
 }
 
 // A night that hasn't been checked yet.
-data Draft { start: Firing, orders: List<Order>, solution: List<Move?> }
+data Draft { start: Firing, orders: List<Order>, solution: Solution }
 
 fn draft(edit rng: random.Rng) -> Draft {
   shelves = load(edit rng)

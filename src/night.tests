@@ -1,3 +1,5 @@
+import ./firing { Move }
+
 fn filled(night: Night, fire: Firing) -> Int { night.orders.count(order => order.is_filled(fire)) }
 
 // Fires a night, asking `player` for a move each minute. A move that's refused is just lost.
@@ -59,7 +61,7 @@ test "the check refuses too little wood, the wrong color, and moves that stop be
 
   wrong = Order { ..night.orders[0], color: :blush }
   expect not fills_every_order(night.start, night.solution, night.orders + [wrong])
-  expect not fills_every_order(night.start, night.solution[..599], night.orders)
+  expect not fills_every_order(night.start, copy night.solution[..599], night.orders)
 }
 
 // Returns a firing of nine copper vases, in which the lower chamber had a split every ten minutes
@@ -160,7 +162,8 @@ fn at(level: kiln.Level, slot: firing.Slot) -> Place { Place { level, slot } }
 fn Night.search_and_swap(edit self, one: Place, other: Place, trials: Size = replan.max_trials) {
   @swap(one, other) catch :no_way_found {
     var search = @search_for(one, other)
-    @swap(one, other, search.carry_on(trials))
+    if search.carry_on(trials) is some(solution) { @learn(one, other, solution) }
+    @swap(one, other)
   }
 }
 
@@ -188,7 +191,7 @@ test "she finds other moves if she has to, and goes back to her own when the swa
   mine.search_and_swap(at(0, 1), at(1, 0))
   expect mine.solution != usual.solution and is_won_by_her(mine)
   mine.search_and_swap(at(0, 1), at(1, 0))
-  expect mine == Night { ..usual, known: mine.known }
+  expect mine == Night { ..usual, known_solutions: mine.known_solutions }
 }
 
 test "a swap is refused within a chamber, or if it would leave an order that can't be filled" {

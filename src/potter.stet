@@ -1,6 +1,6 @@
 // The old potter, who fires a kiln by rules of thumb, making at most one move a minute.
 import ./clock
-import ./firing { Action, Firing, Move }
+import ./firing { Action, Firing, Move, Solution }
 import ./kiln { Chamber, Damper, Level, chamber_count }
 
 // The air that she wants in each chamber while its glazes are molten.
@@ -117,22 +117,22 @@ fn next_move_by(fire: Firing, wish_for: fn(Firing, Level) -> Wish) -> Move? {
 }
 
 // Fires the kiln until dawn, and returns what she did at the start of each minute.
-pub fn work(edit fire: Firing, aims: Aims) -> List<Move?> {
+pub fn work(edit fire: Firing, aims: Aims) -> Solution {
   work_by(edit fire, (now, level) => wish(now, level, aims[level]))
 }
 
 // Does the same by other rules than her own.
-pub fn work_by(edit fire: Firing, wish_for: fn(Firing, Level) -> Wish) -> List<Move?> {
-  var moves = List<Move?>()
+pub fn work_by(edit fire: Firing, wish_for: fn(Firing, Level) -> Wish) -> Solution {
+  var solution: Solution = []
   while not fire.is_over() {
     move = next_move_by(fire, wish_for)
     if move is some(chosen) {
       fire.play(chosen) catch _ { panic("she only picks allowed moves") }
     }
 
-    moves.push(move)
+    solution.push(move)
     for _ in 0..clock.ticks_per_minute { fire.advance() }
   }
 
-  moves
+  solution
 }

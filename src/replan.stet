@@ -3,7 +3,7 @@
 // holding the chamber where only its softer glaze is molten, so this tries out timetables.
 import random { Rng }
 import ./clock
-import ./firing { Action, Firing, Move }
+import ./firing { Firing, Solution }
 import ./kiln { Damper, Level, chamber_count, wide_open }
 import ./night { Order }
 import ./potter { Aim, Wish }
@@ -45,16 +45,16 @@ pub fn Search.new(start: Firing, orders: [Order]) -> Search {
   Search { start, orders, trials_left: max_trials, plan, kept: plan, rng_state }
 }
 
-// Makes up to this many more trial firings. If one works, it returns a move or none for each
-// minute, which is for the caller to check.
-pub fn Search.carry_on(edit self, trials: Size) -> List<Move?>? {
+// Makes up to this many more trial firings. If one works, it returns that solution, which is for
+// the caller to check.
+pub fn Search.carry_on(edit self, trials: Size) -> Solution? {
   var rng = Rng.from_stand_in(@rng_state) else panic("the state came from an Rng")
   for _ in 0..min(trials, @trials_left) {
     @trials_left -= 1
     var trial = copy @start
-    moves = follow(edit trial, @plan)
+    solution = follow(edit trial, @plan)
     missed_by = @orders.sum(order => miss(order, trial))
-    if missed_by == 0 { return moves }
+    if missed_by == 0 { return solution }
 
     // Keeping a plan that's a little worse lets the search out of a dead end.
     if missed_by - rng.below(40) <= @kept_miss {
@@ -142,7 +142,7 @@ fn Timetable.wish(self, fire: Firing, level: Level) -> Wish {
   Wish { damper: @cooling_damper, wants_wood: false }
 }
 
-fn follow(edit fire: Firing, plan: [Timetable]) -> List<Move?> {
+fn follow(edit fire: Firing, plan: [Timetable]) -> Solution {
   potter.work_by(edit fire, (now, level) => plan[level].wish(now, level))
 }
 

@@ -35,7 +35,7 @@ test "it gives up if there's too little wood" {
 
 test "it finds the same moves, however the trials are divided up" {
   (start, orders) = side_by_side(each(0..3), :tenmoku, :copper, 110)
-  var at_once = Search.new(start, orders), by_bits = copy at_once, found: List<Move?>? = none
+  var at_once = Search.new(start, orders), by_bits = copy at_once, found: Solution? = none
   trials = each(1, 7)
   while found is none { found = by_bits.carry_on(trials) }
   expect found == at_once.carry_on(max_trials) and by_bits.trials_left == at_once.trials_left
