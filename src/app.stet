@@ -1,5 +1,5 @@
 // The state of the game, and what the player can do to it. It knows nothing about the screen.
-import extra/tui { Event }
+import extra/tui { Key }
 import ./clock
 import ./firing { Firing, Move, Place, Solution }
 import ./kiln { Level, chamber_names }
@@ -32,7 +32,7 @@ pub data Thought {
   search: Search,
   began: Duration? = none,
   is_slow: Bool = false,
-  typed: List<Event> = [],
+  typed: List<Key> = [],
 }
 
 // Something that the player has called up over the game. Time waits for it. `cabinet` holds

@@ -1,5 +1,5 @@
 // The keys that work the kiln. Each chamber has a column of the keyboard.
-import ./firing { Action }
+import ./firing { Action, Move }
 import ./kiln { Level }
 
 table row_for(action: Action) -> [Char; 3] {
@@ -10,3 +10,11 @@ table row_for(action: Action) -> [Char; 3] {
 }
 
 pub fn key_for(action: Action, level: Level) -> Char { row_for(action)[level] }
+
+pub fn move_for(key: Char) -> Move? {
+  for action in Action.all {
+    if row_for(action).find(key) is some(level) { return Move { action, level } }
+  }
+
+  none
+}

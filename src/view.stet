@@ -1,18 +1,16 @@
-// What the screen shows, and what each key does.
+// What the screen shows, and when keys and time reach the game.
 import extra/term_ui as ui
-import extra/tui { Event, Frame, Run }
-import ./app { App, Hand, Overlay, Stage }
+import extra/tui { Frame, Key, Run }
+import ./app { App, Hand }
 import ./cabinet
 import ./clock
+import ./controls
 import ./dawn
-import ./firing { Action, Move }
+import ./firing
 import ./gauges
 import ./glazing
 import ./handbook
 import ./ink { run, strong }
-import ./keys
-import ./kiln
-import ./pots { Glaze }
 import ./scene
 import ./standing
 
@@ -26,32 +24,31 @@ const quiet_thought = 350ms
 // to save the season, and notes how that went.
 pub fn show(edit app: App, is_terminal_behind: Bool, save: fn(edit App)) {
   ui.with_size((columns, rows) => {
-    if wait_for_potter(edit app) is some(typed) {
-      // A Session is the only way to give the view a key that it has already taken.
-      var replay = ui.Session.new((columns, rows))
-      for event in typed { replay.send_event(event) }
-      _ = replay.render((edit provider) => with ui.View = edit provider {
-        show(edit app, is_terminal_behind, save)
-      })
+    has_room = columns >= min_columns and rows >= min_rows
+    if has_room { ui.canvas((edit frame) => draw(edit frame, app)) } else { ask_for_room(app) }
 
-      if replay.has_quit() { ui.quit() }
-    }
-
-    if columns < min_columns or rows < min_rows {
-      wait_for_room(edit app, save)
-    } else {
-      ui.canvas((edit frame) => draw(edit frame, app))
-      if ui.every("tick", clock.tick_time) { keep_time(edit app, is_terminal_behind) }
-      if app.overlay is some(overlay) {
-        read_overlay_keys(edit app, overlay)
-      } else {
-        read_keys(edit app)
-        read_quit_key(edit app, save)
+    if app.overlay is :thinking(_) {
+      for key in wait_for_potter(edit app) {
+        if edit app.overlay is :thinking(thought) {
+          thought.typed.push(key)
+        } else if controls.press(edit app, key, has_room, save) == :quit {
+          return ui.quit()
+        }
       }
-
-      if app.overlay is not :handbook(_) | :cabinet(_) and is_typed('m') { app.stop_watching() }
-      if is_typed('k') { app.toggle_cabinet() }
+    } else {
+      on_key(key => if controls.press(edit app, key, has_room, save) == :quit { ui.quit() })
     }
+
+    if has_room and ui.every("tick", clock.tick_time) { keep_time(edit app, is_terminal_behind) }
+  })
+}
+
+// Ctrl-C and its like are left to term_ui.
+fn on_key(handle: fn(Key)) {
+  ui.intercept_keys(event => {
+    :key(key, :plain) = event else return false
+    handle(key)
+    true
   })
 }
 
@@ -64,138 +61,26 @@ fn keep_time(edit app: App, is_terminal_behind: Bool) {
 
 // While she thinks over a swap, keys wait for her answer, apart from Ctrl-C and its like. Returns
 // them once she has it. If she was slow, an s was only the player asking again, and is left out.
-fn wait_for_potter(edit app: App) -> List<Event>? {
-  :thinking(thought) = edit app.overlay else return none
-  ui.intercept_keys(event => {
-    is_mine = event is :key(_, :plain)
-    if is_mine { thought.typed.push(event) }
-    is_mine
-  })
-
-  if not ui.every("think", 1ms) { return none }
+fn wait_for_potter(edit app: App) -> List<Key> {
+  :thinking(thought) = edit app.overlay else return []
+  on_key(key => thought.typed.push(key))
+  if not ui.every("think", 1ms) { return [] }
   began = thought.began else ui.elapsed()
   (thought.began, thought.is_slow) = (began, ui.elapsed() - began >= quiet_thought)
-  typed =
-    thought.typed.filter(event => not (thought.is_slow and event is :key(:char('s' | 'S'), _)))
+  typed = thought.typed.filter(key => not (thought.is_slow and key is :char('s' | 'S')))
   app.think()
-  if app.overlay is :thinking(_) { none } else { typed }
+  if app.overlay is :thinking(_) { [] } else { typed }
 }
 
-fn wait_for_room(edit app: App, save: fn(edit App)) {
+fn ask_for_room(app: App) {
   if app.overlay is :confirm_quit {
     // If there isn't room for it all, the tags are the first to go.
     ui.styled_text(quit_question(app) + tags(app))
-    read_overlay_keys(edit app, :confirm_quit)
   } else {
     ui.text(
       "The kiln needs a window of {min_columns} by {min_rows}. The night will wait. Esc quits."
     )
     if not tags(app).is_empty() { ui.styled_text(tags(app)) }
-    read_quit_key(edit app, save)
-  }
-}
-
-// Caps Lock makes no difference.
-fn is_typed(key: Char) -> Bool {
-  ui.is_pressed(:char(key)) or ui.is_pressed(:char(key.upper_ascii()))
-}
-
-fn read_overlay_keys(edit app: App, overlay: Overlay) {
-  match overlay {
-    :handbook(_) => {
-      if ui.is_pressed(:left) { app.overlay = :handbook(:the_kiln) }
-      if ui.is_pressed(:right) { app.overlay = :handbook(:seasons) }
-      if is_typed('?') { app.overlay = none }
-    }
-    :glazing(hand) => load_kiln(edit app, hand)
-    :thinking(_) | :cabinet(_) => {}
-    :confirm_doze => if is_typed('y') { app.doze() }
-    :confirm_quit => if is_typed('y') { ui.quit() }
-  }
-
-  if is_typed('n') or is_typed(' ') or ui.is_pressed(:escape) {
-    if overlay is :cabinet(_) { app.toggle_cabinet() } else { app.overlay = none }
-  }
-}
-
-fn load_kiln(edit app: App, hand: Hand) {
-  if ui.is_pressed(:up) { app.overlay = :glazing(moved_by(hand, -1)) }
-  if ui.is_pressed(:down) { app.overlay = :glazing(moved_by(hand, 1)) }
-
-  current = Int(app.night.pot(hand.at).glaze)
-  if ui.is_pressed(:left) {
-    app.glaze(hand.at, Glaze.all[(current - 1).floor_mod(Glaze.all.size)])
-  }
-
-  if ui.is_pressed(:right) {
-    app.glaze(hand.at, Glaze.all[(current + 1) % Glaze.all.size])
-  }
-
-  if is_typed('s') { pick_up_or_swap(edit app, hand) }
-  if is_typed('b') { app.overlay = :glazing(Hand { at: hand.at }) }
-  if is_typed('g') or ui.is_pressed(:enter) { app.overlay = none }
-}
-
-fn moved_by(hand: Hand, steps: Int) -> Hand {
-  position = hand.at.level * firing.pots_per_chamber + hand.at.slot + steps
-  Hand { at: firing.places()[position.floor_mod(firing.pot_count)], held: hand.held }
-}
-
-// A pot stays in hand if its swap is refused, and goes back if it's put down in its own place.
-fn pick_up_or_swap(edit app: App, hand: Hand) {
-  match hand.held {
-    none => app.overlay = :glazing(Hand { at: hand.at, held: hand.at })
-    some(held) if held == hand.at => app.overlay = :glazing(Hand { at: hand.at })
-    some(held) => app.offer(held, hand.at)
-  }
-}
-
-fn read_keys(edit app: App) {
-  if is_typed('?') { app.overlay = :handbook(:the_kiln) }
-  if is_typed(' ') { app.proceed() }
-  match app.stage {
-    :dusk => {
-      if ui.is_pressed(:enter) { app.proceed() }
-      if is_typed('g') {
-        app.overlay = :glazing(Hand { at: app.night.spare_places()[0] })
-      }
-    }
-    :firing | :paused => {
-      if is_typed('p') { app.proceed() }
-      if ui.is_pressed(:enter) { app.overlay = :confirm_doze }
-      work_kiln(edit app)
-    }
-    :dawn | :unloading(_) | :tally => {
-      if ui.is_pressed(:right) or ui.is_pressed(:enter) { app.proceed() }
-      if ui.is_pressed(:left) { app.look_back() }
-    }
-    :season_end => {}
-  }
-
-  if app.stage == :tally {
-    if is_typed('r') { app.try_again() }
-    if is_typed('n') { app.next_night() }
-    if is_typed('o') { app.watch_the_potter() }
-  }
-}
-
-// Esc asks first, unless the season is saved, and there's no firing to lose or all of its pots have
-// been seen.
-fn read_quit_key(edit app: App, save: fn(edit App)) {
-  if not ui.is_pressed(:escape) { return }
-  if app.saving is not :done { save(edit app) }
-  if app.saving is :done and app.stage is :dusk | :tally | :season_end {
-    ui.quit()
-  } else {
-    app.overlay = :confirm_quit
-  }
-}
-
-fn work_kiln(edit app: App) {
-  for action in Action.all {
-    for level in 0..kiln.chamber_count {
-      if is_typed(keys.key_for(action, level)) { app.play(Move { action, level }) }
-    }
   }
 }
 

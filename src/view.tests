@@ -1,4 +1,7 @@
-import ./firing { Firing, Place }
+import ./app { Overlay }
+import ./firing { Action, Firing, Move, Place }
+import ./keys
+import ./kiln
 import ./notes
 import ./player { Player }
 import ./pots { Fired }
@@ -385,7 +388,15 @@ test "Esc asks even if the window is too small for the kiln" {
   expect player.session.has_quit()
 }
 
+// Returns each printable character of ASCII, and each key that has a name.
+fn every_key() -> List<Key> {
+  List.filled_by(95, index => Key.char(Char(u8(32 + index))))
+    + [:enter, :tab, :backspace, :escape, :up, :down, :left, :right]
+    + [:home, :end, :page_up, :page_down, :insert, :delete, :function(1)]
+}
+
 test "from dusk's end to the tally, no key throws the firing away unless it answers the question" {
+  set_time_limit(120s)
   var player = Player.new()
   player.press("1")
   player.wait(1)
@@ -401,11 +412,11 @@ test "from dusk's end to the tally, no key throws the firing away unless it answ
   )
   player.session.resize(each((80, 24), (77, 24), (80, 21), (1, 1)))
   _ = player.screen()
-  for event in player.session.active_events() {
+  for key in every_key() {
     var pressed = copy player
-    pressed.session.send_event(event)
+    pressed.session.send_event(:key(key, :plain))
     _ = pressed.screen()
-    is_yes = player.app.overlay is :confirm_quit and event is :key(:char('y' | 'Y'), _)
+    is_yes = player.app.overlay is :confirm_quit and key is :char('y' | 'Y')
     expect pressed.session.has_quit() == is_yes
     expect pressed.app.fire.logs[0].strip_prefix(player.app.fire.logs[0]) is not none
   }
