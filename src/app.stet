@@ -1,5 +1,4 @@
 // The state of the game, and what the player can do to it. It knows nothing about the screen.
-import extra/tui { Key }
 import ./clock
 import ./firing { Firing, Move, Place, Solution }
 import ./kiln { Level, chamber_names }
@@ -24,23 +23,13 @@ pub type Page = the_kiln | seasons
 // key made no swap. A pot that's held hasn't left its place in the kiln.
 pub data Hand { at: Place, held: Place? = none, refusal: SwapRefusal? = none }
 
-// A swap that the old potter is still thinking over, and the keys that are waiting for her answer.
-// `is_slow` says that she has taken long enough for the player to be told.
-pub data Thought {
-  held: Place,
-  at: Place,
-  search: Search,
-  began: Duration? = none,
-  is_slow: Bool = false,
-  typed: List<Key> = [],
-}
-
-// Something that the player has called up over the game. Time waits for it. `cabinet` holds
-// whatever it was opened over.
+// Something that the player has called up over the game. Time waits for it. `thinking` is the
+// glazing screen while the old potter searches for a way to make the swap in hand, and `cabinet`
+// holds whatever it was opened over.
 pub type Overlay =
   | handbook(Page)
   | glazing(Hand)
-  | thinking(Thought)
+  | thinking(Hand, Search)
   | cabinet(Overlay?)
   | confirm_doze
   | confirm_quit
@@ -185,28 +174,30 @@ pub fn App.offer(edit self, held: Place, at: Place) {
   @swap(held, at) catch refusal {
     search = @night.search_for(held, at)
     @overlay = if refusal == :no_way_found and not @dead_ends.has(search.orders) {
-      :thinking(Thought { held, at, search })
+      :thinking(Hand { at, held }, search)
     } else {
       :glazing(Hand { at, held, refusal })
     }
   }
 }
 
-// Lets her think a little longer, and makes or refuses the swap once she has her answer.
+pub fn App.is_thinking(self) -> Bool { @overlay is :thinking(_, _) }
+
+// Lets her think a little longer, and offers the swap again once she has her answer.
 pub fn App.think(edit self) {
   // She makes no swap but the one that was asked for.
   claim @night == old @night
-    or old @overlay is :thinking(asked)
-      and (@night == swapped(old @night, asked.held, asked.at) or any solution: Solution {
-        @night == swapped(taught(old @night, asked.held, asked.at, solution), asked.held, asked.at)
+    or old @overlay is :thinking(Hand { at, held: some(held), .. }, _)
+      and (@night == swapped(old @night, held, at) or any solution: Solution {
+        @night == swapped(taught(old @night, held, at, solution), held, at)
       })
 
   if @stage != :dusk { return }
-  :thinking(thought) = edit @overlay else return
-  (held, at) = (thought.held, thought.at)
-  match thought.search.carry_on(trials_at_a_time) {
+  :thinking(hand, search) = edit @overlay else return
+  (held, at) = (hand.held else panic("a swap begins with a pot in hand"), hand.at)
+  match search.carry_on(trials_at_a_time) {
     some(solution) => @night.learn(held, at, solution)
-    none if thought.search.trials_left == 0 => @dead_ends.push(thought.search.orders)
+    none if search.trials_left == 0 => @dead_ends.push(search.orders)
     none => return
   }
 

@@ -16,7 +16,7 @@ pub fn draw(
   tonight: Night,
   hand: Hand,
   so_far: Season?,
-  is_thinking: Bool = false,
+  is_thinking_slowly: Bool,
 ) {
   (left, top) = ((frame.columns - columns) / 2, (frame.rows - rows) / 2)
   frame.put_row(left, top, [strong("Glaze the spare pots, or swap pots between chambers")])
@@ -53,13 +53,15 @@ pub fn draw(
 
   if hand.refusal is some(refusal) {
     ink.put_centered(edit frame, top + 20, [run(refusal.message, ink.alarm)])
-  } else if is_thinking {
+  } else if is_thinking_slowly {
     ink.put_centered(edit frame, top + 20, [strong("The old potter is thinking over that swap.")])
   }
 }
 
 // Returns the keys that do something just now, with what they do.
-pub fn keys(tonight: Night, hand: Hand) -> List<(Str, Str)> {
+pub fn keys(tonight: Night, hand: Hand, is_thinking_slowly: Bool) -> List<(Str, Str)> {
+  if is_thinking_slowly { return [("Ctrl-C", "quit")] }
+
   var listed: List<(Str, Str)> = [("↑↓", "pot")]
   if tonight.order_at(hand.at) is none { listed.push(("←→", "glaze")) }
   if hand.held is none { listed.push(("s", "pick up")) }

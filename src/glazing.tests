@@ -437,7 +437,7 @@ fn pending(number: Int, one: Place, other: Place) -> Player {
     player.press("s")
   }
 
-  expect player.app.overlay is :thinking(_)
+  expect player.app.is_thinking()
   player
 }
 
@@ -450,11 +450,11 @@ test "keys that I type during a quick search do just what they'd have done after
   for key in keys.first_items(6) {
     hasty.session.send_keys(key.typed)
     patient.press(key.typed)
-    while patient.app.overlay is :thinking(_) { patient.app.think() }
+    while patient.app.is_thinking() { patient.app.think() }
   }
 
   _ = hasty.screen()
-  while hasty.app.overlay is :thinking(_) {
+  while hasty.app.is_thinking() {
     hasty.session.advance(1ms)
     expect not hasty.screen().contains("thinking")
   }

@@ -12,6 +12,7 @@ import ./link { Link }
 import ./night { NightNumber, night_count }
 import ./season { Season }
 import ./season_file { Problem }
+import ./type_ahead { Wait }
 import ./view
 
 // Night at the Kiln: stoke a hillside wood kiln until dawn, and see what it did to your pots.
@@ -25,15 +26,27 @@ Options is cli.Cli { night as "-n --night N", season as "--season FILE" }
 // How long the program has to finish after a signal such as SIGTERM.
 const time_to_stop = 5s
 
+// What term_ui keeps between events, and puts back as it was if one panics.
+data State { app: App, wait: Wait = Wait.new() }
+
 fn run_view(edit app: App, season_path: Path?) -> ui.Ending {
-  ui.run(edit app, ui.Options { uses_mouse: false }, (edit draft, edit provider) => {
+  var state = State { app }
+  ending = ui.run(edit state, ui.Options { uses_mouse: false }, (edit draft, edit provider) => {
     with ui.View = edit provider {
-      view.show(edit draft, Link.is_behind(), (edit now) => save_season(edit now, season_path))
+      view.show(
+        edit draft.app,
+        edit draft.wait,
+        Link.is_behind(),
+        (edit now) => save_season(edit now, season_path),
+      )
     }
 
     // A frame is painted only after its last pass, so a dawn is saved before it's seen.
-    if draft.saving is :due { save_season(edit draft, season_path) }
+    if draft.app.saving is :due { save_season(edit draft.app, season_path) }
   })
+
+  app = state.app
+  ending
 }
 
 // Takes over the terminal, runs the view until it ends, and then puts the terminal back.

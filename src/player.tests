@@ -9,9 +9,10 @@ import ./ink { Rgb }
 import ./keys
 import ./pots { Glaze }
 import ./season { Season }
+import ./type_ahead { Wait }
 import ./view
 
-pub data Player { app: App, session: ui.Session }
+pub data Player { app: App, session: ui.Session, potter_wait: Wait = Wait.new() }
 
 pub fn Player.at_dusk(number: Int = 1) -> Player {
   Player { app: App.new(number), session: ui.Session.new((80, 24)) }
@@ -46,7 +47,12 @@ pub fn Player.with_two_colors() -> Player {
 
 pub fn Player.frame(edit self) -> Frame {
   @session.render((edit provider) => with ui.View = edit provider {
-    view.show(edit @app, is_terminal_behind: false, save: (edit now) => now.note_save(none))
+    view.show(
+      edit @app,
+      edit @potter_wait,
+      is_terminal_behind: false,
+      save: (edit now) => now.note_save(none),
+    )
   })
 }
 
@@ -116,7 +122,7 @@ pub fn Player.offer(edit self, one: Place, other: Place) {
 
 // Lets time pass until she has stopped thinking, about as fast as it would on a real machine.
 pub fn Player.wait_for_potter(edit self) {
-  while @app.overlay is :thinking(_) {
+  while @app.is_thinking() {
     @session.advance(50ms)
     _ = @screen()
   }

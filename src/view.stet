@@ -1,7 +1,7 @@
 // What the screen shows, and when keys and time reach the game.
 import extra/term_ui as ui
 import extra/tui { Frame, Key, Run }
-import ./app { App, Hand }
+import ./app { App }
 import ./cabinet
 import ./clock
 import ./controls
@@ -13,34 +13,40 @@ import ./handbook
 import ./ink { run, strong }
 import ./scene
 import ./standing
+import ./type_ahead { Wait }
 
 const min_columns = 78
 const min_rows = 22
 
-// This leaves time to say that she's thinking within half a second.
-const quiet_thought = 350ms
-
 // This runs again after every key or timer, so change the state only inside a handler. `save` tries
 // to save the season, and notes how that went.
-pub fn show(edit app: App, is_terminal_behind: Bool, save: fn(edit App)) {
+pub fn show(edit app: App, edit wait: Wait, is_terminal_behind: Bool, save: fn(edit App)) {
   ui.with_size((columns, rows) => {
     has_room = columns >= min_columns and rows >= min_rows
-    if has_room { ui.canvas((edit frame) => draw(edit frame, app)) } else { ask_for_room(app) }
-
-    if app.overlay is :thinking(_) {
-      for key in wait_for_potter(edit app) {
-        if edit app.overlay is :thinking(thought) {
-          thought.typed.push(key)
-        } else if controls.press(edit app, key, has_room, save) == :quit {
-          return ui.quit()
-        }
-      }
+    if has_room {
+      ui.canvas((edit frame) => draw(edit frame, app, wait.is_slow))
     } else {
-      on_key(key => if controls.press(edit app, key, has_room, save) == :quit { ui.quit() })
+      ask_for_room(app)
+    }
+
+    on_key(key => take_keys(edit app, edit wait, [key], has_room, save))
+    if app.is_thinking() and ui.every("think", 1ms) {
+      held_back = wait.let_her_think(edit app, ui.elapsed())
+      take_keys(edit app, edit wait, held_back, has_room, save)
     }
 
     if has_room and ui.every("tick", clock.tick_time) { keep_time(edit app, is_terminal_behind) }
   })
+}
+
+fn take_keys(edit app: App, edit wait: Wait, typed: [Key], has_room: Bool, save: fn(edit App)) {
+  for key in typed {
+    if app.is_thinking() {
+      wait.hold_back(key)
+    } else if controls.press(edit app, key, has_room, save) == :quit {
+      return ui.quit()
+    }
+  }
 }
 
 // Ctrl-C and its like are left to term_ui.
@@ -59,19 +65,6 @@ fn keep_time(edit app: App, is_terminal_behind: Bool) {
   app.pass_time()
 }
 
-// While she thinks over a swap, keys wait for her answer, apart from Ctrl-C and its like. Returns
-// them once she has it. If she was slow, an s was only the player asking again, and is left out.
-fn wait_for_potter(edit app: App) -> List<Key> {
-  :thinking(thought) = edit app.overlay else return []
-  on_key(key => thought.typed.push(key))
-  if not ui.every("think", 1ms) { return [] }
-  began = thought.began else ui.elapsed()
-  (thought.began, thought.is_slow) = (began, ui.elapsed() - began >= quiet_thought)
-  typed = thought.typed.filter(key => not (thought.is_slow and key is :char('s' | 'S')))
-  app.think()
-  if app.overlay is :thinking(_) { [] } else { typed }
-}
-
 fn ask_for_room(app: App) {
   if app.overlay is :confirm_quit {
     // If there isn't room for it all, the tags are the first to go.
@@ -84,7 +77,7 @@ fn ask_for_room(app: App) {
   }
 }
 
-fn draw(edit frame: Frame, app: App) {
+fn draw(edit frame: Frame, app: App, is_thinking_slowly: Bool) {
   ink.clear(edit frame)
   match app.overlay {
     :handbook(:the_kiln) => {
@@ -98,18 +91,9 @@ fn draw(edit frame: Frame, app: App) {
       handbook.draw_seasons(edit frame)
       draw_page_keys(edit frame, app, [("Space", "close the handbook"), ("←", "the kiln")])
     }
-    :glazing(hand) => {
-      glazing.draw(edit frame, app.night, hand, app.season)
-      draw_page_keys(edit frame, app, glazing.keys(app.night, hand))
-    }
-    :thinking(thought) => {
-      hand = Hand { at: thought.at, held: thought.held }
-      glazing.draw(edit frame, app.night, hand, app.season, thought.is_slow)
-      draw_page_keys(
-        edit frame,
-        app,
-        if thought.is_slow { [("Ctrl-C", "quit")] } else { glazing.keys(app.night, hand) },
-      )
+    :glazing(hand) | :thinking(hand, _) => {
+      glazing.draw(edit frame, app.night, hand, app.season, is_thinking_slowly)
+      draw_page_keys(edit frame, app, glazing.keys(app.night, hand, is_thinking_slowly))
     }
     :cabinet(_) => {
       cabinet.draw(edit frame, app.season else panic("only a season has a cabinet"))
