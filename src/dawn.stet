@@ -1,10 +1,10 @@
-// The screens after dawn: each pot with its story, and then all of them on a shelf.
+// The screen on which a pot is unloaded after dawn, with its story and its chart.
 import extra/tui { Frame, Run }
 import ./clock
 import ./firing { Firing, Place }
 import ./ink { run, strong }
 import ./kiln
-import ./night { Night, Order }
+import ./night { Night }
 import ./notes
 import ./picture { Picture }
 import ./pot_art { Stand }
@@ -155,46 +155,4 @@ fn chart_column(log: [Reading], x: Size, width: Size, melts: Int) -> Column {
 
   color = ink.mix(ink.clean_air, ink.smoke, smoky * 100 / counted)
   Column { degrees: peak, air: pots.air_of(smoky, counted), color }
-}
-
-pub fn draw_tally(edit frame: Frame, title: Str, tonight: Night, fire: Firing, is_hers: Bool) {
-  shelf_rows = frame.rows - 14
-  all_pots = firing.places().map(place => fire.pot_at(place))
-  filled = tonight.filled_by(fire)
-  ink.put_centered(edit frame, 1, [
-    strong("{title}: {filled} of {tonight.orders.size} orders filled"),
-  ])
-  margin = frame.columns % firing.pot_count
-  draw_shelf(edit frame, margin / 2, 2, frame.columns - margin, shelf_rows, all_pots)
-
-  top = shelf_rows + 3
-  for index, order in tonight.orders_by_place() {
-    frame.put_row(frame.columns / 2 - 34, top + index, order_line(order, fire))
-  }
-
-  sound = all_pots.count(pot => pot.is_sound())
-  wood = fire.wood.with_noun("split", "splits")
-  ink.put_centered(edit frame, top + 6, [
-    run("{sound} of {all_pots.size} pots are sound, with {wood} of wood left.", ink.faint),
-  ])
-  if not is_hers {
-    ink.put_centered(edit frame, top + 7, [run(remark(tonight.orders.size - filled))])
-  }
-}
-
-fn order_line(order: Order, fire: Firing) -> List<Run> {
-  pot = fire.pot_at(order.place)
-  wanted = "{order.color.name} {pot.pot.glaze.name} {pot.pot.form.name}".pad_end(22)
-  if order.is_filled(fire) {
-    return [run("✓ ", ink.good), run(wanted), run("filled", ink.faint)]
-  }
-
-  [run("✗ ", ink.alarm), run(wanted), run("came out: {notes.title(pot)}", ink.faint)]
-}
-
-table remark(missed: Int) -> Str {
-  0     => "The old potter turns each one over, and finds nothing to say. High praise."
-  1     => "\"One for the kiln god,\" says the old potter."
-  2..=3 => "\"The kiln is starting to talk to you,\" says the old potter."
-  else  => "The old potter puts the kettle on. \"There's always more clay.\""
 }

@@ -1,86 +1,21 @@
-// What the player is told: tonight's orders at dusk, and the old potter's handbook.
+// The old potter's handbook, and the parts of it that dusk and the glazing screen repeat.
 import extra/tui { Frame, Run }
 import ./ink { run, strong }
 import ./kiln { Level }
-import ./night { Night, Order }
 import ./notes
 import ./pots { Air, Color, Form, Glaze }
-import ./potter { Aim }
 import ./season
 import ./weather { Sky }
 
 // Everything here fits the smallest window.
 const columns = 76
 
-const both_airs_method = "first where only the softer glaze is molten, in that glaze's air, "
+pub const both_airs_method = "first where only the softer glaze is molten, in that glaze's air, "
   + "for long enough to settle its color. Then melt the other, in its own air."
-
-// Returns the rows below the briefing's heading, down to the foot of the screen.
-pub fn briefing_rows(tonight: Night) -> Int { briefing(tonight).size + 1 }
-
-pub fn draw_briefing(edit frame: Frame, top: Int, heading: [List<Run>], tonight: Night) {
-  left = (frame.columns - columns) / 2
-  for index, line in heading + briefing(tonight) { frame.put_row(left, top + index, line) }
-}
-
-fn briefing(tonight: Night) -> List<List<Run>> {
-  var lines = order_lines(tonight), hard = 0
-  for level in 0..kiln.chamber_count {
-    if tonight.is_hard_to_fire(level) {
-      lines.push(hard_warning(level))
-      hard += 1
-    }
-  }
-
-  if hard > 0 {
-    which = if hard == 1 { "it" } else { "each" }
-    lines.extend(tui.wrap([run("Hold {which} {both_airs_method}")], columns))
-  }
-
-  lines + tui.wrap([run(first_advice(hard > 0), ink.faint)], columns)
-}
 
 pub fn hard_warning(level: Level) -> List<Run> {
   name = kiln.chamber_names[level]
   [run("The {name} chamber is hard to fire: it has orders for both airs.", ink.ember)]
-}
-
-fn first_advice(is_any_hard: Bool) -> Text {
-  hold = if is_any_hard {
-    "Hold a chamber with just one air some 50° above its melting points until a ring says done. "
-  } else {
-    "Hold each chamber some 50° above its glazes' melting points until a test ring says done. "
-  }
-
-  "Light the lower chamber first, with a split every 20 seconds to start. "
-    + "Its exhaust warms the next. "
-    + hold
-    + "Then narrow its damper to 1/4, or its pots may cool too fast and crack. "
-    + "Air still counts as they cool. "
-    + "An open damper keeps the air clean. For smoke, narrow it and keep stoking."
-}
-
-// A chamber has a line for each air that its orders call for.
-fn order_lines(tonight: Night) -> List<List<Run>> {
-  var lines = List<List<Run>>()
-  for level in 0..kiln.chamber_count {
-    name = run(ink.capitalized(kiln.chamber_names[level]).pad_end(7))
-    orders = tonight.orders_by_place().filter(order => order.place.level == level)
-    if orders.is_empty() { lines.push([name, run("no orders", ink.faint)]) }
-    for air in Aim.all {
-      wanted = orders.filter(order => order.air == air).map(order => order_name(tonight, order))
-      if wanted.is_empty() { continue }
-      label = run("{air.name}:", if air == :smoky { ink.smoke } else { ink.clean_air })
-      lines.push([name, label] + wanted)
-    }
-  }
-
-  lines
-}
-
-fn order_name(tonight: Night, order: Order) -> Run {
-  pot = tonight.pot(order.place)
-  run("  {order.color.name} {pot.glaze.name} {pot.form.name}", ink.legible(order.color.rgb))
 }
 
 fn lessons() -> List<(Text, Text)> {

@@ -3,6 +3,7 @@ import random
 import ./clock
 import ./firing { Move, Place }
 import ./kiln { Chamber, Damper, Kiln, Level }
+import ./night { Night }
 import ./player { Player, cells }
 import ./pots { Glaze, Pot, Reading }
 import ./season { Season }

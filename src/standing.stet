@@ -1,15 +1,32 @@
 // What the game says about how a season stands, and the screen at its end.
-import extra/tui { Frame }
+import extra/tui { Frame, Run }
+import ./app { App }
 import ./dawn
 import ./ink { run, strong }
 import ./night { order_count }
-import ./season { Round, Season, color_count, round_count }
+import ./season { Season, color_count, round_count }
 
 const ordinals: [Str; round_count] = ["first", "second", "third", "fourth", "fifth"]
 
-pub fn round_name(round: Round) -> Text { "the {ordinals[round]} of five" }
+pub fn night_title(app: App) -> Text {
+  if app.season is none { return "Night {app.night.number}" }
+  "Night {app.night.number}, the {ordinals[app.round]} of five"
+}
 
 pub fn colors(so_far: Season) -> Text { "{so_far.cabinet.size} of {color_count} colors" }
+
+// Returns what every screen has to say just now.
+pub fn tags(app: App) -> List<Run> {
+  var runs = List<Run>()
+  if app.is_practice { runs.push(strong("practice ", ink.clean_air)) }
+  if app.saving is :failed(_) { runs.push(strong("not saved ", ink.alarm)) }
+  runs
+}
+
+pub fn save_failure(app: App) -> List<Run> {
+  :failed(reason) = app.saving else return []
+  [strong("Couldn't save the season's file: {reason}.", ink.alarm)]
+}
 
 pub fn draw_end(edit frame: Frame, whole: Season) {
   shelf_rows = frame.rows - 14

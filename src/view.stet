@@ -6,6 +6,7 @@ import ./cabinet
 import ./clock
 import ./controls
 import ./dawn
+import ./dusk
 import ./firing
 import ./gauges
 import ./glazing
@@ -13,6 +14,7 @@ import ./handbook
 import ./ink { run, strong }
 import ./scene
 import ./standing
+import ./tally
 import ./type_ahead { Wait }
 
 const min_columns = 78
@@ -68,12 +70,12 @@ fn keep_time(edit app: App, is_terminal_behind: Bool) {
 fn ask_for_room(app: App) {
   if app.overlay is :confirm_quit {
     // If there isn't room for it all, the tags are the first to go.
-    ui.styled_text(quit_question(app) + tags(app))
+    ui.styled_text(quit_question(app) + standing.tags(app))
   } else {
     ui.text(
       "The kiln needs a window of {min_columns} by {min_rows}. The night will wait. Esc quits."
     )
-    if not tags(app).is_empty() { ui.styled_text(tags(app)) }
+    if not standing.tags(app).is_empty() { ui.styled_text(standing.tags(app)) }
   }
 }
 
@@ -106,50 +108,37 @@ fn draw(edit frame: Frame, app: App, is_thinking_slowly: Bool) {
 // Draws the last line of a page that covers the game.
 fn draw_page_keys(edit frame: Frame, app: App, page_keys: [(Str, Str)]) {
   frame.put_row(1, frame.rows - 1, ink.key_line(page_keys))
-  ink.put_right(edit frame, frame.columns, frame.rows - 1, tags(app))
-}
-
-// Returns what every screen has to say just now.
-fn tags(app: App) -> List<Run> {
-  var runs = List<Run>()
-  if app.is_practice { runs.push(strong("practice ", ink.clean_air)) }
-  if app.saving is :failed(_) { runs.push(strong("not saved ", ink.alarm)) }
-  runs
+  ink.put_right(edit frame, frame.columns, frame.rows - 1, standing.tags(app))
 }
 
 fn draw_stage(edit frame: Frame, app: App) {
   match app.stage {
-    :dusk => draw_dusk(edit frame, app)
+    :dusk => dusk.draw(edit frame, app)
     :firing | :paused => draw_kiln(edit frame, app, [run(app.news() else idle_hint(app))])
     :dawn => draw_kiln(edit frame, app, dawn_status(app))
     :unloading(index) =>
       dawn.draw_pot(edit frame, app.night, app.fire, index, app.is_kept(firing.places()[index]))
-    :tally => draw_tally(edit frame, app)
+    :tally => tally.draw(edit frame, app)
     :season_end => standing.draw_end(edit frame, app.season else panic("only a season ends"))
   }
 
   // Over the kiln, the top line has the tags and is full, so her mark goes in the sky.
   (row, marks) = match app.stage {
     :dusk | :firing | :paused | :dawn => (1, her_mark(app, "firing"))
-    :unloading(_) => (0, tags(app) + her_mark(app, "pot"))
-    :tally | :season_end => (0, tags(app) + her_mark(app, "tally"))
+    :unloading(_) => (0, standing.tags(app) + her_mark(app, "pot"))
+    :tally | :season_end => (0, standing.tags(app) + her_mark(app, "tally"))
   }
 
   ink.put_right(edit frame, frame.columns, row, marks)
   if app.stage is :tally | :season_end {
-    ink.put_centered(edit frame, frame.rows - 2, save_failure(app))
+    ink.put_centered(edit frame, frame.rows - 2, standing.save_failure(app))
   }
 
   frame.put_row(1, frame.rows - 1, key_help(app, frame.columns))
 }
 
-fn save_failure(app: App) -> List<Run> {
-  :failed(reason) = app.saving else return []
-  [strong("Couldn't save the season's file: {reason}.", ink.alarm)]
-}
-
 fn dawn_status(app: App) -> List<Run> {
-  if app.saving is :failed(_) { return [strong("Dawn. ")] + save_failure(app) }
+  if app.saving is :failed(_) { return [strong("Dawn. ")] + standing.save_failure(app) }
   [strong("Dawn. The firing is over.")]
 }
 
@@ -157,43 +146,9 @@ fn her_mark(app: App, what: Str) -> List<Run> {
   if app.is_watching() { [strong(" The old potter's {what} ")] } else { [] }
 }
 
-fn night_title(app: App) -> Text {
-  if app.season is none { return "Night {app.night.number}" }
-  "Night {app.night.number}, {standing.round_name(app.round)}"
-}
-
-fn draw_dusk(edit frame: Frame, app: App) {
-  title: List<Run> = [strong("Night at the Kiln"), run("  {night_title(app)}. ")]
-  wood = "You have {app.night.start.wood} splits of wood"
-  heading: List<List<Run>> = match app.season {
-    some(so_far) => [
-      title + [run("Cabinet: {standing.colors(so_far)}.")],
-      [run("{wood}, {so_far.carried_into(app.round)} of them carried, and these orders:")],
-    ]
-    none => [title + [run("{wood}, and these orders:")]]
-  }
-
-  briefing_top = frame.rows - handbook.briefing_rows(app.night) - heading.size
-  gauges.draw_header(edit frame, app.fire, tags(app))
-  scene.draw(edit frame, 1, briefing_top - 1, app.fire)
-  handbook.draw_briefing(edit frame, briefing_top, heading, app.night)
-}
-
-fn draw_tally(edit frame: Frame, app: App) {
-  dawn.draw_tally(edit frame, night_title(app), app.night, app.fire, app.is_watching())
-  if app.season is some(so_far) and not app.is_watching() {
-    orders = so_far.orders_filled().with_noun("order", "orders")
-    ink.put_centered(edit frame, frame.rows - 3, [
-      run("This season: {orders} filled, and {standing.colors(so_far)}. ", ink.faint),
-      strong("k"),
-      run(" opens the cabinet.", ink.faint),
-    ])
-  }
-}
-
 fn draw_kiln(edit frame: Frame, app: App, status: [Run]) {
   panels_top = frame.rows - gauges.panel_rows - 2
-  gauges.draw_header(edit frame, app.fire, tags(app))
+  gauges.draw_header(edit frame, app.fire, standing.tags(app))
   scene.draw(edit frame, 1, panels_top - 1, app.fire)
   gauges.draw_rings(edit frame, 1, app.fire)
   gauges.draw_panels(edit frame, panels_top, app.night, app.fire)
