@@ -17,7 +17,7 @@ const trials_at_a_time = 300
 // `unloading` holds the position in `firing.places()` of the pot that's on show.
 pub type Stage = dusk | firing | paused | dawn | unloading(Size) | tally | season_end
 
-pub type Page = the_kiln | seasons
+pub type Page = the_kiln | glazing_and_seasons
 
 // On the glazing screen, the pot that's pointed at, any that has been picked up, and why the last
 // key made no swap. A pot that's held hasn't left its place in the kiln.

@@ -64,7 +64,7 @@ fn press_in_stage(edit app: App, key: Key) {
 fn press_in_overlay(edit app: App, key: Key, overlay: Overlay) {
   match (overlay, key) {
     (:handbook(_), :left) => app.overlay = :handbook(:the_kiln)
-    (:handbook(_), :right) => app.overlay = :handbook(:seasons)
+    (:handbook(_), :right) => app.overlay = :handbook(:glazing_and_seasons)
     (:handbook(_), :char('?')) => app.overlay = none
     (:glazing(hand), _) => load_kiln(edit app, key, hand)
     (:confirm_doze, :char('y')) => app.doze()

@@ -1,5 +1,6 @@
 // The old potter's handbook, and the parts of it that dusk and the glazing screen repeat.
 import extra/tui { Frame, Run }
+import ./app { Page }
 import ./ink { run, strong }
 import ./kiln { Level }
 import ./notes
@@ -18,7 +19,7 @@ pub fn hard_warning(level: Level) -> List<Run> {
   [run("The {name} chamber is hard to fire: it has orders for both airs.", ink.ember)]
 }
 
-fn lessons() -> List<(Text, Text)> {
+fn kiln_lessons() -> List<(Text, Text)> {
   [
     (
       "Wood",
@@ -49,7 +50,7 @@ fn lessons() -> List<(Text, Text)> {
   ]
 }
 
-fn season_lessons() -> List<(Text, Text)> {
+fn glazing_lessons() -> List<(Text, Text)> {
   [
     (
       "Glazing",
@@ -65,6 +66,11 @@ fn season_lessons() -> List<(Text, Text)> {
         + "seconds, and refuses one if she can't see how to fill every order.",
     ),
     ("Airs", "A chamber with orders for both airs is hard to fire. Hold it {both_airs_method}"),
+  ]
+}
+
+fn season_lessons() -> List<(Text, Text)> {
+  [
     (
       "Seasons",
       "Start the game with --season FILE to play five nights in a row, over as many sittings "
@@ -87,10 +93,10 @@ fn season_lessons() -> List<(Text, Text)> {
 }
 
 // Writes from the top of a page, and returns the row after the last lesson.
-fn draw_lessons(edit frame: Frame, page: [(Text, Text)]) -> Int {
+fn draw_lessons(edit frame: Frame, lessons: [(Text, Text)]) -> Int {
   left = (frame.columns - columns) / 2
   var row = (frame.rows - 21) / 2
-  for (topic, lesson) in page {
+  for (topic, lesson) in lessons {
     frame.put_row(left, row, [strong(topic)])
     row = ink.put_wrapped(edit frame, left + 8, row, columns - 8, [run(lesson)])
   }
@@ -98,11 +104,26 @@ fn draw_lessons(edit frame: Frame, page: [(Text, Text)]) -> Int {
   row
 }
 
-pub fn draw_seasons(edit frame: Frame) { _ = draw_lessons(edit frame, season_lessons()) }
+pub fn draw(edit frame: Frame, page: Page) {
+  match page {
+    :the_kiln => draw_kiln_page(edit frame)
+    :glazing_and_seasons => _ = draw_lessons(edit frame, glazing_lessons() + season_lessons())
+  }
+}
 
-pub fn draw(edit frame: Frame) {
+// Returns a page's keys, with what they do.
+pub fn keys(page: Page) -> List<(Str, Str)> {
+  turn = match page {
+    :the_kiln => ("→", "glazing and seasons")
+    :glazing_and_seasons => ("←", "the kiln")
+  }
+
+  [("Space", "close the handbook"), turn]
+}
+
+fn draw_kiln_page(edit frame: Frame) {
   left = (frame.columns - columns) / 2
-  row = draw_lessons(edit frame, lessons())
+  row = draw_lessons(edit frame, kiln_lessons())
   draw_glazes(edit frame, left, row + 1, _ => false)
   draw_forms(edit frame, left + 44, row + 1)
   for index, sky in Sky.all {

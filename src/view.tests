@@ -1,5 +1,8 @@
+import extra/tui { Frame }
 import ./app { Overlay }
 import ./firing { Action, Firing, Move, Place }
+import ./gauges
+import ./ink
 import ./keys
 import ./kiln
 import ./notes
@@ -406,7 +409,7 @@ test "from dusk's end to the tally, no key throws the firing away unless it answ
   player.app.overlay = each(
     none,
     Overlay.handbook(:the_kiln),
-    Overlay.handbook(:seasons),
+    Overlay.handbook(:glazing_and_seasons),
     Overlay.confirm_doze,
     Overlay.confirm_quit,
   )
