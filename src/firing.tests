@@ -1,3 +1,5 @@
+import ./firings { pass_minutes }
+
 const shelf = [
   Pot { glaze: :copper, form: :vase },
   Pot { glaze: :shino, form: :cup },
@@ -6,16 +8,12 @@ const shelf = [
 
 fn lit(wood: Size) -> Firing { Firing.new([shelf; 3], Forecast.steady(:breeze), wood) }
 
-fn Firing.wait(edit self, minutes: Int) {
-  for _ in 0..minutes * ticks_per_minute { @advance() }
-}
-
 // Stokes the lowest chamber, with its damper open, every eight minutes.
 fn Firing.roar(edit self, minutes: Int) {
   while @kiln.chambers[0].damper < kiln.wide_open { @play(Move { action: :open_damper, level: 0 }) }
   for _ in 0..minutes / 8 {
     @play(Move { action: :stoke, level: 0 })
-    @wait(8)
+    pass_minutes(edit self, 8)
   }
 }
 
@@ -32,7 +30,7 @@ test "a move that can't be made is refused, with the reason" {
   expect firing.play(Move { action: :pull_ring, level: 1 }) fails :no_rings
   expect firing.rings_left(0) == rings_per_chamber
 
-  firing.wait(700)
+  pass_minutes(edit firing, 700)
   expect firing.play(Move { action: :close_damper, level: 2 }) fails :after_dawn
   expect firing.logs.all(log => log.size == 600)
 }
@@ -62,7 +60,7 @@ test "the kiln has each spell of weather in its turn" {
     for _ in 0..10 {
       expect firing.sky() == sky
       firing.play(Move { action: :stoke, level: 0 })
-      firing.wait(15)
+      pass_minutes(edit firing, 15)
       bare.stoke(0)
       for _ in 0..75 { bare.step(sky) }
       expect firing.kiln == bare
@@ -79,7 +77,7 @@ test "any moves can be played through to dawn" (steps: List<(Move, u8)>, sky: Sk
     for _ in 0..ticks { firing.advance() }
   }
 
-  firing.wait(600)
+  pass_minutes(edit firing, 600)
   expect firing.is_over() and places().all(place => firing.pot_at(place).color() == :chalky)
 }
 
@@ -88,7 +86,7 @@ test "the pace that's advised at dusk, a split every 20 seconds, cracks nothing"
   for _ in 0..each(0..3) { firing.play(Move { action: :open_damper, level: 0 }) }
   for _ in 0..20 {
     firing.play(Move { action: :stoke, level: 0 })
-    firing.wait(20)
+    pass_minutes(edit firing, 20)
   }
 
   expect firing.reading(0).degrees > pots.dry_degrees

@@ -2,10 +2,11 @@
 import random
 import ./clock
 import ./firing { Move, Place }
+import ./firings { pass_minutes, spell }
 import ./kiln { Chamber, Damper, Kiln, Level }
 import ./night { Night }
 import ./player { Player, cells }
-import ./pots { Glaze, Pot, Reading }
+import ./pots { Glaze, Pot }
 import ./season { Season }
 import ./weather { Sky }
 
@@ -35,10 +36,6 @@ test "the handbook doesn't write off a pot that had a few minutes of each strain
 // Each of the rest quotes a lesson in full, and fires pots or a kiln by its words. So neither the
 // lesson nor the rule can change alone.
 type Minutes = Int where 0 <= it <= 20
-
-fn spell(minutes: Size, degrees: Int, climb: Int = 0, is_smoky: Bool = false) -> List<Reading> {
-  List.filled(minutes, Reading { degrees, climb, is_smoky })
-}
 
 test "pots crack as the handbook says" (pot: Pot, climbing: Minutes, falling: Minutes) {
   text = handbook_text()
@@ -214,7 +211,7 @@ fn cracks_after_done(tonight: Night, level: Level, damper: Damper) -> Int {
       fire.play(Move { action: :close_damper, level })
     }
 
-    for _ in 0..clock.ticks_per_minute { fire.advance() }
+    pass_minutes(edit fire, 1)
   }
 
   [0, 1, 2].count(slot => fire.pot_at(Place { level, slot }).crack is not none)

@@ -1,20 +1,9 @@
 import ./firing { Move }
+import ./firings { fired_by, following_her, pass_minutes }
 
 fn filled(night: Night, fire: Firing) -> Int { night.orders.count(order => order.is_filled(fire)) }
 
-// Fires a night, asking `player` for a move each minute. A move that's refused is just lost.
-fn fired_by(night: Night, player: fn(Firing) -> Move?) -> Firing {
-  var fire = copy night.start
-  while not fire.is_over() {
-    if player(fire) is some(move) {
-      fire.play(move) catch _ {}
-    }
-
-    for _ in 0..clock.ticks_per_minute { fire.advance() }
-  }
-
-  fire
-}
+fn is_won_by_her(night: Night) -> Bool { filled(night, following_her(night)) == 5 }
 
 fn aims_of(night: Night) -> Aims {
   var aims: Aims = [:clean; 3]
@@ -26,7 +15,7 @@ test "every night can be won, and calls for every chamber and both kinds of air"
   set_time_limit(120s)
   for number in 1..=night_count {
     night = Night.new(number)
-    fire = fired_by(night, now => night.solution[now.minute()])
+    fire = following_her(night)
     for order in night.orders {
       pot = fire.pot_at(order.place)
       expect pot.crack is none and pot.melt.surface() == :glossy and pot.color() == order.color
@@ -73,7 +62,7 @@ fn lower_fired(early_pace: Int, is_enough: fn(pots.Melt) -> Bool) -> Firing {
   while not is_enough(vase.glaze.melt(fire.logs[0])) and not fire.is_over() {
     pace = if fire.reading(0).degrees < pots.dry_degrees { early_pace } else { 10 }
     if fire.minute() % pace == 0 { fire.play(Move { action: :stoke, level: 0 }) }
-    for _ in 0..clock.ticks_per_minute { fire.advance() }
+    pass_minutes(edit fire, 1)
   }
 
   fire
@@ -98,7 +87,7 @@ test "a player who knows her rules but misses half her chances fills nine orders
   for number in 1..=40 {
     night = Night.new(number)
     aims = aims_of(night)
-    total += filled(night, fired_by(night, fire => if rng.chance(0.5) {
+    total += filled(night, fired_by(night.start, fire => if rng.chance(0.5) {
       potter.next_move(fire, aims)
     } else {
       none
@@ -112,7 +101,7 @@ test "stoking in turn at any steady pace, with the dampers left alone, never win
   for number in 1..=20 {
     night = Night.new(number)
     for pace in 1..=9 {
-      fire = fired_by(night, now => if now.minute() % pace == 0 {
+      fire = fired_by(night.start, now => if now.minute() % pace == 0 and now.wood > 0 {
         Move { action: :stoke, level: now.minute() / pace % 3 }
       } else {
         none
@@ -136,10 +125,7 @@ test "whatever I glaze, her moves make the same ordered pots, with the same wood
       == if usual.order_at(place) is none { Pot { ..pot, glaze } } else { pot }
   }
 
-  (hers, fire) = (
-    fired_by(usual, now => usual.solution[now.minute()]),
-    fired_by(mine, now => mine.solution[now.minute()]),
-  )
+  (hers, fire) = (following_her(usual), following_her(mine))
   expect mine.orders == usual.orders and filled(mine, fire) == 5 and fire.wood == hers.wood
   expect mine.orders.all(order => fire.pot_at(order.place) == hers.pot_at(order.place))
 }
@@ -152,7 +138,7 @@ test "every night can still be won with other glazes on all its spare pots, and 
     mine.add_wood(rng.below(31))
     expect mine.spare_places().size == 4
     for place in mine.spare_places() { mine.glaze(place, Glaze.all[rng.below(5)]) }
-    expect filled(mine, fired_by(mine, now => mine.solution[now.minute()])) == 5
+    expect is_won_by_her(mine)
   }
 }
 
@@ -165,10 +151,6 @@ fn Night.search_and_swap(edit self, one: Place, other: Place, trials: Size = rep
     if search.carry_on(trials) is some(solution) { @learn(one, other, solution) }
     @swap(one, other)
   }
-}
-
-fn is_won_by_her(night: Night) -> Bool {
-  filled(night, fired_by(night, now => night.solution[now.minute()])) == 5
 }
 
 // Returns each pot, with the color that it's ordered in, from the bottom of the hill to the top.

@@ -1,8 +1,5 @@
+import ./firings { spell }
 import ./pots { Pot }
-
-fn spell(minutes: Size, degrees: Int, climb: Int = 0, is_smoky: Bool = false) -> List<Reading> {
-  List.filled(minutes, Reading { degrees, climb, is_smoky })
-}
 
 // Returns the title and the notes of a copper vase.
 fn told(log: [Reading]) -> List<Text> {

@@ -1,8 +1,6 @@
-const copper_vase = Pot { glaze: :copper, form: :vase }
+import ./firings { spell }
 
-fn spell(minutes: Size, degrees: Int, climb: Int = 0, is_smoky: Bool = false) -> List<Reading> {
-  List.filled(minutes, Reading { degrees, climb, is_smoky })
-}
+const copper_vase = Pot { glaze: :copper, form: :vase }
 
 fn color_after(smoky_minutes: Size) -> Color {
   copper_vase.fire(spell(smoky_minutes, 1170, is_smoky: true) + spell(60 - smoky_minutes, 1170))

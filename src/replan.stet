@@ -2,7 +2,6 @@
 // orders for both airs, which the old potter's rules of thumb can't fill. It can often be done by
 // holding the chamber where only its softer glaze is molten, so this tries out timetables.
 import random { Rng }
-import ./clock
 import ./firing { Firing, Solution }
 import ./kiln { Damper, Level, chamber_count, wide_open }
 import ./night { Order }

@@ -1,4 +1,5 @@
 import ./firing { Place }
+import ./firings { replayed }
 import ./night { Night }
 import ./pots { Glaze, Pot }
 import ./weather { Forecast }
@@ -18,12 +19,8 @@ fn side_by_side(level: Level, clean: Glaze, smoky: Glaze, wood: Size) -> (Firing
 test "it gets a clean color and a smoky one from the same chamber" {
   (clean, smoky) = each((Glaze.shino, Glaze.celadon), (Glaze.tenmoku, Glaze.copper))
   (start, orders) = side_by_side(each(0..3), clean, smoky, 110)
-  var fire = copy start, search = Search.new(start, orders)
-  for move in search.carry_on(max_trials) else panic("it found no way") {
-    if move is some(chosen) { fire.play(chosen) }
-    for _ in 0..clock.ticks_per_minute { fire.advance() }
-  }
-
+  var search = Search.new(start, orders)
+  fire = replayed(start, search.carry_on(max_trials) else panic("it found no way"))
   expect fire.is_over() and orders.all(order => order.is_filled(fire))
 }
 

@@ -1,5 +1,6 @@
 // These look at the cutaway on the whole screen, in a window of 120 by 40 unless they choose one.
 import ./clock
+import ./firings { pass_minutes }
 import ./player { Player, pixels }
 import ./pots
 import ./weather { Forecast, Sky }
@@ -222,7 +223,7 @@ test "smoke rises over the chamber that has it, and the chimney shows only the u
 // Returns the picture of an unlit kiln at that minute.
 fn unlit(forecast: Forecast, minute: Int) -> List<List<Rgb>> {
   var fire = Firing.new([[pots.Pot { glaze: :copper, form: :vase }; 3]; 3], forecast, 0)
-  for _ in 0..minute * clock.ticks_per_minute { fire.advance() }
+  pass_minutes(edit fire, minute)
   var frame = Frame.new((78, 11))
   draw(edit frame, 0, 11, fire)
   pixels(frame)

@@ -1,21 +1,10 @@
-import ./clock
+import ./firings { following_her }
 import ./notes
-
-// Makes the old potter's moves until that minute, and then lets the fires die.
-fn fired(tonight: Night, until: Int) -> Firing {
-  var fire = copy tonight.start
-  for minute, move in tonight.solution {
-    if minute < until and move is some(hers) { fire.play(hers) }
-    for _ in 0..clock.ticks_per_minute { fire.advance() }
-  }
-
-  fire
-}
 
 test "the cabinet takes the first spare pot of each color, and none that fills an order" {
   var season = Season.new(1)
   tonight = season.night(0)
-  season.count(tonight, fired(tonight, until: 600))
+  season.count(tonight, following_her(tonight))
   expect season.outcomes == [Outcome { filled: 5, wood_left: 15 }]
   expect season.cabinet.map(exhibit => "{exhibit.place.level} {notes.title(exhibit.pot)}")
     == ["0 gray shino bowl", "1 black tenmoku bowl", "1 white shino jar"]
@@ -27,7 +16,7 @@ test "a season's nights run on past 999, and at most 30 splits are carried" {
   while season.next_round() is some(round) {
     tonight = season.night(round)
     nights.push((tonight.number, tonight.start.wood))
-    season.count(tonight, fired(tonight, until: 0))
+    season.count(tonight, following_her(tonight, until: 0))
   }
 
   expect nights == [(998, 122), (999, 137), (1, 141), (2, 137), (3, 141)]
@@ -52,10 +41,10 @@ test "any season goes as a plain model says, and each of its nights could have b
       == Firing.new(usual.start.shelves, usual.start.forecast, usual.start.wood + carried)
 
     for index, place in usual.spare_places() { tonight.glaze(place, plan.glazes[index]) }
-    hers = fired(tonight, until: 600)
+    hers = following_her(tonight)
     expect tonight.orders.all(order => order.is_filled(hers))
 
-    fire = fired(tonight, until: 600 - Int(plan.idle_minutes))
+    fire = following_her(tonight, until: 600 - Int(plan.idle_minutes))
     season.count(tonight, fire)
     for place in firing.places() {
       pot = fire.pot_at(place)

@@ -1,6 +1,6 @@
 import sim
 import system { FakeDisk }
-import ./clock
+import ./firings { following_her }
 import ./player { Player }
 
 with Fs, Disk, FileInfo, FileControl = FakeDisk.new()
@@ -10,13 +10,7 @@ fn played(wins: [Bool]) -> Season {
   var so_far = Season.new(1)
   for round, is_won in wins {
     tonight = so_far.night(round)
-    var fire = copy tonight.start
-    for move in tonight.solution {
-      if is_won and move is some(hers) { fire.play(hers) }
-      for _ in 0..clock.ticks_per_minute { fire.advance() }
-    }
-
-    so_far.count(tonight, fire)
+    so_far.count(tonight, following_her(tonight, until: if is_won { 600 } else { 0 }))
   }
 
   so_far
