@@ -1,8 +1,6 @@
 // These go back and forth between the player's pots and the old potter's, by keys and the screen.
 import extra/tui { Run }
-import ./player { Player }
-
-const left_arrow = "\x1b[D"
+import ./player { Player, doze, left_arrow, unload, whole_night }
 
 fn is_marked_hers(screen: Str) -> Bool { screen.contains("The old potter's") }
 
@@ -16,7 +14,7 @@ test "her pots and her tally are marked as hers, and mine are there afterwards" 
   player.skip_to_tally()
   expect player.is_at_my_empty_tally()
 
-  player.press("o\ry")
+  player.press("o{doze}")
   for number in 1..=9 {
     player.press(" ")
     expect player.screen().contains("Pot {number} of 9") and is_marked_hers(player.screen())
@@ -88,7 +86,7 @@ table Step | typed: Str {
   escape   | "\x1b"
   help     | "?"
   work     | "1ax"
-  unload   | "\ry          "
+  unload   | "{doze}{unload}"
 }
 
 test "whatever I press, a screen is either mine as it was, or marked as hers" (
@@ -111,7 +109,7 @@ test "whatever I press, a screen is either mine as it was, or marked as hers" (
       expect player.screen() == before
     }
 
-    for _ in 0..ticks { player.app.pass_time() }
+    player.skip_ticks(ticks)
     if player.app.overlay is :handbook(_) { continue }
     frame = player.frame()
     screen = frame.text()
@@ -153,7 +151,7 @@ test "each of her screens says so, in a pause and under a question too, and m le
     }
 
     if stop >= 24 { player.press(" ") }
-    for _ in 0..125 { player.app.pass_time() }
+    player.skip_minutes(25)
   }
 
   expect player.screen().contains("5 of 5 orders filled")
@@ -164,8 +162,8 @@ test "in my own night, m does nothing, and no screen is marked as hers" {
   player.session.resize((78, 22))
 
   // It's the first night of a run, or one that was begun from her tally.
-  player.press(each("", " \ry          o\ry          r"))
-  player.press(each("", " ", "  ", " \r", " \ry", " \ry ", " \ry          "))
+  player.press(each("", "{whole_night}o{doze}{unload}r"))
+  player.press(each("", " ", "  ", " \r", " {doze}", " {doze} ", whole_night))
   before = copy player.app
   player.press("m")
   expect player.app == before

@@ -1,4 +1,4 @@
-import ./player { Player, cells, pixels }
+import ./player { Player, cells, doze, each_pot, pixels, whole_night }
 import ./firing
 
 test "the cabinet names every color by its glaze and air, and draws just the pots that I have" {
@@ -31,7 +31,7 @@ test "the cabinet names every color by its glaze and air, and draws just the pot
 
 test "k opens the cabinet at any point in a season, time waits, and closing it goes back there" {
   var player = Player.in_season(Season.new(1))
-  to_the_end = "m" + "n \ry          ".repeat(4) + "n"
+  to_the_end = "m" + "n{whole_night}".repeat(4) + "n"
   closing = each("k", "K", " ", "\x1b")
   for typed in [
     "",
@@ -43,7 +43,7 @@ test "k opens the cabinet at any point in a season, time waits, and closing it g
     "y",
     " ",
     "\x1b",
-    "n         ",
+    "n{each_pot}",
     "o",
     to_the_end[..],
   ] {
@@ -61,7 +61,7 @@ test "k opens the cabinet at any point in a season, time waits, and closing it g
 
 test "with no season, k does nothing and isn't offered" {
   var player = Player.at_dusk()
-  player.press(each("", "g", " ", "  ", " \ry", " \ry          "))
+  player.press(each("", "g", " ", "  ", " {doze}", whole_night))
   before = copy player.app
   player.press("k")
   expect player.app == before and not player.screen().contains("cabinet")

@@ -1,4 +1,4 @@
-import ./player { Player, cells, pixels }
+import ./player { Player, cells, doze, pixels }
 import ./pots { Air, Crack, Form, Glaze, Melt, Pot, Strain }
 
 // Returns a player at dawn, who followed the old potter until `until`, and then let the fires die.
@@ -85,7 +85,7 @@ test "a pot that was smoked by stoking in a steady rhythm isn't charted as clean
   for minute in 0..clock.night_minutes {
     is_due = if minute < 200 { minute % 20 == 0 } else { minute % 8 == 1 }
     if is_due { player.press("1") }
-    for _ in 0..clock.ticks_per_minute { player.app.pass_time() }
+    player.skip_minutes(1)
   }
 
   player.press("   ")
@@ -215,10 +215,10 @@ test "a crack is told and marked at the time that it happened, on that pot alone
   player.press("ee")
   for _ in 0..6 {
     player.press("3")
-    for _ in 0..8 * clock.ticks_per_minute { player.app.pass_time() }
+    player.skip_minutes(8)
   }
 
-  player.press("\ry")
+  player.press(doze)
   for place in firing.places() {
     player.press(" ")
     form = player.app.fire.shelves[place.level][place.slot].form
@@ -311,7 +311,7 @@ fn reheated(pace: Int) -> (Player, Bool) {
   for minute in 0..clock.night_minutes {
     if minute <= 180 and minute % pace == 0 { player.press("1") }
     if minute == 360 { player.press("qq1111") }
-    for _ in 0..clock.ticks_per_minute { player.app.pass_time() }
+    player.skip_minutes(1)
     if player.screen().contains("too fast!") { was_warned = true }
   }
 

@@ -1,14 +1,11 @@
 // These read the gauges off the whole screen, as a player does.
 import ./firing { Move }
-import ./player { Player, cells }
+import ./player { Player, cells, words }
 import ./pots { Form, Glaze, Melt, Reading }
 
 // Returns the rows of a chamber's panel, with one space between words.
 fn panel(screen: Str, level: Level) -> List<Text> {
-  screen.lines().last_items(10)[..8].map(line => {
-    row = cells(line, level * 26, level * 26 + 26)
-    row.words().list().join(" ")
-  })
+  screen.lines().last_items(10)[..8].map(line => words(cells(line, level * 26, level * 26 + 26)))
 }
 
 fn one_place(tenths: Int) -> Text { (F64(tenths.abs()) / 10.0).to_fixed(1) }
@@ -182,7 +179,7 @@ test "a pot is \"too fast!\" in just the minutes that count toward its crack" {
   for minute in 0..gentle_minutes + 300 {
     pace = if minute < gentle_minutes { 20 } else { 7 }
     if minute < gentle_minutes + 200 and minute % pace == 0 { player.press("{level + 1}") }
-    for _ in 0..clock.ticks_per_minute { player.app.pass_time() }
+    player.skip_minutes(1)
     frame = player.frame()
     screen = frame.text()
     for other in 0..3 {
@@ -202,7 +199,7 @@ test "a dry chamber gives no warning as it's rushed, and a damp one beside it st
   for minute in 0..400 {
     if minute <= 180 and minute % 15 == 0 { player.press("1") }
     if minute == 360 { player.press("qq1111ee3333") }
-    for _ in 0..clock.ticks_per_minute { player.app.pass_time() }
+    player.skip_minutes(1)
     if minute < 360 { continue }
 
     frame = player.frame()
@@ -255,7 +252,7 @@ test "a rushed pot counts up its ten minutes, and then reads \"cracked\" until d
   for minute in 0..clock.night_minutes {
     if minute <= 180 and minute % 20 == 0 { player.press("1") }
     if minute == 360 { player.press("qq1111") }
-    for _ in 0..clock.ticks_per_minute { player.app.pass_time() }
+    player.skip_minutes(1)
     if minute < 360 { continue }
 
     screen = player.screen()
@@ -278,7 +275,7 @@ test "a pot that has climbed too fast counts its falls from one" {
     pace = if minute < 160 { 20 } else { 10 }
     if minute < 430 and minute % pace == 0 { player.press("1") }
     if minute == 464 { player.press("aaaa") }
-    for _ in 0..clock.ticks_per_minute { player.app.pass_time() }
+    player.skip_minutes(1)
     line = panel(player.screen(), 0)[5]
     if line.cut_text("too fast! ").1 is some(used) { counts.push(used.trim_suffix("/10")) }
   }

@@ -1,7 +1,9 @@
 // These glaze and swap pots by the keys, and read what came of it off the screen.
 import tasks
 import ./app { App }
-import ./player { Player, cells, pixels }
+import ./player {
+  Player, cells, down_arrow, doze, left_arrow, pixels, right_arrow, unload, up_arrow, words,
+}
 import ./pots { Glaze, Pot }
 import ./notes
 
@@ -10,8 +12,6 @@ fn at_dusk(number: Int = 1) -> Player {
   player.session.resize((78, 22))
   player
 }
-
-fn words(line: Str) -> Text { line.words().list().join(" ") }
 
 test "while I choose, I see each chamber's pots and orders, and what each glaze does" {
   var player = at_dusk(each(1..=10))
@@ -45,11 +45,11 @@ test "each spare pot can have each glaze, and no other pot changes" {
 
 test "the arrows go both ways and wrap around, and leaving doesn't begin the firing or quit" {
   var player = at_dusk()
-  player.press("g\x1b[A")
+  player.press("g{up_arrow}")
   expect player.screen().contains("> copper dish")
-  player.press("\x1b[A\x1b[D")
+  player.press("{up_arrow}{left_arrow}")
   expect player.screen().contains("> tenmoku vase")
-  player.press("\x1b[B\x1b[B")
+  player.press("{down_arrow}{down_arrow}")
   expect player.screen().contains("> shino bowl")
   player.press(each(" ", "g", "\r", "\x1b"))
   expect player.screen().contains("Space begin") and not player.session.has_quit()
@@ -57,7 +57,7 @@ test "the arrows go both ways and wrap around, and leaving doesn't begin the fir
 
 test "once the firing has begun, g does nothing" {
   var player = Player.cramped()
-  player.press(each("", " ", "\ry", "\ry ", "\ry          "))
+  player.press(each("", " ", doze, "{doze} ", "{doze}{unload}"))
   before = copy player.app
   player.press("g")
   expect player.app == before
@@ -89,8 +89,8 @@ test "a ring names a shared glaze once, and my glazes last through her firing an
 
 test "in a season, just the colors that I lack are marked" {
   var player = Player.with_two_colors()
-  player.press(" ".repeat(10) + "ng")
-  screen = words(player.screen())
+  player.press("{unload}ng")
+  screen = player.words()
   expect screen.contains("copper 1120° green* blush red*")
   expect screen.contains("tenmoku 1180° black bronze* rust* * not in your cabinet")
   expect screen.count("*") == 13 + 1
@@ -174,7 +174,7 @@ test "a swap that would make an order impossible isn't made, and I can offer the
 
 test "every refusal and every key fits the smallest window, beside a season's marks" {
   var player = Player.with_two_colors()
-  player.press(" ".repeat(10) + "r")
+  player.press("{unload}r")
   player.app.note_save("the disk is full")
   refusal = each(night.SwapRefusal.all)
   player.app.overlay = :glazing(Hand { at: upper_vase, held: middle_bowl, refusal })
@@ -191,10 +191,10 @@ test "I'm still holding a pot after a look at the cabinet" {
 }
 
 table Key  | typed: Str {
-  up       | "\x1b[A"
-  down     | "\x1b[B"
-  far_down | "\x1b[B\x1b[B\x1b[B"
-  glaze    | "\x1b[C"
+  up       | up_arrow
+  down     | down_arrow
+  far_down | "{down_arrow}{down_arrow}{down_arrow}"
+  glaze    | right_arrow
   swap     | "s"
   put_back | "b"
   reopen   | "gg"
@@ -223,30 +223,24 @@ test "no keys add or lose a pot or an order, or glaze an ordered pot" (keys: Lis
 const lower_bowl = Place { level: 0, slot: 0 }
 const middle_cup = Place { level: 1, slot: 1 }
 
-// Goes from dawn to the tally. Returns the words of each pot's screen, without the pictures.
-fn Player.stories(edit self) -> List<Text> {
-  told = List.filled_by(9, _ => {
-    @press(" ")
-    lines = @screen().lines().map(line => Text(line))
-    words(([lines[0]] + lines[1..15].map(line => cells(line, 26, 78))).join(" "))
-  })
-
-  @press(" ")
-  told
+// Returns the words of a pot's screen, without the pictures.
+fn story(screen: Str) -> Text {
+  lines = screen.lines()
+  words(lines[0] + " " + lines[1..15].map(line => cells(line, 26, 78)).join(" "))
 }
 
 test "a moved order stays an order, a moved spare can be glazed, and she fires my load" {
   var player = at_dusk()
   player.press("g")
   player.offer(middle_cup, upper_vase)
-  player.press("\x1b[C")
+  player.press(right_arrow)
   expect player.pot_lines()[7] == "celadon cup 1160° ordered amber, from clean air"
   player.point_at(middle_cup)
-  player.press("\x1b[C")
+  player.press(right_arrow)
   expect player.pot_lines()[4] == "copper vase 1120° spare"
-  player.press("\x1b[D ")
+  player.press("{left_arrow} ")
 
-  dusk = words(player.screen())
+  dusk = player.words()
   expect dusk.contains("You have 111 splits")
   expect dusk.contains(
     "Middle no orders Upper clean: black tenmoku jar amber celadon cup green copper dish Light"
@@ -256,8 +250,8 @@ test "a moved order stays an order, a moved spare can be glazed, and she fires m
   expect words(cells(player.screen().lines()[18], 26, 52)) == "shino vase 1100°"
   expect words(cells(player.screen().lines()[18], 52, 78)) == "★amber cup clean 1160°"
   player.skip_to_tally()
-  player.press("o\ry")
-  hers = player.stories()
+  player.press("o{doze}")
+  hers = player.unload().map(story)
   expect player.screen().contains("5 of 5 orders filled")
   expect hers[4].contains("middle chamber The old potter's pot White shino vase Nobody ordered")
   expect hers[7].contains("upper chamber The old potter's pot Amber celadon cup ✓ Order filled.")
@@ -269,7 +263,7 @@ fn with_gold_bowl() -> (Player, List<Text>) {
   player.glaze(1, :rutile)
   player.swap(middle_bowl, lower_bowl)
   player.fire_slowly()
-  told = player.stories()
+  told = player.unload().map(story)
   (player, told)
 }
 
@@ -297,7 +291,7 @@ test "a retry keeps my swaps, and swapping in practice leaves the cabinet alone"
   player.offer(lower_bowl, middle_bowl)
   player.press(" ")
   player.fire_slowly()
-  told = player.stories()
+  told = player.unload().map(story)
   expect told[0].contains("Peach shino bowl") and told[3].contains("Chalky rutile bowl")
   expect player.cabinet() == ["gold rutile bowl", "blush copper jar"]
 }
@@ -324,10 +318,10 @@ test "a moved pot strains and cracks in its new chamber, and the one that left i
       expect gauge == if minute == 373 { "vase too fast! 9/10" } else { "shino vase cracked" }
     }
 
-    for _ in 0..5 { player.app.pass_time() }
+    player.skip_minutes(1)
   }
 
-  expect player.stories()[7].contains("from the upper chamber Chalky shino bowl")
+  expect story(player.unload()[7]).contains("from the upper chamber Chalky shino bowl")
 }
 
 test "the cutaway goes by where the pots now stand" {
@@ -346,7 +340,7 @@ test "she fills every order of a load that her usual moves wouldn't, and so can 
   expect player.app.night.solution != Night.new(1).solution
   player.press(" ")
   player.copy_the_potter()
-  player.press(" ".repeat(10))
+  player.press(unload)
   expect player.screen().contains("5 of 5 orders filled")
   expect player.app.season?.orders_filled() == 5
   expect player.cabinet().all(name => not name.contains("copper jar"))
@@ -358,7 +352,7 @@ test "she fills every order of a load that her usual moves wouldn't, and so can 
 
 test "once the firing has begun, no pot can be swapped" {
   var player = Player.cramped()
-  player.press(each("", " ", "\ry", "\ry          ", "\ry          o"))
+  player.press(each("", " ", doze, "{doze}{unload}", "{doze}{unload}o"))
   before = copy player.app
   player.app.swap(lower_bowl, middle_bowl)
   expect player.app == before
@@ -399,7 +393,7 @@ const no_way = "Not swapped: the old potter can't see how to fill every order th
 test "she says that she's thinking, s does nothing meanwhile, and she needn't think twice" {
   set_time_limit(120s)
   var player = at_dusk(7)
-  player.press("gs" + "\x1b[B".repeat(5))
+  player.press("gs" + down_arrow.repeat(5))
   for press in 1..=30 {
     player.press(if press % 2 == 0 { "s" } else { "S" })
     player.session.advance(33ms)
@@ -504,7 +498,7 @@ test "a load that she has refused is let through once other swaps have shown her
 test "the cabinet waits for her answer, and a retry remembers her refusal" {
   set_time_limit(120s)
   var player = Player.in_season(Season.new(7))
-  ask = "gs" + "\x1b[B".repeat(5) + "s"
+  ask = "gs" + down_arrow.repeat(5) + "s"
   player.press(ask)
   while not player.screen().contains("is thinking") { player.session.advance(100ms) }
   expect player.keys() == "Ctrl-C quit"
@@ -527,8 +521,8 @@ test "the firing that she finds after a long search is always the same" {
   player.swap(Place { level: 0, slot: 2 }, Place { level: 1, slot: 1 })
   player.press(" ")
   player.skip_to_tally()
-  player.press("o\ry")
-  hers = player.stories()
+  player.press("o{doze}")
+  hers = player.unload().map(story)
   expect hers[2].contains("Amber celadon cup") and hers[2].contains("peaking at 1222°")
   expect hers[2].contains("smoky for 46 of the 155 minutes")
   expect hers[4].contains("Jade celadon dish") and hers[4].contains("peaking at 1215°")

@@ -5,17 +5,17 @@ import ./firing { Move, Place }
 import ./firings { pass_minutes, spell }
 import ./kiln { Chamber, Damper, Kiln, Level }
 import ./night { Night }
-import ./player { Player, cells }
+import ./player { Player, cells, left_arrow, right_arrow }
 import ./pots { Glaze, Pot }
 import ./season { Season }
 import ./weather { Sky }
 
-// Returns the handbook's words, with its lines joined up again.
+// Returns the words of the handbook's first page.
 fn handbook_text() -> Text {
   var player = Player.at_dusk()
   player.session.resize((78, 22))
   player.press("?")
-  player.screen().words().list().join(" ")
+  player.words()
 }
 
 test "the handbook doesn't write off a pot that had a few minutes of each strain" {
@@ -25,7 +25,7 @@ test "the handbook doesn't write off a pot that had a few minutes of each strain
     pace = if minute < 160 { 20 } else { 10 }
     if minute < 430 and minute % pace == 0 { player.press("1") }
     if minute == 464 { player.press("aaaa") }
-    for _ in 0..clock.ticks_per_minute { player.app.pass_time() }
+    player.skip_minutes(1)
     if cells(player.screen().lines()[19], 0, 26).contains("too fast!") { warnings += 1 }
   }
 
@@ -181,18 +181,14 @@ test "each kind of weather does what the handbook says" {
 
 test "the advice at dusk is sound" {
   var player = Player.at_dusk()
-  expect player.screen()
-    .words()
-    .list()
-    .join(" ")
-    .contains(
-      "Light the lower chamber first, with a split every 20 seconds to start. "
-        + "Its exhaust warms the next. "
-        + "Hold each chamber some 50° above its glazes' melting points until a test ring says done. "
-        + "Then narrow its damper to 1/4, or its pots may cool too fast and crack. "
-        + "Air still counts as they cool. "
-        + "An open damper keeps the air clean. For smoke, narrow it and keep stoking. Space begin"
-    )
+  expect player.words().contains(
+    "Light the lower chamber first, with a split every 20 seconds to start. "
+      + "Its exhaust warms the next. "
+      + "Hold each chamber some 50° above its glazes' melting points until a test ring says done. "
+      + "Then narrow its damper to 1/4, or its pots may cool too fast and crack. "
+      + "Air still counts as they cool. "
+      + "An open damper keeps the air clean. For smoke, narrow it and keep stoking. Space begin"
+  )
 
   // firing.tests has the pace, kiln.stet proves the exhaust, and the lesson on melting is above.
   (level, sky) = (each(0..3), each(Sky.all))
@@ -232,8 +228,8 @@ test "after \"done\", a damper at 1/4 saves the pots that one left open would cr
 
 test "the second page explains glazing, swaps and seasons, and fits the smallest window" {
   var player = Player.cramped()
-  player.press("?\x1b[C")
-  text = player.screen().words().list().join(" ")
+  player.press("?{right_arrow}")
+  text = player.words()
   expect text.starts_with("Glazing At any dusk, g lets you")
   for phrase in ["--season FILE", "five nights", "up to 30 splits", "k opens", "the 15 colors"] {
     expect text.contains(phrase)
@@ -244,8 +240,8 @@ test "the second page explains glazing, swaps and seasons, and fits the smallest
   )
   expect text.contains("refuses one if she can't see how to fill every order. Airs")
   expect text.ends_with("changes your season. Space close the handbook ← the kiln")
-  player.press("\x1b[D")
-  expect player.screen().words().list().join(" ") == handbook_text()
+  player.press(left_arrow)
+  expect player.words() == handbook_text()
 }
 
 // Returns the lines that dusk has between the woodpile and the advice.
@@ -282,8 +278,6 @@ test "dusk gives each order its own air, in a chamber that has orders for both" 
     "for long enough to settle its color. Then melt the other, in its own air.",
   ]
 }
-
-fn Player.words(edit self) -> Text { @screen().words().list().join(" ") }
 
 // Returns the name of each chamber that the screen says is hard to fire.
 fn Player.said_to_be_hard(edit self) -> List<Text> {
@@ -371,7 +365,7 @@ test "after any swaps, both screens name just the chambers with both airs, and i
 
 test "the method for both airs gives both colors, and the handbook has it too" {
   var player = Player.cramped()
-  player.press("?\x1b[C")
+  player.press("?{right_arrow}")
   expect player.words()
     .contains("A chamber with orders for both airs is hard to fire. Hold it {method}")
 

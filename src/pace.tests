@@ -6,7 +6,7 @@ import tasks
 import unix { FakeTerminal }
 import extra/tui
 import ./main as program
-import ./player { cells }
+import ./player { cells, words }
 import ./season
 import ./season_file
 
@@ -27,9 +27,7 @@ fn Sight.clock(self) -> Text { cells(@screen.lines()[0], 1, 6) }
 fn Sight.minute(self) -> Int { @clock()[3..].to_int() else panic("it shows no time") }
 
 // Returns what the gauges say of a pot in the lower chamber.
-fn Sight.pot(self, slot: Int) -> Text {
-  cells(@screen.lines()[19 + slot], 0, 26).words().list().join(" ")
-}
+fn Sight.pot(self, slot: Int) -> Text { words(cells(@screen.lines()[19 + slot], 0, 26)) }
 
 type Display { pane: tui.Pane = tui.Pane.new(80, 24, 0), sights: List<Sight> = [] }
 

@@ -12,6 +12,19 @@ import ./season { Season }
 import ./type_ahead { Wait }
 import ./view
 
+pub const up_arrow = "\x1b[A"
+pub const down_arrow = "\x1b[B"
+pub const right_arrow = "\x1b[C"
+pub const left_arrow = "\x1b[D"
+
+// These keys go from a firing to its dawn, and from dawn to the last pot or to the tally.
+pub const doze = "\ry"
+pub const each_pot = " ".repeat(firing.pot_count)
+pub const unload = each_pot + " "
+
+// These go from dusk to the tally, with the kiln unlit.
+pub const whole_night = " {doze}{unload}"
+
 pub data Player { app: App, session: ui.Session, potter_wait: Wait = Wait.new() }
 
 pub fn Player.at_dusk(number: Int = 1) -> Player {
@@ -58,6 +71,8 @@ pub fn Player.frame(edit self) -> Frame {
 
 pub fn Player.screen(edit self) -> Text { @frame().text() }
 
+pub fn Player.words(edit self) -> Text { words(@screen()) }
+
 pub fn Player.press(edit self, typed: Str) {
   @session.send_keys(typed)
   _ = @screen()
@@ -71,6 +86,15 @@ pub fn Player.wait(edit self, seconds: Int) {
   }
 }
 
+// These two let time pass as `wait` does, but more quickly, since they draw nothing.
+pub fn Player.skip_ticks(edit self, ticks: Int) {
+  for _ in 0..ticks { @app.pass_time() }
+}
+
+pub fn Player.skip_minutes(edit self, minutes: Int) {
+  @skip_ticks(minutes * clock.ticks_per_minute)
+}
+
 // Skips ahead to that minute, making the old potter's moves on the way. She gives each chamber a
 // different night, so a screen that mixes them up won't pass for the right one.
 pub fn Player.copy_the_potter(edit self, until: Int = clock.night_minutes) {
@@ -79,7 +103,7 @@ pub fn Player.copy_the_potter(edit self, until: Int = clock.night_minutes) {
       @press("{keys.key_for(move.action, move.level)}")
     }
 
-    for _ in 0..clock.ticks_per_minute { @app.pass_time() }
+    @skip_minutes(1)
   }
 }
 
@@ -87,7 +111,7 @@ pub fn Player.copy_the_potter(edit self, until: Int = clock.night_minutes) {
 pub fn Player.stoke_steadily(edit self, until: Int = clock.night_minutes) {
   while @app.fire.minute() < until {
     if @app.fire.minute() % 8 == 0 { @press("1") }
-    for _ in 0..clock.ticks_per_minute { @app.pass_time() }
+    @skip_minutes(1)
   }
 }
 
@@ -104,7 +128,7 @@ pub fn Player.point_at(edit self, place: Place) {
     lines = @screen().lines().map(line => Text(line))
     top = lines.find_where(line => line.contains("Lower ")) else panic("it's another screen")
     if lines[top + place.level * 4 + place.slot].contains("> ") { return }
-    @press("\x1b[B")
+    @press(down_arrow)
   }
 
   panic("the arrow never got there")
@@ -140,13 +164,27 @@ pub fn Player.glaze(edit self, spare: Size, glaze: Glaze) {
   @press("g")
   @point_at(@app.night.spare_places()[spare])
   for _ in Glaze.all {
-    if not @screen().contains("> {glaze.name}") { @press("\x1b[C") }
+    if not @screen().contains("> {glaze.name}") { @press(right_arrow) }
   }
 
   @press(" ")
 }
 
-pub fn Player.skip_to_tally(edit self) { @press("\ry" + " ".repeat(10)) }
+pub fn Player.skip_to_tally(edit self) { @press(doze + unload) }
+
+// Goes from dawn to the tally, and returns each pot's screen.
+pub fn Player.unload(edit self) -> List<Text> {
+  screens = List.filled_by(firing.pot_count, _ => {
+    @press(" ")
+    @screen()
+  })
+
+  @press(" ")
+  screens
+}
+
+// Joins up the lines, with one space between words.
+pub fn words(text: Str) -> Text { text.words().list().join(" ") }
 
 // Returns what a line of the screen has in these columns, without the blanks around it.
 pub fn cells(line: Str, from: Int, to: Int) -> Text {

@@ -1,5 +1,4 @@
 // These look at the cutaway on the whole screen, in a window of 120 by 40 unless they choose one.
-import ./clock
 import ./firings { pass_minutes }
 import ./player { Player, pixels }
 import ./pots
@@ -33,7 +32,7 @@ test "a chamber glows as it heats, and the one that's stoked glows most" {
   for _ in 0..4 {
     for _ in 0..3 {
       player.press("{level + 1}")
-      for _ in 0..15 * clock.ticks_per_minute { player.app.pass_time() }
+      player.skip_minutes(15)
     }
 
     now = airs(edit player)
@@ -111,7 +110,7 @@ test "only the chamber that was stoked has flames, and they die down with its fi
   player.wait(25)
   expect 0 < flames(edit player)[level] < young[level] and fresh_logs(edit player) == [0, 0, 0]
 
-  for _ in 0..120 * clock.ticks_per_minute { player.app.pass_time() }
+  player.skip_minutes(120)
   expect flames(edit player) == [0, 0, 0]
 }
 
@@ -121,7 +120,7 @@ type Splits = Int where 0 <= it <= 4
 fn fires_after(splits: [Splits]) -> (List<Int>, List<Int>) {
   var player = watcher()
   for level, count in splits { player.press("{level + 1}".repeat(count)) }
-  for _ in 0..10 * clock.ticks_per_minute { player.app.pass_time() }
+  player.skip_minutes(10)
   (flames(edit player), fresh_logs(edit player))
 }
 
@@ -154,7 +153,7 @@ test "the woodpile shrinks in step with the wood, and is gone only when the wood
   for wood in reverse 0..111 {
     // Time passes too, under each kind of sky that the night has.
     player.press("{wood % 3 + 1}")
-    for _ in 0..25 { player.app.pass_time() }
+    player.skip_minutes(5)
     size = woodpile(edit player)
     expect player.app.fire.wood == wood and (size > 0) == (wood > 0) and size <= sizes[0]
     expect (size * 111 - full * wood).abs() < 111
@@ -211,11 +210,8 @@ test "smoke rises over the chamber that has it, and the chimney shows only the u
   (x, y) = (layout.start(chamber_count) + layout.chimney_width() / 2, layout.chimney_top() - 1)
   expect (smoky[y][x] != clear[y][x]) == (level == kiln.top)
 
-  for _ in 0..30 * clock.ticks_per_minute {
-    lit.app.pass_time()
-    cold.app.pass_time()
-  }
-
+  lit.skip_minutes(30)
+  cold.skip_minutes(30)
   foot = layout.floor(chamber_count) - 1
   expect (red(cutaway(edit lit)[foot][x]) > red(cutaway(edit cold)[foot][x])) == (level == kiln.top)
 }

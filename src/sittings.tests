@@ -6,6 +6,7 @@ import server/scenarios {
   HostProcess, becomes_true, main_host, read_file, run_command, start_command, write_file,
 }
 import ./main as program
+import ./player { down_arrow, doze, left_arrow, right_arrow, unload, whole_night, words }
 
 fn with_machine(scene: fn()) { scenarios.run(program.main, autostart: false, scene) }
 
@@ -32,16 +33,13 @@ fn set_free_bytes(count: Int) { main_host().edit_disk(disk => disk.free_bytes = 
 
 fn files() -> Map<Text, List<u8>> { main_host().edit_disk(disk => copy disk.files) }
 
-const doze = " \ry"
-const unload = "          "
-
 test "a season is saved at once and at each dawn, and reopens at the next dusk or its end"
     with scenarios {
   with_machine(() => {
     open("--season s --night 998", "Night 998,").signal(:kill)
     for number in [998, 999, 1, 2, 3] {
       game = open("--season s", "Night {number},")
-      press(game, doze, "Dawn.")
+      press(game, " {doze}", "Dawn.")
       game.signal(:kill)
     }
 
@@ -55,13 +53,13 @@ test "pots that I fired in real time are in the cabinet after a kill at dawn, an
   with_machine(() => {
     game = open("--season s --night 1", "111 splits")
     expect tasks.sleep(100ms) is :woke  // Every key then comes between two ticks.
-    game.type_text("g\x1b[D  ")
+    game.type_text("g{left_arrow}  ")
     for _ in 0..=60 {
       game.type_text("1")
       expect tasks.sleep(8s) is :woke
     }
 
-    press(game, "\ry", "Dawn.")
+    press(game, doze, "Dawn.")
     game.signal(:kill)
     for _ in 0..2 {
       again = open("--season s", "137 splits of wood, 30 of them carried")
@@ -80,11 +78,11 @@ test "pots that I fired in real time are in the cabinet after a kill at dawn, an
 test "a firing that I quit before dawn leaves no mark, and nor do its glazes" with scenarios {
   with_machine(() => {
     game = open("--season s --night 1", "111 splits")
-    press(game, doze + unload + "n", "137 splits")
+    press(game, "{whole_night}n", "137 splits")
     (dusk, saved) = (screen(game), read_file("s"))
     press(game, "g", "Glaze the spare pots")
     glazes = screen(game)
-    press(game, "\x1b[C  1111111111", "wood 127")
+    press(game, "{right_arrow}  1111111111", "wood 127")
     press(game, "\x1b", "lose this firing?")
     game.type_text("y")
     expect game.wait_for_exit(1s) == 0 and read_file("s") == saved
@@ -98,7 +96,7 @@ test "a swap is forgotten if I quit before dawn" with scenarios {
   with_machine(() => {
     game = open("--season s --night 1", "Middle clean:  amber celadon cup")
     dusk = screen(game)
-    press(game, "g" + "\x1b[B".repeat(4) + "s" + "\x1b[B".repeat(3) + "s ", "Middle no orders")
+    press(game, "g" + down_arrow.repeat(4) + "s" + down_arrow.repeat(3) + "s ", "Middle no orders")
     press(game, " ", "Space pause")
     expect tasks.sleep(10s) is :woke
     press(game, "\x1b", "lose this firing?")
@@ -115,7 +113,7 @@ test "a bad file is refused by name before the screen is taken, and nothing chan
     with scenarios {
   with_machine(() => {
     game = open("--season good --night 1", "Night 1,")
-    press(game, doze, "Dawn.")
+    press(game, " {doze}", "Dawn.")
     game.signal(:kill)
     good = read_file("good") else panic("it wasn't saved")
     for (name, contents) in [
@@ -149,7 +147,7 @@ test "with no season, no file is written" with scenarios {
   with_machine(() => {
     before = files()
     game = open("--night 1", "Night 1.")
-    press(game, doze + unload + "n", "Night 2.")
+    press(game, "{whole_night}n", "Night 2.")
     game.type_text("\x1b")
     expect game.wait_for_exit(1s) == 0 and files() == before
   })
@@ -160,7 +158,7 @@ fn unsaved_game() -> HostProcess {
   game = open("--season s --night 1", "Night 1,")
   fresh = read_file("s")
   set_free_bytes(0)
-  press(game, doze, "Dawn. Couldn't save the season's file: ")
+  press(game, " {doze}", "Dawn. Couldn't save the season's file: ")
   press(game, " ", "Pot 1 of 9")
   expect screen(game).contains("not saved")
   press(game, unload, "0 of 5 orders")
@@ -169,7 +167,7 @@ fn unsaved_game() -> HostProcess {
 }
 
 test "a save that failed is tried again at the next dawn, whoever's it is" with scenarios {
-  (typed, next) = each(("n \ry", "Night 3,"), ("r \ry", "Night 2,"), ("o\ry", "Night 2,"))
+  (typed, next) = each(("n {doze}", "Night 3,"), ("r {doze}", "Night 2,"), ("o{doze}", "Night 2,"))
   with_machine(() => {
     game = unsaved_game()
     set_free_bytes(1_000_000)
@@ -195,7 +193,7 @@ test "a failed save isn't forgotten at the next dusk, or at the season's end" wi
   (nights, expected) = each((0, "Night 2,"), (4, "The season's end"))
   with_machine(() => {
     game = unsaved_game()
-    press(game, "n{doze}{unload}".repeat(nights) + "n", expected)
+    press(game, "n{whole_night}".repeat(nights) + "n", expected)
     expect screen(game).contains("not saved")
     set_free_bytes(1_000_000)
     game.type_text("\x1b")
@@ -217,7 +215,7 @@ test "if the last try fails, the program says so and fails" with scenarios {
 test "of two games that finish one night at once, just one counts it" with scenarios {
   with_machine(() => {
     games = [open("--season s --night 1", "Night 1,"), open("--season s", "Night 1,")]
-    for index, game in games { game.type_text(" {"1".repeat(82 + index)}\ry") }
+    for index, game in games { game.type_text(" {"1".repeat(82 + index)}{doze}") }
     for game in games { press(game, "", "Dawn.") }
     expect games.count(game => screen(game).contains("another game has changed it")) == 1
     winner =
@@ -236,7 +234,7 @@ test "while the folder is away, Esc warns me and asks, and once it's back, Esc s
     write_file("mine/other", "")
     game = open("--season mine/s --night 1", "Night 1,")
     move_folder("mine", "away")
-    for (typed, expected) in [(doze, "Dawn."), (unload, "0 of 5 orders"), ("n", "Night 2,")] {
+    for (typed, expected) in [(" {doze}", "Dawn."), (unload, "0 of 5 orders"), ("n", "Night 2,")] {
       press(game, typed, expected)
       before = screen(game)
       press(game, "\x1b", unsaved_question)
@@ -254,22 +252,22 @@ test "while the folder is away, Esc warns me and asks, and once it's back, Esc s
 // The keys that lead from the first tally to each kind of screen.
 const screens_after_tally: List<Text> = [
   "",
-  "\x1b[D",
+  left_arrow,
   "?",
   "k",
   "o",
-  "o\ry",
-  "o\ry{unload}",
+  "o{doze}",
+  "o{doze}{unload}",
   "r",
-  "r \ry",
+  "r {doze}",
   "n",
   "ng",
   "ngk",
   "n ",
   "n  ",
   "n \r",
-  "n{doze}",
-  "n{doze}{unload}".repeat(4) + "n",
+  "n {doze}",
+  "n{whole_night}".repeat(4) + "n",
 ]
 
 test "on any screen and in any window, Esc either gets my nights saved, or warns me and asks"
@@ -291,7 +289,7 @@ test "on any screen and in any window, Esc either gets my nights saved, or warns
       if game.wait_for_exit(200ms) is not none or screen(game).contains("Quit") { break }
     }
 
-    said = screen(game).words().list().join(" ")
+    said = words(screen(game))
     if is_mended {
       expect read_file("s") != fresh and not said.contains("saved")
       expect game.exit_code() == 0 or said.contains("Quit")
@@ -332,7 +330,7 @@ test "whatever makes a start fail, every file is left as it was" with scenarios 
   with_machine(() => {
     open("--season fresh --night 1", "Night 1,").signal(:kill)
     earlier = open("--season played --night 1", "Night 1,")
-    press(earlier, doze, "Dawn.")
+    press(earlier, " {doze}", "Dawn.")
     earlier.signal(:kill)
     write_file("hello", "hello")
 

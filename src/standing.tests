@@ -1,11 +1,9 @@
 // These play seasons by the keys, and read how they stand off the screen.
-import ./player { Player, cells }
+import ./player { Player, cells, doze, each_pot, left_arrow, right_arrow, unload, whole_night }
 
-// Goes from dawn to the tally. Returns each pot's name, with a ◆ if the cabinet took it.
-fn Player.unload(edit self) -> List<Text> {
-  List.filled_by(9, _ => {
-    @press(" ")
-    screen = @screen()
+// Returns the name on each pot's screen, with a ◆ if the cabinet took it.
+fn names_on(screens: [Text]) -> List<Text> {
+  screens.map(screen => {
     mark = if screen.contains("The cabinet took it.") { " ◆" } else { "" }
     "{cells(screen.lines()[2], 26, 78)}{mark}"
   })
@@ -23,10 +21,9 @@ const second_dusk: [Str; 2] = [
 
 test "the cabinet takes a spare pot, and an ordered one in the wrong color" {
   var player = Player.with_two_colors()
-  names = player.unload()
+  names = names_on(player.unload())
   expect names[..3] == ["Black tenmoku bowl ◆", "Blush copper jar ◆", "Cracked amber celadon dish"]
   expect names[3..].all(name => name.starts_with("Chalky") and not name.ends_with("◆"))
-  player.press(" ")
   player.sees(["Night 1, the first of five: 0 of 5 orders", "2 of 15 colors", "50 splits"])
   expect not player.screen().contains("practice")
   player.press("n")
@@ -36,24 +33,24 @@ test "the cabinet takes a spare pot, and an ordered one in the wrong color" {
 test "neither practice nor the old potter changes the season" {
   var player = Player.with_two_colors()
   counted = copy player.app.season
-  player.press(" ".repeat(10) + "r")
+  player.press("{unload}r")
   player.sees(["practice", "111 splits", "Space begin"])
   expect player.app.fire.shelves[0][0].glaze == :tenmoku
 
   player.glaze(0, :shino)
   player.fire_slowly()
-  mine = player.unload()
+  mine = names_on(player.unload())
   expect mine[0] == "Peach shino bowl"
-  player.press(" o\ry")
-  expect not (mine + player.unload()).any(name => name.ends_with("◆"))
-  player.press(" n")
+  player.press("o{doze}")
+  expect not (mine + names_on(player.unload())).any(name => name.ends_with("◆"))
+  player.press("n")
   player.sees(second_dusk)
   expect player.app.season == counted and not player.screen().contains("practice")
 }
 
 test "the old potter and a retry both start with the wood that I carried" {
   var player = Player.with_two_colors()
-  player.press(" ".repeat(10) + "n ")
+  player.press("{unload}n ")
   player.skip_to_tally()
   player.press("o")
   player.sees(["wood 137"])
@@ -69,26 +66,39 @@ test "her moves count if I make them, and the same pots of hers aren't said to b
   var player = Player.in_season(Season.new(1))
   player.press(" ")
   player.copy_the_potter()
-  names = player.unload()
+  names = names_on(player.unload())
   expect names.filter(name => name.ends_with("◆"))
     == ["Gray shino bowl ◆", "Black tenmoku bowl ◆", "White shino jar ◆"]
   expect names.has("White shino vase")
-  player.press(" ")
   player.sees(["5 of 5 orders", "15 splits", "5 orders filled, and 3 of 15 colors"])
 
-  player.press("o\ry")
-  expect player.unload() == names.map(name => Text(name.trim_suffix(" ◆")))
-  player.press(" n")
+  player.press("o{doze}")
+  expect names_on(player.unload()) == names.map(name => Text(name.trim_suffix(" ◆")))
+  player.press("n")
   player.sees(["122 splits of wood, 15 of them carried"])
 }
 
 test "every screen of a retry says practice, in a season alone" {
   is_in_season = each(true, false)
   var player = if is_in_season { Player.in_season(Season.new(1)) } else { Player.at_dusk() }
-  player.press(" \ry          r")
+  player.press("{whole_night}r")
   tour = [
-    "", "g", " ?", "  ", "zxc", "k", "k", "p", "\r", "y", " ", "\x1b", "n         ", "o", "\ry ",
-    "         ",
+    "",
+    "g",
+    " ?",
+    "  ",
+    "zxc",
+    "k",
+    "k",
+    "p",
+    "\r",
+    "y",
+    " ",
+    "\x1b",
+    "n{each_pot}",
+    "o",
+    "{doze} ",
+    each_pot[..],
   ]
   for typed in tour {
     player.press(typed)
@@ -111,14 +121,14 @@ test "after five nights comes the season's end, where nothing more can be fired"
     ("3, the fifth", 141),
   ] {
     player.sees(["Night {title} of five.", "{wood} splits"])
-    player.press(" \ry          ")
+    player.press(whole_night)
     player.sees(["Night {title} of five: 0 of 5"])
     player.press("n")
   }
 
   end = player.screen()
   player.sees(["Night 998: 0 of 5", "Night 3:   0 of 5", "0 of 25 orders, and 0 of 15 colors"])
-  for typed in [" ", "\r", "r", "n", "o", "g", "1", "m", "p", "\x1b[D", "\x1b[C"] {
+  for typed in [" ", "\r", "r", "n", "o", "g", "1", "m", "p", left_arrow, right_arrow] {
     player.press(typed)
     expect player.screen() == end
   }
@@ -149,7 +159,7 @@ test "Esc doesn't say that a night which has counted will be lost" {
   var player = Player.in_season(Season.new(1))
   player.press(" \x1b")
   player.sees(["lose this firing?"])
-  player.press("n\ry\x1b")
+  player.press("n{doze}\x1b")
   player.sees(["Quit? This night has counted."])
 }
 

@@ -6,7 +6,7 @@ import ./ink
 import ./keys
 import ./kiln
 import ./notes
-import ./player { Player }
+import ./player { Player, doze, each_pot, left_arrow, right_arrow }
 import ./pots { Fired }
 
 test "a minute passes each second, except in a pause" {
@@ -76,7 +76,7 @@ test "stopping the clock hides nothing but the keys" (steps: List<(Move, u8)>, i
   }
 
   for (move, ticks) in steps.first_items(10) {
-    for _ in 0..ticks { player.app.pass_time() }
+    player.skip_ticks(ticks)
     player.press("{keys.key_for(move.action, move.level)}")
     running = player.screen()
     for stop in [" ", "p", "\r", "\x1b"] {
@@ -283,7 +283,7 @@ test "a whole night can be drawn, in each kind of weather" {
       player.press("123")
       skies.add(player.app.fire.sky().name)
       expect player.screen().lines()[0].contains(player.app.fire.sky().name)
-      for _ in 0..125 { player.app.pass_time() }
+      player.skip_minutes(25)
     }
   }
 
@@ -306,18 +306,18 @@ test "the night can be won by keys, and the pots come out one by one, each with 
   player.press(" ")
   expect player.screen().contains("5 of 5 orders filled")
     and player.screen().contains("High praise")
-  player.press("\x1b[D")
+  player.press(left_arrow)
   expect player.screen().contains("Pot 9 of 9")
-  player.press("\x1b[D")
+  player.press(left_arrow)
   expect player.screen().contains("Pot 8 of 9")
 }
 
 test "a kiln that was never lit gives chalky pots and fills no order" {
   var player = Player.new()
-  for _ in 0..clock.night_ticks { player.app.pass_time() }
+  player.skip_minutes(clock.night_minutes)
   player.press(" ")
   expect player.screen().contains("Chalky") and player.screen().contains("never melted")
-  player.press(" ".repeat(9))
+  player.press(each_pot)
   expect player.screen().contains("0 of 5 orders filled")
 }
 
@@ -362,7 +362,7 @@ test "dozing gives just the night that waiting would have" {
   dozer.press("y")
 
   waiter.press("112q")
-  for _ in 0..clock.night_ticks { waiter.app.pass_time() }
+  waiter.skip_minutes(clock.night_minutes)
   expect dozer.app.fire == waiter.app.fire and dozer.app.stage == :dawn
 }
 
@@ -405,7 +405,7 @@ test "from dusk's end to the tally, no key throws the firing away unless it answ
   player.wait(1)
 
   // Firing, paused, at dawn, and at the first and the last pot, with each overlay or none.
-  player.press(each("", " ", "\ry", "\ry ", "\ry" + " ".repeat(9)))
+  player.press(each("", " ", doze, "{doze} ", doze + each_pot))
   player.app.overlay = each(
     none,
     Overlay.handbook(:the_kiln),
@@ -457,7 +457,7 @@ test "no keys and no waiting break the game" (steps: List<(u8, u8)>) {
   presses = "123qweasdzxc  \r\ryynropm?".char_list()
   for (key, ticks) in steps.first_items(30) {
     player.press("{presses[key % presses.size]}")
-    for _ in 0..ticks { player.app.pass_time() }
+    player.skip_ticks(ticks)
     expect player.app.fire.is_over() == (player.app.stage is :dawn | :unloading(_) | :tally)
   }
 }
@@ -496,7 +496,7 @@ test "capitals, Enter and the arrows lead through a whole night" {
   expect player.screen().contains("Paused.")
   player.press("\rY")
   expect player.screen().contains("Dawn.")
-  for arrow in ["\x1b[C", "\x1b[D"] {
+  for arrow in [right_arrow, left_arrow] {
     player.press(arrow)
     expect player.screen().contains("Pot 1 of 9")
   }
