@@ -1,69 +1,51 @@
 #!/usr/bin/env python3
 # Runs the built program, PROGRAM, through the two waits that take real time: for a terminal whose
 # buffer is full, and for the old potter's longest search.
-import contextlib, fcntl, os, pty, re, select, struct, subprocess, termios, time
+import contextlib, re, time
+from terminal import DOWN, UP, running
 
-
-def read_until(terminal, text, seconds=20):
-    drawn, deadline = b"", time.monotonic() + seconds
-    while text not in drawn:
-        assert time.monotonic() < deadline, f"it didn't show {text}"
-        if select.select([terminal], [], [], 0.1)[0]:
-            drawn += os.read(terminal, 65536)
-    return drawn
+TRUE_COLOR = {"TERM": "xterm-256color", "COLORTERM": "truecolor"}
 
 
 @contextlib.contextmanager
 def dusk(night):
-    terminal, its_end = pty.openpty()
-    fcntl.ioctl(its_end, termios.TIOCSWINSZ, struct.pack("4H", 24, 80, 0, 0))
-    game = subprocess.Popen(
-        [os.environ["PROGRAM"], "--night", str(night)],
-        stdin=its_end,
-        stdout=its_end,
-        start_new_session=True,
-        env={"TERM": "xterm-256color", "COLORTERM": "truecolor"},
-    )
-    try:
-        read_until(terminal, b"Night at the Kiln")
-        yield game, terminal
-    finally:
-        game.kill()
-        game.wait()
+    with running(["--night", str(night)], columns=80, rows=24, env=TRUE_COLOR) as game:
+        game.read_until(f"Night {night}.")
+        yield game
 
 
-with dusk(1) as (game, terminal):
-    os.write(terminal, b" qq1111")
-    drawn = read_until(terminal, b"20:01")
+with dusk(1) as game:
+    game.press(" qq1111")
+    drawn = game.read_until("20:01")
     time.sleep(3)
-    os.write(terminal, b" ")
+    game.press(" ")
     time.sleep(5)
-    drawn += read_until(terminal, b"Paused.")
+    drawn += game.read_until("Paused.")
     latest = max(re.findall(rb"20:\d\d", drawn))
     assert latest <= b"20:03" and b"cracked" not in drawn, f"it ran on until {latest}"
-    os.write(terminal, b" ")
-    read_until(terminal, b"20:04")
+    game.press(" ")
+    game.read_until("20:04")
 
 
-def insist_on_swap(terminal):
-    os.write(terminal, b"gs" + b"\x1b[B" * 5)
-    read_until(terminal, b"holding the lower chamber's copper dish")
-    os.write(terminal, b"s" * 30)
-    read_until(terminal, b"thinking", seconds=2)
+def insist_on_swap(game):
+    game.press("gs" + DOWN * 5)
+    game.read_until("holding the lower chamber's copper dish")
+    game.press("s" * 30)
+    game.read_until("thinking", seconds=2)
 
 
-with dusk(7) as (game, terminal):
-    insist_on_swap(terminal)
-    read_until(terminal, b"can't see how to fill", seconds=50)
+with dusk(7) as game:
+    insist_on_swap(game)
+    game.read_until("can't see how to fill", seconds=50)
 
     # The arrows clear the refusal, so that it's drawn again.
-    os.write(terminal, b"\x1b[A")
-    read_until(terminal, b"> ", seconds=1)
-    os.write(terminal, b"\x1b[Bs")
-    assert b"thinking" not in read_until(terminal, b"can't see how to fill", seconds=1)
+    game.press(UP)
+    game.read_until("> ", seconds=1)
+    game.press(DOWN + "s")
+    assert b"thinking" not in game.read_until("can't see how to fill", seconds=1)
 
-with dusk(7) as (game, terminal):
-    insist_on_swap(terminal)
-    os.write(terminal, b"s\x03")
-    read_until(terminal, b"\x1b[?1049l", seconds=1)  # It leaves the full screen.
-    assert game.wait(1) == 130
+with dusk(7) as game:
+    insist_on_swap(game)
+    game.press("s\x03")
+    game.read_until("\x1b[?1049l", seconds=1)  # It leaves the full screen.
+    assert game.process.wait(1) == 130
