@@ -8,7 +8,7 @@ import ./pots { Glaze }
 pub type Outcome = carry_on | quit
 
 // `has_room` says that the window is large enough for the game. If it isn't, only Esc and the
-// answers to its question work. `save` tries to save the season, and notes how that went.
+// answers to its question work. `save` is saving.stet's `before_quitting`, or a test's.
 pub fn press(edit app: App, typed: Key, has_room: Bool, save: fn(edit App)) -> Outcome {
   // Caps Lock makes no difference.
   key = if typed is :char(letter) { Key.char(letter.lower_ascii()) } else { typed }
@@ -33,7 +33,7 @@ pub fn press(edit app: App, typed: Key, has_room: Bool, save: fn(edit App)) -> O
 // Esc asks first, unless the season is saved, and there's no firing to lose or all of its pots have
 // been seen.
 fn ask_to_quit(edit app: App, save: fn(edit App)) -> Outcome {
-  if app.saving is not :done { save(edit app) }
+  save(edit app)
   if app.saving is :done and app.stage is :dusk | :tally | :season_end { return :quit }
   app.overlay = :confirm_quit
   :carry_on

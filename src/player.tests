@@ -64,7 +64,7 @@ pub fn Player.frame(edit self) -> Frame {
       edit @app,
       edit @potter_wait,
       is_terminal_behind: false,
-      save: (edit now) => now.note_save(none),
+      save: (edit now) => if now.saving is not :done { now.note_save(none) },
     )
   })
 }

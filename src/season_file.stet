@@ -16,6 +16,21 @@ pub table Problem | message: Str {
   overtaken       | "another game has changed it"
 }
 
+// Why a file couldn't be used, in words that don't name it.
+pub data Failure { reason: Text }
+
+// Does some work on a season's file, and turns either kind of failure into words for the player.
+pub fn explained<R>(work: fn() -> R fails Problem | io.Error) -> R {
+  work() catch e {
+    fail Failure {
+      reason: match e {
+        Problem(problem) => Text(problem.message)
+        io.Error(error) => "{error.reason}"
+      },
+    }
+  }
+}
+
 fn first_line(body: [u8]) -> Text { "{heading}{crc.crc32(0, body)}" }
 
 fn encode(so_far: Season) -> List<u8> {

@@ -12,8 +12,8 @@ import ./type_ahead { Wait }
 const min_columns = 78
 const min_rows = 22
 
-// This runs again after every key or timer, so change the state only inside a handler. `save` tries
-// to save the season, and notes how that went.
+// This runs again after every key or timer, so change the state only inside a handler. `save` is
+// for `controls.press`.
 pub fn show(edit app: App, edit wait: Wait, is_terminal_behind: Bool, save: fn(edit App)) {
   ui.with_size((columns, rows) => {
     has_room = columns >= min_columns and rows >= min_rows
