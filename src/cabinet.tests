@@ -11,8 +11,8 @@ test "the cabinet names every color by its glaze and air, and draws just the pot
     left = 7 + position * 14
     column = screen.lines().map(line => cells(line, left, left + 14))
     expect column[2] == glaze.name
-    for shelf, air in Air.all {
-      (top, color) = (3 + shelf * 6, glaze.color_in(air))
+    for tier, air in Air.all {
+      (top, color) = (3 + tier * 6, glaze.color_in(air))
       expect cells(screen.lines()[top + 2], 0, 7) == air.name
       slot = [Color.black, :blush].find(color) else {
         expect column[top..top + 6].join(" ").trim() == "missing {color.name}"
@@ -21,7 +21,7 @@ test "the cabinet names every color by its glaze and air, and draws just the pot
 
       var portrait = Frame.new((12, 5))
       fired = player.app.fire.pot_at(firing.Place { level: 0, slot })
-      dawn.draw_shelf(edit portrait, 0, 0, 12, 5, [fired])
+      shelf.draw(edit portrait, 0, 0, 12, 5, [fired])
       expect column[top + 5] == "✓ {color.name}"
       expect pixels(frame)[top * 2..top * 2 + 10].map(row => copy row[left + 1..left + 13])
         == pixels(portrait)

@@ -7,10 +7,8 @@ import ./kiln
 import ./night { Night }
 import ./notes
 import ./picture { Picture }
-import ./pot_art { Stand }
 import ./pots { Air, Fired, Reading }
-
-const shelf_color = 0x5c4530
+import ./shelf
 
 // The chart's top, unless the chamber got hotter than this.
 const chart_degrees = 1350
@@ -27,7 +25,7 @@ pub fn draw_pot(edit frame: Frame, tonight: Night, fire: Firing, index: Size, is
   chart_rows = frame.rows / 4
   chart_top = frame.rows - chart_rows - 2
   picture_columns = frame.columns * 3 / 10
-  draw_shelf(edit frame, 1, 1, picture_columns, chart_top - 2, [pot])
+  shelf.draw(edit frame, 1, 1, picture_columns, chart_top - 2, [pot])
 
   left = picture_columns + 3
   columns = min(frame.columns - left - 1, 70)
@@ -53,29 +51,6 @@ fn verdict(tonight: Night, fire: Firing, place: Place) -> Run {
   order = tonight.order_at(place) else return run("Nobody ordered this one.", ink.faint)
   if order.is_filled(fire) { return run("✓ Order filled.", ink.good) }
   run("✗ Wanted whole, glossy and {order.color.name}, from {order.air.name} air.", ink.alarm)
-}
-
-// Draws pots side by side on a plank.
-pub fn draw_shelf(
-  edit frame: Frame,
-  left: Int,
-  top: Int,
-  columns: Size,
-  rows: Size,
-  shown: [Fired],
-) {
-  var canvas = Picture.new(columns, rows)
-  pitch = columns / shown.size
-  width = min(pitch * 9 / 10, (canvas.height - 2) * 8 / 10)
-  height = min(canvas.height - 2, width * 3 / 2)
-  floor = (canvas.height + height) / 2
-  for x in 0..columns { canvas.solid(x, floor, shelf_color) }
-  for slot, pot in shown {
-    stand = Stand { left: slot * pitch + (pitch - width) / 2, floor, width, height }
-    pot_art.draw_fired(edit canvas, pot, stand)
-  }
-
-  canvas.show(edit frame, left, top)
 }
 
 table air_mark(air: Air) -> Str {

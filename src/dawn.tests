@@ -272,7 +272,7 @@ test "the verdicts and the tally count an underfired pot of the right color as a
 // Returns the pixels of a pot on its shelf, as it's drawn in a window of 80 by 24.
 fn portrait(pot: Fired) -> List<ink.Rgb> {
   var frame = Frame.new((24, 14))
-  draw_shelf(edit frame, 0, 0, 24, 14, [pot])
+  shelf.draw(edit frame, 0, 0, 24, 14, [pot])
   pixels(frame).flat_map(row => copy row)
 }
 

@@ -68,13 +68,13 @@ fn first_advice(is_any_hard: Bool) -> Text {
 fn order_lines(tonight: Night) -> List<List<Run>> {
   var lines = List<List<Run>>()
   for level in 0..kiln.chamber_count {
-    name = run(ink.capitalized(kiln.chamber_names[level]).pad_end(7))
+    name = run(kiln.chamber_titles[level].pad_end(7))
     orders = tonight.orders_by_place().filter(order => order.place.level == level)
     if orders.is_empty() { lines.push([name, run("no orders", ink.faint)]) }
     for air in Aim.all {
       wanted = orders.filter(order => order.air == air).map(order => order_name(tonight, order))
       if wanted.is_empty() { continue }
-      label = run("{air.name}:", if air == :smoky { ink.smoke } else { ink.clean_air })
+      label = run("{air.name}:", ink.for_air(air))
       lines.push([name, label] + wanted)
     }
   }

@@ -55,7 +55,7 @@ pub fn draw_rings(edit frame: Frame, top: Int, fire: Firing) {
 
 // The longest of these only just fits the smallest window.
 fn ring_line(level: Level, minute: Size, dabs: [Dab]) -> List<Run> {
-  name = ink.capitalized(kiln.chamber_names[level])
+  name = kiln.chamber_titles[level]
   var runs: List<Run> = [run(" {name} ring {clock.wall_time(minute)}: ")]
   for slot, dab in dabs {
     color = dab.glaze.color(dab.melt)
@@ -74,7 +74,7 @@ pub fn draw_panels(edit frame: Frame, top: Int, tonight: Night, fire: Firing) {
   for level in 0..kiln.chamber_count {
     left = level * third + (third - columns) / 2
     chamber = fire.kiln.chambers[level]
-    frame.put_row(left, top, [strong(ink.capitalized(kiln.chamber_names[level]), ink.plain)])
+    frame.put_row(left, top, [strong(kiln.chamber_titles[level], ink.plain)])
     ink.put_right(edit frame, left + columns, top, heat(fire, level))
     frame.put_row(left, top + 1, fire_gauge(chamber, level, columns - 10))
     frame.put_row(left, top + 2, smoke_gauge(chamber, columns - 16))
@@ -121,7 +121,7 @@ fn smoke_gauge(chamber: Chamber, length: Int) -> List<Run> {
 
   cells = (chamber.smoke * length + kiln.thickest_smoke / 2) / kiln.thickest_smoke
   is_smoky = chamber.smoke >= firing.smoky_from
-  color = if is_smoky { ink.smoke } else { ink.clean_air }
+  color = ink.for_air(if is_smoky { :smoky } else { :clean })
   [
     run("    smoke ", ink.faint),
     run("▓".repeat(cells), color),
@@ -174,7 +174,7 @@ fn flows(fire: Firing, level: Level) -> List<Run> {
 // A pot goes by its form alone if there's no room for more. That's only beside a warning, which is
 // the same for any two pots of one form in a chamber.
 fn pot_name(tonight: Night, place: Place, room: Int) -> List<Run> {
-  pot = tonight.start.shelves[place.level][place.slot]
+  pot = tonight.pot(place)
   (mark, kind, color) = match tonight.order_at(place) {
     some(order) => (run("★", ink.gold), Text(order.color.name), ink.legible(order.color.rgb))
     none => (run(" ", ink.faint), Text(pot.glaze.name), ink.faint)
@@ -196,5 +196,5 @@ fn pot_needs(tonight: Night, fire: Firing, place: Place) -> List<Run> {
   is_molten = fire.reading(place.level).degrees >= pot.glaze.melts
   melts = run("{pot.glaze.melts}°", if is_molten { ink.ember } else { ink.faint })
   order = tonight.order_at(place) else return [melts]
-  [run("{order.air.name} ", if order.air == :smoky { ink.smoke } else { ink.clean_air }), melts]
+  [run("{order.air.name} ", ink.for_air(order.air)), melts]
 }

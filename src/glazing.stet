@@ -31,7 +31,7 @@ pub fn draw(
   for place in firing.places() {
     row = top + 2 + place.level * (firing.pots_per_chamber + 1) + place.slot
     if place.slot == 0 {
-      frame.put_row(left, row, [run(ink.capitalized(kiln.chamber_names[place.level]))])
+      frame.put_row(left, row, [run(kiln.chamber_titles[place.level])])
       if tonight.is_hard_to_fire(place.level) {
         frame.put_row(left, row + firing.pots_per_chamber, handbook.hard_warning(place.level))
       }
@@ -86,6 +86,6 @@ fn pot_line(tonight: Night, place: Place, is_chosen: Bool) -> List<Run> {
     if is_chosen { strong("{name}ordered ") } else { run("{name}ordered ", ink.faint) },
     run(order.color.name, ink.legible(order.color.rgb)),
     run(", from ", ink.faint),
-    run("{order.air.name} air", if order.air == :smoky { ink.smoke } else { ink.clean_air }),
+    run("{order.air.name} air", ink.for_air(order.air)),
   ]
 }

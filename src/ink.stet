@@ -1,5 +1,6 @@
 // The game's colors, and ways to write with them.
 import extra/tui { Frame, Run, Style }
+import ./potter { Aim }
 
 // A color as 0xRRGGBB.
 pub type Rgb = Int
@@ -15,6 +16,11 @@ pub const good = 0x8fd67a
 pub const wood = 0xb98b57
 pub const clean_air = 0x86cfe0
 pub const smoke = 0xb79cc9
+
+pub table for_air(air: Aim) -> Rgb {
+  :clean => clean_air
+  :smoky => smoke
+}
 
 const channel_shifts = [16, 8, 0]
 

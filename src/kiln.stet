@@ -9,6 +9,7 @@ pub const top = chamber_count - 1
 pub type Level = Int where 0 <= it <= top
 
 pub const chamber_names: [Str; chamber_count] = ["lower", "middle", "upper"]
+pub const chamber_titles: [Str; chamber_count] = ["Lower", "Middle", "Upper"]
 
 pub const wide_open = 4
 

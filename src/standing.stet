@@ -1,10 +1,10 @@
 // What the game says about how a season stands, and the screen at its end.
 import extra/tui { Frame, Run }
 import ./app { App }
-import ./dawn
 import ./ink { run, strong }
 import ./night { order_count }
 import ./season { Season, color_count, round_count }
+import ./shelf
 
 const ordinals: [Str; round_count] = ["first", "second", "third", "fourth", "fifth"]
 
@@ -29,17 +29,16 @@ pub fn save_failure(app: App) -> List<Run> {
 }
 
 pub fn draw_end(edit frame: Frame, whole: Season) {
-  shelf_rows = frame.rows - 14
   ink.put_centered(edit frame, 1, [strong("The season's end")])
   if whole.cabinet.is_empty() {
-    ink.put_centered(edit frame, 2 + shelf_rows / 2, [run("The cabinet is bare.", ink.faint)])
+    ink.put_centered(edit frame, shelf.middle_of_wide(frame), [
+      run("The cabinet is bare.", ink.faint),
+    ])
   } else {
-    kept = whole.cabinet.map(exhibit => exhibit.pot)
-    margin = frame.columns % kept.size
-    dawn.draw_shelf(edit frame, margin / 2, 2, frame.columns - margin, shelf_rows, kept)
+    shelf.draw_wide(edit frame, whole.cabinet.map(exhibit => exhibit.pot))
   }
 
-  top = shelf_rows + 3
+  top = shelf.below_wide(frame)
   for round, outcome in whole.outcomes {
     name = "Night {whole.night_number(round)}:".pad_end(11)
     ink.put_centered(edit frame, top + round, [

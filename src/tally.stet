@@ -1,26 +1,24 @@
 // The tally: all of a night's pots on a shelf, and how its orders went.
 import extra/tui { Frame, Run }
 import ./app { App }
-import ./dawn
 import ./firing { Firing }
 import ./ink { run, strong }
 import ./night { Order }
 import ./notes
 import ./season { Season }
+import ./shelf
 import ./standing
 
 pub fn draw(edit frame: Frame, app: App) {
   (tonight, fire) = (app.night, app.fire)
-  shelf_rows = frame.rows - 14
   all_pots = firing.places().map(place => fire.pot_at(place))
   filled = tonight.filled_by(fire)
   ink.put_centered(edit frame, 1, [
     strong("{standing.night_title(app)}: {filled} of {tonight.orders.size} orders filled"),
   ])
-  margin = frame.columns % firing.pot_count
-  dawn.draw_shelf(edit frame, margin / 2, 2, frame.columns - margin, shelf_rows, all_pots)
+  shelf.draw_wide(edit frame, all_pots)
 
-  top = shelf_rows + 3
+  top = shelf.below_wide(frame)
   for index, order in tonight.orders_by_place() {
     frame.put_row(frame.columns / 2 - 34, top + index, order_line(order, fire))
   }
