@@ -5,12 +5,6 @@ fn filled(night: Night, fire: Firing) -> Int { night.orders.count(order => order
 
 fn is_won_by_her(night: Night) -> Bool { filled(night, following_her(night)) == 5 }
 
-fn aims_of(night: Night) -> Aims {
-  var aims: Aims = [:clean; 3]
-  for order in night.orders { aims[order.place.level] = order.air }
-  aims
-}
-
 test "every night can be won, and calls for every chamber and both kinds of air" {
   set_time_limit(120s)
   for number in 1..=night_count {
@@ -80,21 +74,6 @@ test "a pot of the right color fills its order only if it's whole and glossy" {
   expect order.is_filled(fire) == (surface == :glossy and not is_rushed)
   expect not Order { ..order, color: :red }.is_filled(fire)
   expect not Order { ..order, place: Place { level: 2, slot: 1 } }.is_filled(fire)
-}
-
-test "a player who knows her rules but misses half her chances fills nine orders in ten" {
-  var total = 0, rng = random.new(1)
-  for number in 1..=40 {
-    night = Night.new(number)
-    aims = aims_of(night)
-    total += filled(night, fired_by(night.start, fire => if rng.chance(0.5) {
-      potter.next_move(fire, aims)
-    } else {
-      none
-    }))
-  }
-
-  expect total >= 40 * order_count * 9 / 10
 }
 
 test "stoking in turn at any steady pace, with the dampers left alone, never wins" {

@@ -9,7 +9,20 @@ pub type Aims = [Aim; chamber_count]
 
 // She brings the chambers to their peaks from the bottom up, at these minutes.
 const peak_minutes = [300, 370, 440]
-const tenths_per_minute = 42
+
+// She climbs at this pace, which is well within the 5° a minute that the weakest form bears.
+pub const tenths_per_minute = 42
+
+// A split takes some 20 minutes to give half of its heat, so she stokes for where the chamber
+// should be this many minutes from now.
+const minutes_ahead = 15
+
+// About this much fuel just holds a chamber at a glaze's heat, so only the rest will raise it.
+const holding_fuel = 15_000
+
+// A degree takes 125 units of embers if all of them find air and no heat is lost. She allows twice
+// that.
+const fuel_per_degree = 250
 
 // She holds this far above the hardest glaze's melting point, until it has had this much work.
 const overshoot = 45
@@ -40,7 +53,9 @@ fn shortfall(fire: Firing, level: Level) -> Int {
 // Returns how far a chamber is behind a steady climb to this peak, counting the heat still to come
 // from its fuel. `pace` is in tenths of a degree a minute.
 pub fn lag(chamber: Chamber, peak: Int, minutes_left: Int, pace: Int) -> Int {
-  peak - max(minutes_left - 15, 0) * pace / 10 - chamber.degrees() - (chamber.fuel() - 15_000) / 250
+  wanted = peak - max(minutes_left - minutes_ahead, 0) * pace / 10
+  to_come = (chamber.fuel() - holding_fuel) / fuel_per_degree
+  wanted - chamber.degrees() - to_come
 }
 
 // Another split would choke a fire that has this much on it already.
@@ -100,13 +115,8 @@ fn action(fire: Firing, level: Level, wanted: Wish) -> Action? {
   if damper > wanted.damper { :close_damper } else { none }
 }
 
-// Returns what she'd do now.
-pub fn next_move(fire: Firing, aims: Aims) -> Move? {
-  next_move_by(fire, (now, level) => wish(now, level, aims[level]))
-}
-
 // She starts from a different chamber each minute, so that none is neglected.
-fn next_move_by(fire: Firing, wish_for: fn(Firing, Level) -> Wish) -> Move? {
+fn next_move(fire: Firing, wish_for: fn(Firing, Level) -> Wish) -> Move? {
   for turn in 0..chamber_count {
     level = (fire.minute() + turn) % chamber_count
     move = Move { action: action(fire, level, wish_for(fire, level)) else continue, level }
@@ -125,7 +135,7 @@ pub fn work(edit fire: Firing, aims: Aims) -> Solution {
 pub fn work_by(edit fire: Firing, wish_for: fn(Firing, Level) -> Wish) -> Solution {
   var solution: Solution = []
   while not fire.is_over() {
-    move = next_move_by(fire, wish_for)
+    move = next_move(fire, wish_for)
     if move is some(chosen) {
       fire.play(chosen) catch _ { panic("she only picks allowed moves") }
     }

@@ -1,3 +1,6 @@
+import random
+import ./firings { fired_by }
+import ./night { Night, order_count }
 import ./pots { Pot }
 import ./weather { Forecast, Sky }
 
@@ -22,4 +25,26 @@ test "she turns copper red or green in any chamber, in any weather" {
 
 test "she sees the night out when the wood runs short" {
   expect fired_by_her([:clean; 3], :breeze, wood: 10).wood == 0
+}
+
+fn aims_of(tonight: Night) -> Aims {
+  var aims: Aims = [:clean; 3]
+  for order in tonight.orders { aims[order.place.level] = order.air }
+  aims
+}
+
+test "a player who knows her rules but misses half her chances fills nine orders in ten" {
+  var total = 0, rng = random.new(1)
+  for number in 1..=40 {
+    tonight = Night.new(number)
+    aims = aims_of(tonight)
+    fire = fired_by(tonight.start, now => {
+      if not rng.chance(0.5) { return none }
+      next_move(now, (seen, level) => wish(seen, level, aims[level]))
+    })
+
+    total += tonight.orders.count(order => order.is_filled(fire))
+  }
+
+  expect total >= 40 * order_count * 9 / 10
 }

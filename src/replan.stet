@@ -12,12 +12,32 @@ import ./pots
 // searches end within a thousand, and few that get this far would ever find a way.
 pub const max_trials = 16_000
 
+// A first guess centers each chamber's holds on these minutes, half an hour after her usual peaks.
+// They go from the bottom up as hers do, so that each chamber's exhaust warms the next.
+const middle_of_holds = [330, 400, 470]
+
+// Below this, a chamber is only being warmed. It's 30° short of the softest glaze's melting point,
+// which leaves time to set the air before any color depends on it.
+const soaking_degrees = 1070
+
+// `miss` puts each kind of fault on one scale, where a degree-minute of heat work that's lacking
+// counts 1. The weights only steer the search, since a pot with no fault scores 0 whatever they
+// are. But changing one changes which firings she finds, and so which swaps are refused.
+//
+// A minute too many of wrong air or of strain counts as much as a minute that's missing at 30° over
+// the melting point. A glaze that never melted lacks all of its work however near it came, so the
+// degrees that it fell short by count too. Running takes eight times the work that melting does, so
+// too much work is divided by eight.
+const per_minute_too_many = 30
+const per_degree_too_cold = 10
+const extra_work_per_point = pots.work_to_run / pots.work_to_melt
+
 // A spell at one heat and air, with the damper no wider than this.
 data Hold { aim: Aim, degrees: Int, minutes: Size, damper: Damper = wide_open }
 
 // A chamber climbs until `ready_at`, has each of its holds in turn, and is then left to cool.
 data Timetable {
-  tenths_per_minute: Int = 42,
+  tenths_per_minute: Int = potter.tenths_per_minute,
   ready_at: Int,
   holds: List<Hold>,
   cooling_damper: Damper = 1,
@@ -97,7 +117,7 @@ fn first_guess(start: Firing, orders: [Order], level: Level) -> Timetable {
     }
   }
 
-  Timetable { ready_at: [330, 400, 470][level] - holds.sum(hold => hold.minutes) / 2, holds }
+  Timetable { ready_at: middle_of_holds[level] - holds.sum(hold => hold.minutes) / 2, holds }
 }
 
 fn Timetable.vary(edit self, edit rng: Rng) {
@@ -124,7 +144,7 @@ fn Timetable.wish(self, fire: Firing, level: Level) -> Wish {
     ends_at += hold.minutes
     if fire.minute() >= ends_at { continue }
     short = potter.lag(chamber, hold.degrees, @ready_at - fire.minute(), @tenths_per_minute)
-    if chamber.degrees() < 1070 { return potter.warming_wish(chamber, short) }
+    if chamber.degrees() < soaking_degrees { return potter.warming_wish(chamber, short) }
 
     hers = potter.soaking_wish(chamber, short, hold.aim)
     damper = min(hers.damper, hold.damper)
@@ -149,6 +169,10 @@ fn follow(edit fire: Firing, plan: [Timetable]) -> Solution {
 fn miss(order: Order, fire: Firing) -> Int {
   pot = fire.shelves[order.place.level][order.place.slot]
   log = fire.logs[order.place.level]
+
+  // A crack doesn't say how far past its ten minutes a pot went, which the search needs to know.
+  // `Form.minutes_strained` does, but it looks back over the log at each fast climb, and slows the
+  // search by about a twentieth. A test holds this count to the pots' own rule.
   var peak = 0, steamed = 0, chilled = 0
   for reading in log {
     peak = max(peak, reading.degrees)
@@ -163,13 +187,14 @@ fn miss(order: Order, fire: Firing) -> Int {
     melt.minutes - melt.smoky_minutes
   }
 
+  // Up to a third of the molten minutes may have the wrong air.
   faults = [
-    (3 * wrong_air - melt.minutes) * 10,
-    (pot.glaze.melts - peak) * 10,
+    (3 * wrong_air - melt.minutes) * (per_minute_too_many / 3),
+    (pot.glaze.melts - peak) * per_degree_too_cold,
     pots.work_to_melt - melt.work,
-    (melt.work + 1 - pots.work_to_run).ceil_div(8),
-    (steamed + 1 - pots.minutes_to_crack) * 30,
-    (chilled + 1 - pots.minutes_to_crack) * 30,
+    (melt.work + 1 - pots.work_to_run).ceil_div(extra_work_per_point),
+    (steamed + 1 - pots.minutes_to_crack) * per_minute_too_many,
+    (chilled + 1 - pots.minutes_to_crack) * per_minute_too_many,
   ]
 
   faults.sum(fault => max(fault, 0))
