@@ -6,7 +6,7 @@ import server/scenarios {
   HostProcess, becomes_true, main_host, read_file, run_command, start_command, write_file,
 }
 import ./main as program
-import ./player { down_arrow, doze, left_arrow, right_arrow, unload, whole_night, words }
+import ./player { down_arrow, doze, each_pot, left_arrow, right_arrow, unload, whole_night, words }
 
 fn with_machine(scene: fn()) { scenarios.run(program.main, autostart: false, scene) }
 
@@ -32,6 +32,34 @@ fn open(arguments: Str, expected: Str) -> HostProcess {
 fn set_free_bytes(count: Int) { main_host().edit_disk(disk => disk.free_bytes = count) }
 
 fn files() -> Map<Text, List<u8>> { main_host().edit_disk(disk => copy disk.files) }
+
+test "README.md's example runs as it's shown" with scenarios {
+  with_machine(() => {
+    game = open(
+      "--night 1",
+      "Night at the Kiln  Night 1. You have 111 splits of wood, and these orders:",
+    )
+    for (typed, expected) in [
+      ("", "Lower  smoky:  red copper jar  jade celadon dish"),
+      ("", "Middle clean:  amber celadon cup"),
+      ("", "Upper  clean:  black tenmoku jar  green copper dish"),
+      (" ", "123 stoke  qwe open  asd close  zxc ring"),
+      ("1", "wood 110"),
+      ("q", "Opened: more air for the lower, more heat for the middle."),
+      ("z", "Ring: shino dry · copper dry · celadon dry"),
+      (doze, "Dawn. The firing is over."),
+      (" ", "The glaze never melted."),
+      (each_pot[..], "Night 1: 0 of 5 orders filled"),
+      ("o", "The old potter's firing"),
+      ((doze + unload)[..], "Night 1: 5 of 5 orders filled"),
+    ] {
+      press(game, typed, expected)
+    }
+
+    game.type_text("\x1b")
+    expect game.wait_for_exit(1s) == 0
+  })
+}
 
 test "a season is saved at once and at each dawn, and reopens at the next dusk or its end"
     with scenarios {
