@@ -17,13 +17,15 @@ const min_rows = 22
 pub fn show(edit app: App, edit wait: Wait, is_terminal_behind: Bool, save: fn(edit App)) {
   ui.with_size((columns, rows) => {
     has_room = columns >= min_columns and rows >= min_rows
-    if has_room {
-      ui.canvas((edit frame) => screens.draw(edit frame, app, wait.is_slow))
-    } else {
+    key = pressed_key()
+    if not has_room {
       ask_for_room(app)
+    } else if key is none {
+      // term_ui runs the view again after a key, and only that picture would be seen.
+      ui.canvas((edit frame) => screens.draw(edit frame, app, wait.is_slow))
     }
 
-    on_key(key => take_keys(edit app, edit wait, [key], has_room, save))
+    if key is some(typed) { take_keys(edit app, edit wait, [typed], has_room, save) }
     if app.is_thinking() and ui.every("think", 1ms) {
       held_back = wait.let_her_think(edit app, ui.elapsed())
       take_keys(edit app, edit wait, held_back, has_room, save)
@@ -44,12 +46,15 @@ fn take_keys(edit app: App, edit wait: Wait, typed: [Key], has_room: Bool, save:
 }
 
 // Ctrl-C and its like are left to term_ui.
-fn on_key(handle: fn(Key)) {
+fn pressed_key() -> Key? {
+  var pressed: Key? = none
   ui.intercept_keys(event => {
     :key(key, :plain) = event else return false
-    handle(key)
+    pressed = key
     true
   })
+
+  pressed
 }
 
 // The night waits at the start of each minute, until the terminal has taken it. To wait at every
